@@ -1,0 +1,20 @@
+# Notes
+
+## Open questions
+- **Should events outlive calm blocks?** SPEC.md says that blocks with sharp changes are narrowed
+  last, and not which block is discarded first. The log discards the oldest, sharp or not. That
+  leaves each sensor one unbroken history, and a noisy sensor can't push out all the others.
+- **Should an event ever be narrowed to save an old calm block?** SPEC.md wants events kept at their
+  original precision, and also no discard while any block can be narrowed. The log obeys the second.
+  So once it has begun to discard, even a new event is usually stored at its minimum precision.
+- **What is a minimum precision?** It's taken to be the largest error that a sensor's users accept,
+  in the sensor's own units, and not a number of bits.
+
+## Rules that must always hold
+1. The log never takes more memory than I gave it, even while it repacks.
+2. What my sensor really read lies within the bounds that I get back, however often it was narrowed.
+3. No reading comes back less precise than its sensor's minimum.
+4. A block with a sharp change loses nothing while a calm block could still be narrowed.
+5. Nothing is discarded while any block could still be narrowed, including the one being added.
+6. Every reading that I added either comes back, with its time, or lies in a period that the log
+   reports as discarded.
