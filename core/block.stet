@@ -1,0 +1,119 @@
+// A block is up to 256 readings from one sensor. This module has what its header says, and the
+// arithmetic of narrowing.
+//
+// A reading is stored as a code: its distance from the block's lowest reading, without the
+// `dropped` lowest bits. Narrowing cuts off a bit and never rounds, so a code that was narrowed
+// five times is the one that dropping five bits at once would give, and errors don't add up.
+
+import ./packing { Bits, Count, Row }
+
+// A reading was at least `low` and at most `high`.
+pub data Bounds { low: i32, high: i32 } where low <= high
+
+// The middle of the bounds, rounded down.
+pub fn Bounds.middle(self) -> i32 { i32(@low + (Int(@high) - @low) / 2) }
+
+// The farthest that anything within the bounds is from their middle.
+pub fn Bounds.error(self) -> u32 {
+  claim result == max(@high - @middle(), @middle() - @low)
+
+  u32((Int(@high) - @low + 1) / 2)
+}
+
+pub data Block {
+  sensor: u32,
+  start: Int,  // The time of the first reading.
+  count: Count,
+  lowest: i32,
+  highest: i32,
+  max_error: u32,
+  is_sharp: Bool,
+  dropped: Bits = 0,
+} where lowest <= highest
+
+// The bits that each code takes.
+pub fn Block.width(self) -> Bits { max(@span().bit_width() - @dropped, 0) }
+
+// The rows that the block takes, with its header.
+pub fn Block.size(self) -> Size { 1 + packing.packed_rows(@count, @width()) }
+
+fn Block.span(self) -> u32 { u32(Int(@highest) - @lowest) }
+
+// The largest error that a reading could have with this many bits dropped.
+fn Block.error_at(self, dropped: Bits) -> Int { (min((1 << dropped) - 1, Int(@span())) + 1) / 2 }
+
+pub fn Block.can_narrow(self) -> Bool { @width() > 0 and @error_at(@dropped + 1) <= @max_error }
+
+// Drops one more bit. The codes have to be repacked to match.
+pub fn Block.narrow(edit self) {
+  require @can_narrow()
+  claim self == Block { ..old self, dropped: old @dropped + 1 }
+  claim @width() == (old self).width() - 1
+
+  @dropped += 1
+}
+
+// What `packing.pack` stores for a reading.
+spec fn Block.code_of(self, reading: Int) -> Int { (reading - @lowest) / (1 << @dropped) }
+
+// The bounds of the readings that have this code.
+pub fn Block.bounds(self, code: u32) -> Bounds {
+  require code <= Int(@span()) >> @dropped
+
+  low = @lowest + (Int(code) << @dropped)
+  Bounds { low: i32(low), high: i32(min(low + (1 << @dropped) - 1, Int(@highest))) }
+}
+
+pub fn Block.header(self) -> Row {
+  claim Block.from_header(result) == self
+
+  [
+    @sensor,
+    u32.wrap(@start),
+    u32.wrap(@start >> 32),
+    u32(@count),
+    u32.wrap(@lowest),
+    u32.wrap(@highest),
+    @max_error,
+    u32(@dropped * 2 + Int(@is_sharp)),
+  ]
+}
+
+pub inline fn Block.from_header(row: Row) -> Block {
+  Block {
+    sensor: row[0],
+    start: Int(i32.wrap(row[2])) * (1 << 32) + row[1],
+    count: Int(row[3]),
+    lowest: i32.wrap(row[4]),
+    highest: i32.wrap(row[5]),
+    max_error: row[6],
+    is_sharp: row[7] % 2 == 1,
+    dropped: Int(row[7] / 2),
+  }
+}
+
+// At any width, a reading's code fits, and has bounds that hold the reading.
+pub proof fn bounds_hold_the_reading(block: Block, reading: i32, code: u32) {
+  require block.lowest <= reading <= block.highest, code == block.code_of(reading)
+  claim code < 1 << block.width()
+  claim code <= Int(block.span()) >> block.dropped
+  claim block.bounds(code).low <= reading <= block.bounds(code).high
+}
+
+// Halving a code, as `packing.repack` does, gives the reading's code in the narrowed block.
+pub proof fn halving_narrows(block: Block, reading: i32) {
+  require block.lowest <= reading <= block.highest, block.can_narrow()
+  claim Block { ..block, dropped: block.dropped + 1 }.code_of(reading) == block.code_of(reading) / 2
+}
+
+// Narrowing a block that allows it leaves every reading within the sensor's limit.
+pub proof fn narrowing_keeps_the_minimum(block: Block, code: u32) {
+  require block.can_narrow(), code <= Int(block.span()) >> (block.dropped + 1)
+  claim Block { ..block, dropped: block.dropped + 1 }.bounds(code).error() <= block.max_error
+}
+
+// A block only refuses if it has no bits left, or if its lowest reading would go over the limit.
+pub proof fn narrowing_goes_all_the_way(block: Block) {
+  require not block.can_narrow(), block.width() > 0
+  claim Block { ..block, dropped: block.dropped + 1 }.bounds(0).error() > block.max_error
+}
