@@ -1,0 +1,100 @@
+const exact = Sensor { interval: 10, max_error: 0 }
+
+// A log whose blocks have this many rows of 32 bytes.
+fn log_of(rows: Size, sensors: [Sensor]) -> BuoyLog {
+  BuoyLog.new(128 + 96 * sensors.size + 32 * rows, sensors)
+}
+
+// A full block that rises by 4 at a time. It needs 10 bits, and so 11 rows with its header.
+fn ramp() -> List<i32> { List.filled_by(256, i => i32(4 * i)) }
+
+test "readings come back exact while there's room" {
+  var log = log_of(40, [exact, exact])
+  log.append(0, 100, [5, -7])
+  log.append(1, -3, [i32.min_value(), i32.max_value()])
+  log.append(0, 111, [9])
+
+  expect log.readings(0) == [
+    Reading { time: 100, value: 5, error: 0, low: 5, high: 5 },
+    Reading { time: 110, value: -7, error: 0, low: -7, high: -7 },
+    Reading { time: 111, value: 9, error: 0, low: 9, high: 9 },
+  ]
+
+  expect log.readings(1).map(reading => reading.value) == [i32.min_value(), i32.max_value()]
+  expect log.discarded(0) is none
+  expect log.free_space() == 35 * 32
+}
+
+test "a long batch is split into blocks" {
+  var log = log_of(40, [exact])
+  batch = List.filled_by(600, i => i32(i))
+  log.append(0, 0, batch)
+  expect log.readings(0).map(r => (r.time, r.value)) == batch.map(n => (10 * Int(n), n))
+}
+
+test "the oldest blocks are discarded, and each sensor's loss is recorded" {
+  var log = log_of(33, [exact, exact])
+  log.append(0, 0, ramp())
+  log.append(1, 5, ramp())
+  log.append(0, 9000, ramp())
+  expect log.free_space() == 0 and log.discarded(0) is none
+
+  log.append(0, 20_000, ramp())
+  expect log.discarded(0) == Period { first: 0, last: 2550, count: 256 }
+  expect log.discarded(1) is none
+
+  log.append(0, 30_000, ramp() + ramp())
+  expect log.discarded(0) == Period { first: 0, last: 11_550, count: 512 }
+  expect log.discarded(1) == Period { first: 5, last: 2555, count: 256 }
+  expect log.readings(0)[0].time == 20_000 and log.readings(1).is_empty()
+}
+
+test "the smallest log holds the widest block" {
+  expect BuoyLog.new(1279, [exact]) fails TooSmall { min_space: 1280 }
+
+  var log = BuoyLog.new(1280, [exact])
+  widest = List.filled_by(256, i => if i % 2 == 0 { i32.min_value() } else { i32.max_value() })
+  log.append(0, 0, [1, 2] + widest + widest)
+  log.append(0, 9000, widest)
+  expect log.readings(0).map(reading => reading.value) == widest
+}
+
+test "an unknown sensor is refused" {
+  var log = log_of(33, [exact])
+  sensor = each(-1, 1)
+  expect log.append(sensor, 0, [1]) fails UnknownSensor { .. }
+  expect log.readings(sensor) fails UnknownSensor { .. }
+  expect log.discarded(sensor) fails UnknownSensor { .. }
+}
+
+test "a sensor's time only moves forward" {
+  var log = log_of(33, [exact])
+  log.append(0, 0, [1, 2])
+  expect log.append(0, 10, [3]) fails BadTime.not_after(10)
+
+  log.append(0, 500, [])
+  log.append(0, 11, [3])
+  expect log.readings(0).map(reading => reading.time) == [0, 10, 11]
+}
+
+test "times reach both ends of an Int, and no further" {
+  var log = log_of(33, [exact, Sensor { ..exact, interval: Int.max_value() }])
+  first = Int.min_value()
+  last = Int.max_value()
+  log.append(0, first, [1])
+  expect log.append(0, last - 9, [2, 3]) fails BadTime.overflow
+  expect log.append(1, 0, [1, 2, 3]) fails BadTime.overflow
+
+  log.append(0, last - 10, [2, 3])
+  expect log.readings(0).map(reading => reading.time) == [first, last - 10, last]
+}
+
+type Found { time: Int }
+
+test "a reader can stop early" {
+  var log = log_of(33, [exact])
+  log.append(0, 0, ramp())
+  expect log.each_reading(0, reading => {
+    if reading.value >= 8 { fail Found { time: reading.time } }
+  }) fails Found { time: 20 }
+}
