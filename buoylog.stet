@@ -1,10 +1,12 @@
-// A log of sensor readings that stays within a fixed space.
+// A log of sensor readings that stays within a fixed space. When it's full, it repacks older blocks
+// at fewer bits, and only discards one when none can be narrowed any more.
 
 pub module
 
 import ./core/block { Block }
 import ./core/packing { max_codes }
 import ./core/ring { Ring }
+import ./core/survey { survey }
 
 // The most readings that a block holds.
 pub const block_size = max_codes
@@ -24,10 +26,14 @@ pub data Sensor {
   // The minimum precision: how far a stored value may ever be from the reading. With 0, the
   // sensor's readings stay exact.
   max_error: u32,
+  // A larger change than this from one reading to the next is sharp, and its block is narrowed
+  // last. With `u32.max_value()`, no change is.
+  max_calm_change: u32,
 }
 
 // The original reading was from `low` to `high`, and so is at most `error` away from `value`.
-pub data Reading { time: Int, value: i32, error: u32, low: i32, high: i32 }
+// `in_sharp_block` says that it, or another reading in its block, was a sharp change.
+pub data Reading { time: Int, value: i32, error: u32, low: i32, high: i32, in_sharp_block: Bool }
 
 // A sensor's `count` readings from time `first` to time `last`, inclusive.
 pub data Period { first: Int, last: Int, count: Int }
@@ -59,7 +65,8 @@ pub type BuoyLog { ring: Ring, channels: List<Channel> }
 
 // What the log keeps for a sensor, apart from its blocks. Blocks are discarded oldest first, so one
 // period covers all that a sensor has lost, and recording a loss never needs more room.
-type Channel { sensor: Sensor, latest_time: Int? = none, discarded: Period? = none }
+type Channel { sensor: Sensor, latest: Sample? = none, discarded: Period? = none }
+type Sample { time: Int, value: i32 }
 
 // Makes a log that takes at most `space` bytes, bookkeeping included. Other calls name a sensor by
 // its position in `sensors`.
@@ -99,7 +106,7 @@ pub fn BuoyLog.append(edit self, sensor: Int, start: Int, readings: [i32])
 
   channel = @channel(sensor)
   if readings.is_empty() { return }
-  if channel.latest_time is some(latest) and start <= latest { fail BadTime.not_after(latest) }
+  if channel.latest?.time is some(latest) and start <= latest { fail BadTime.not_after(latest) }
   interval = channel.sensor.interval
   duration = (readings.size - 1).checked_mul(interval) else fail BadTime.overflow
   if start.checked_add(duration) is none { fail BadTime.overflow }
@@ -112,31 +119,23 @@ pub fn BuoyLog.append(edit self, sensor: Int, start: Int, readings: [i32])
 fn BuoyLog.add_block(edit self, sensor: Size, start: Int, readings: [i32]) {
   require 1 <= readings.size <= block_size
 
-  (lowest, highest) = range_of(readings)
+  channel = @channels[sensor]
+  summary = survey(readings, channel.latest?.value else readings[0])
   block = Block {
     sensor: u32(sensor),
     start,
     count: readings.size,
-    lowest,
-    highest,
-    max_error: @channels[sensor].sensor.max_error,
-    is_sharp: false,
+    lowest: summary.lowest,
+    highest: summary.highest,
+    max_error: channel.sensor.max_error,
+    is_sharp: summary.largest_change > channel.sensor.max_calm_change,
   }
 
   @ring.add(block, readings, lost => @channels[lost.sensor].record_discard(lost))
-  @channels[sensor].latest_time = @channels[sensor].last_time(block)
-}
-
-simd fn range_of(readings: [i32]) -> (i32, i32) {
-  claim every reading in readings { result.0 <= reading <= result.1 }
-
-  var lowest = i32.max_value(), highest = i32.min_value()
-  for reading in readings {
-    lowest = min(lowest, reading)
-    highest = max(highest, reading)
+  @channels[sensor].latest = Sample {
+    time: channel.last_time(block),
+    value: readings[readings.size - 1],
   }
-
-  (lowest, highest)
 }
 
 fn Channel.last_time(self, block: Block) -> Int {
@@ -167,6 +166,7 @@ pub fn BuoyLog.each_reading<E>(self, sensor: Int, visit: fn(Reading) fails E)
     error: bounds.error(),
     low: bounds.low,
     high: bounds.high,
+    in_sharp_block: block.is_sharp,
   }))
 }
 

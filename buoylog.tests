@@ -1,4 +1,4 @@
-const exact = Sensor { interval: 10, max_error: 0 }
+const exact = Sensor { interval: 10, max_error: 0, max_calm_change: 100 }
 
 // A log whose blocks have this many rows of 32 bytes.
 fn log_of(rows: Size, sensors: [Sensor]) -> BuoyLog {
@@ -15,9 +15,9 @@ test "readings come back exact while there's room" {
   log.append(0, 111, [9])
 
   expect log.readings(0) == [
-    Reading { time: 100, value: 5, error: 0, low: 5, high: 5 },
-    Reading { time: 110, value: -7, error: 0, low: -7, high: -7 },
-    Reading { time: 111, value: 9, error: 0, low: 9, high: 9 },
+    Reading { time: 100, value: 5, error: 0, low: 5, high: 5, in_sharp_block: false },
+    Reading { time: 110, value: -7, error: 0, low: -7, high: -7, in_sharp_block: false },
+    Reading { time: 111, value: 9, error: 0, low: 9, high: 9, in_sharp_block: false },
   ]
 
   expect log.readings(1).map(reading => reading.value) == [i32.min_value(), i32.max_value()]
@@ -97,4 +97,94 @@ test "a reader can stop early" {
   expect log.each_reading(0, reading => {
     if reading.value >= 8 { fail Found { time: reading.time } }
   }) fails Found { time: 20 }
+}
+
+const coarse = Sensor { ..exact, max_error: 4 }  // This allows three bits to be dropped.
+
+// Adds a block that carries on from the time and the level of the sensor's latest reading.
+fn BuoyLog.add(edit self, sensor: Size, rises: [i32]) {
+  latest = @channels[sensor].latest else Sample { time: 0, value: 0 }
+  @append(sensor, latest.time + 10, rises.map(rise => latest.value + rise))
+}
+
+// The error in each of a sensor's full blocks, oldest first.
+fn BuoyLog.errors(self, sensor: Size) -> List<u32> {
+  @readings(sensor).chunks(256).map(block => block[0].error)
+}
+
+test "the oldest blocks fade first, and a new one stays exact if it can" {
+  var log = log_of(53, [coarse])
+  for _ in 0..4 { log.add(0, ramp()) }
+  expect log.errors(0) == [0, 0, 0, 0]
+
+  // It's two rows short, and each bit that a block loses frees one.
+  log.add(0, ramp())
+  expect log.errors(0) == [1, 1, 0, 0, 0]
+
+  // The sweep goes on from the third block, and has to pass the new one twice. Then one more row
+  // would do, but it takes two, since it doesn't slide 36 rows for the sake of one.
+  log.add(0, ramp())
+  expect log.errors(0) == [4, 4, 2, 2, 2, 2]
+  expect log.readings(0)[3] is Reading { time: 40, value: 11, error: 4, low: 8, high: 15, .. }
+  expect log.free_space() == 32 and log.discarded(0) is none
+}
+
+test "nothing is discarded until every block is at its minimum, even the new one" {
+  var log = log_of(40, [coarse])
+  for _ in 0..5 { log.add(0, ramp()) }
+  expect log.errors(0) == [4, 4, 4, 4, 4] and log.discarded(0) is none
+
+  log.add(0, ramp())
+  expect log.errors(0) == [4, 4, 4, 4, 4]
+  expect log.discarded(0) == Period { first: 10, last: 2560, count: 256 }
+}
+
+test "each sensor keeps its own minimum precision" {
+  var log = log_of(33, [exact, coarse, Sensor { ..exact, max_error: 100 }])
+  for _ in 0..5 {
+    for sensor in 0..3 { log.add(sensor, ramp()) }
+  }
+
+  expect log.errors(0) == [0] and log.errors(1) == [4] and log.errors(2) == [64, 64]
+}
+
+// A ramp with one reading far out of line. It takes as many rows as any other.
+fn spike() -> List<i32> {
+  var readings = ramp()
+  readings[10] = 1000
+  readings
+}
+
+test "a sharp block stays exact until every calm one is at its minimum" {
+  var log = log_of(35, [coarse])
+  log.add(0, spike())
+  for _ in 0..3 { log.add(0, ramp()) }
+  expect log.errors(0) == [0, 4, 4, 4]
+}
+
+test "a new sharp block is spared too, and the oldest sharp one is narrowed first" {
+  var log = log_of(38, [coarse]), one_short = log_of(37, [coarse])
+  for block in [ramp(), spike(), ramp(), spike()] {
+    log.add(0, block)
+    one_short.add(0, block)
+  }
+
+  expect log.errors(0) == [4, 0, 4, 0]
+  expect one_short.errors(0) == [4, 1, 4, 0]
+}
+
+test "sharp blocks are narrowed before anything is discarded" {
+  var log = log_of(33, [coarse])
+  for block in [ramp(), spike(), spike(), spike()] { log.add(0, block) }
+  expect log.discarded(0) is none
+
+  log.add(0, spike())
+  expect log.errors(0) == [4, 4, 4, 4] and log.discarded(0)?.count == 256
+}
+
+test "a change is sharp if it's over the limit, up or down, even between two blocks" {
+  var log = log_of(33, [exact])
+  blocks: List<List<i32>> = [[5000, 5100, 5000], [4900], [4799], [4799, 4900], [4900]]
+  for i, block in blocks { log.append(0, 100 * i, block) }
+  expect log.readings(0).filter(r => r.in_sharp_block).map(r => r.time) == [200, 300, 310]
 }

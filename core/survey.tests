@@ -1,0 +1,12 @@
+test "a jump is found wherever it falls" {
+  for at in 0..256 {
+    readings = List.filled_by(256, i => if i < at { i32.max_value() } else { i32.min_value() })
+    expect survey(readings, i32.max_value()).largest_change == u32.max_value()
+  }
+}
+
+test "the largest change matches a plain version" (previous: i32, first: i32, rest: List<i32>) {
+  all = [previous, first] + rest
+  changes = List.filled_by(all.size - 1, i => (Int(all[i + 1]) - all[i]).abs())
+  expect Int(survey(all[1..], previous).largest_change) == changes.max()
+}
