@@ -48,11 +48,13 @@ pub fn Ring.size(self) -> Size { @rows.size }
 
 pub fn Ring.free_rows(self) -> Size { @rows.size - @used }
 
-// Stores the readings that `block` describes, and tells `on_discard` of each block that had to go.
-// `block` is the newest in the sweep, so it may be narrowed before it's stored.
-pub fn Ring.add(edit self, take block: Block, readings: [i32], on_discard: fn(Block)) {
-  require readings.size == block.count
+// Stores the readings that `exact` describes, and tells `on_discard` of each block that had to go.
+// The new block is the last in its sweep, so it may be narrowed before it's stored.
+pub fn Ring.add(edit self, exact: Block, readings: [i32], on_discard: fn(Block)) {
+  require readings.size == exact.count
   claim @size() == (old self).size()
+
+  var block = exact
 
   // The calm sweep is never behind the sharp one, so it doesn't move the rows at that one's
   // offsets.

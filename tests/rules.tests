@@ -1,0 +1,98 @@
+// Checks the rules in NOTES.md after every append, by what a reader can see. It knows nothing of
+// sweeps.
+
+import buoylog { BuoyLog, Period, Reading, Sensor }
+import ./voyages { Batch, Voyage, voyage }
+
+// A surviving block, and the largest error that any reading in its range could have.
+data Survivor { is_sharp: Bool, error: Int, can_narrow: Bool }
+
+// Checks what comes back for one batch. The lowest reading's bounds are never cut short by the
+// block's range unless they cover all of it, so they show how coarse the block is.
+fn check_block(batch: Batch, sensor: Sensor, stored: [Reading]) -> Survivor {
+  var lowest = 0, highest = 0
+  for i, original in batch.readings {
+    reading = stored[i]
+    expect reading.time == batch.start + i * sensor.interval
+    expect reading.low <= original <= reading.high
+    expect (Int(original) - reading.value).abs() <= reading.error <= sensor.max_error
+    expect reading.in_sharp_block == batch.is_sharp
+
+    if original < batch.readings[lowest] { lowest = i }
+    if original > batch.readings[highest] { highest = i }
+  }
+
+  range = Int(batch.readings[highest]) - batch.readings[lowest] + 1
+  step = Int(stored[lowest].high) - stored[lowest].low + 1
+  Survivor {
+    is_sharp: batch.is_sharp,
+    error: stored[lowest].error,
+    can_narrow: step < range and min(2 * step, range) / 2 <= sensor.max_error,
+  }
+}
+
+// Checks that each batch is either returned or reported, and returns the survivors by position.
+fn check_history(log: BuoyLog, sensors: [Sensor], batches: [Batch]) -> Map<Int, Survivor> {
+  var survivors = Map<Int, Survivor>()
+  for id, sensor in sensors {
+    stored = log.readings(id)
+    reported = log.discarded(id)
+    var found = 0, lost: Period? = none
+    for position, batch in batches {
+      if batch.sensor != id { continue }
+      count = batch.readings.size
+      if reported is some(period) and batch.start <= period.last {
+        lost = Period {
+          first: lost?.first else batch.start,
+          last: batch.start + (count - 1) * sensor.interval,
+          count: (lost?.count else 0) + count,
+        }
+      } else {
+        survivors[position] = check_block(batch, sensor, stored[found..found + count])
+        found += count
+      }
+    }
+
+    expect found == stored.size and reported == lost
+  }
+
+  survivors
+}
+
+// How many appends narrowed a sharp block, and how many discarded a block.
+data Tally { narrowed_sharp: Int = 0, discarded: Int = 0 }
+
+fn check_voyage(trip: Voyage, edit tally: Tally) {
+  var log = trip.empty_log(), before = Map<Int, Survivor>()
+  space = log.space()
+  for position, batch in trip.batches {
+    log.append(batch.sensor, batch.start, batch.readings)
+    expect log.space() == space and 0 <= log.free_space() < space
+
+    after = check_history(log, trip.sensors, trip.batches[..=position])
+    expect after.has(position)
+
+    if after.any((at, block) => block.is_sharp and block.error > (before.get(at)?.error else 0)) {
+      expect after.all((_, block) => block.is_sharp or not block.can_narrow)
+      tally.narrowed_sharp += 1
+    }
+
+    if after.size <= before.size {
+      expect after.all((_, block) => not block.can_narrow)
+      tally.discarded += 1
+    }
+
+    before = after
+  }
+}
+
+test "the rules hold after every append" (seed: u64) {
+  var tally = Tally {}
+  check_voyage(voyage(seed), edit tally)
+}
+
+test "the voyages do reach sharp blocks and discards" {
+  var tally = Tally {}
+  for seed in 0..20 { check_voyage(voyage(u64(seed)), edit tally) }
+  expect tally.narrowed_sharp >= 40 and tally.discarded >= 40
+}
