@@ -64,7 +64,11 @@ pub fn Ring.add(edit self, exact: Block, readings: [i32], on_discard: fn(Block))
     @calm.skip_to(@used)
   }
 
-  while not @has_room(block) { on_discard(@discard_oldest()) }
+  while not @has_room(block) {
+    decreases @used
+
+    on_discard(@discard_oldest())
+  }
 
   header_row = @row_at(@used)
   codes_row = @row_at(@used + 1)
