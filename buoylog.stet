@@ -102,6 +102,7 @@ pub fn BuoyLog.append(edit self, sensor: Int, start: Int, readings: [i32])
     fails UnknownSensor | BadTime {
   claim never allocates
   claim @space() == (old self).space()
+  claim fails == not (old self).accepts(sensor, start, readings.size)
   claim if fails { identical(self, old self) }
 
   channel = @channel(sensor)
@@ -114,6 +115,15 @@ pub fn BuoyLog.append(edit self, sensor: Int, start: Int, readings: [i32])
   for at in 0..readings.size by block_size {
     @add_block(sensor, start + at * interval, readings[at..min(at + block_size, readings.size)])
   }
+}
+
+// Whether `count` readings can be appended. It doesn't depend on how full the log is.
+spec fn BuoyLog.accepts(self, sensor: Int, start: Int, count: Int) -> Bool {
+  channel = @channels.get(sensor) else return false
+  if count == 0 { return true }
+  if channel.latest is some(latest) and start <= latest.time { return false }
+  duration = (count - 1) * channel.sensor.interval
+  duration <= Int.max_value() and start + duration <= Int.max_value()
 }
 
 fn BuoyLog.add_block(edit self, sensor: Size, start: Int, readings: [i32]) {
