@@ -18,3 +18,13 @@
 5. Nothing is discarded while any block could still be narrowed, including the one being added.
 6. Every reading that I added either comes back, with its time, or lies in a period that the log
    reports as discarded.
+
+## Other rules
+- "Oldest" goes by the order of the appends, across all sensors, and not by the readings' times.
+- A change is measured from the sensor's previous reading, even if that was in an earlier block or
+  before a pause. Only the block that has the later reading becomes sharp.
+- Once a sweep has begun, it may free up to about 1/32 of the log more than the new block needs, so
+  that a large log isn't moved on every append. Nothing more than is needed is ever discarded.
+- A short block loses a bit in each sweep like any other, even if that frees nothing.
+- A sensor's discarded periods are merged into one, which includes any pauses between them.
+- Appending no readings to a known sensor does nothing, whatever the time.
