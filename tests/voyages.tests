@@ -15,8 +15,9 @@ pub fn Voyage.empty_log(self) -> BuoyLog {
 // A number of up to `bits` bits, with each length as likely as the others.
 fn any_size(edit rng: random.Rng, bits: Int) -> Int { rng.below(1 << rng.below(bits + 1)) }
 
-// Makes a voyage that's long enough to fill its log, fade it and go around the ring.
-pub fn voyage(seed: u64) -> Voyage {
+// Makes a voyage that's long enough to fill its log, fade it and go around the ring. `scale`
+// multiplies both its length and its log's size.
+pub fn voyage(seed: u64, scale: Size = 1) -> Voyage {
   var rng = random.new(seed)
   bits = [4, 12, 32][rng.below(3)]
   sensors = List.filled_by(1 + rng.below(3), _ => Sensor {
@@ -26,7 +27,7 @@ pub fn voyage(seed: u64) -> Voyage {
   })
 
   var batches = List<Batch>(), time = -5000, latest = Map<Int, Int>()
-  for _ in 0..30 {
+  for _ in 0..30 * scale {
     sensor = rng.below(sensors.size)
     count = if rng.below(2) == 0 { 256 } else { 1 + any_size(edit rng, 8) }
     spread = 1 + [0, any_size(edit rng, bits), rng.below(1 << bits)][min(rng.below(8), 2)]
@@ -45,5 +46,5 @@ pub fn voyage(seed: u64) -> Voyage {
     time += count * sensors[sensor].interval + rng.below(3)
   }
 
-  Voyage { rows: 33 + rng.below(90), sensors, batches }
+  Voyage { rows: 33 + rng.below(90 * scale), sensors, batches }
 }
