@@ -3,7 +3,9 @@
 
 pub module
 
+import cpu/simd512
 import ./core/block { Block }
+import ./core/columns { Columns, Timetable }
 import ./core/packing { max_codes }
 import ./core/ring { Ring }
 import ./core/survey { survey }
@@ -169,15 +171,31 @@ pub fn BuoyLog.readings(self, sensor: Int) -> List<Reading> fails UnknownSensor 
 // fails.
 pub fn BuoyLog.each_reading<E>(self, sensor: Int, visit: fn(Reading) fails E)
     fails UnknownSensor | E {
-  interval = @channel(sensor).sensor.interval
-  @ring.each_reading(sensor, (block, i, bounds) => visit(Reading {
-    time: block.start + i * interval,
-    value: bounds.middle(),
-    error: bounds.error(),
-    low: bounds.low,
-    high: bounds.high,
-    in_sharp_block: block.is_sharp,
-  }))
+  timetable = Timetable.new(@channel(sensor).sensor.interval)
+  @ring.each_block(sensor, (block, columns) => visit_block(block, columns, timetable, visit))
+}
+
+// `visit` is compiled into this loop, so a simple one is vectorized along with it.
+simd fn visit_block<E>(
+  block: Block,
+  columns: Columns,
+  timetable: Timetable,
+  visit: fn(Reading) fails E,
+) fails E {
+  // `append` has checked this. Testing it once here saves a test for each reading.
+  require timetable.fits(block)
+
+  simd512.enable()
+  for i in 0..block.count {
+    visit(Reading {
+      time: timetable.time(block, i),
+      value: columns.values[i],
+      error: columns.errors[i],
+      low: columns.lows[i],
+      high: columns.highs[i],
+      in_sharp_block: block.is_sharp,
+    })
+  }
 }
 
 // Returns the period whose readings were discarded, or none if the sensor has lost nothing. All of

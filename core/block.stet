@@ -64,6 +64,29 @@ pub fn Block.bounds(self, code: u32) -> Bounds {
   Bounds { low: i32(low), high: i32(min(low + (1 << @dropped) - 1, Int(@highest))) }
 }
 
+// What a reader is told of a reading.
+pub data Estimate { value: i32, error: u32, low: i32, high: i32 }
+
+// Works out a code's bounds, and their middle and error, without leaving 32-bit lanes. The sums
+// wrap because two i32s can differ by as much as a u32 holds.
+pub inline fn Block.estimate(self, code: u32) -> Estimate {
+  tested claim if code <= Int(@span()) >> @dropped { result == @plain_estimate(code) }
+
+  // With all 32 bits dropped, the only code is 0.
+  above_lowest = code <<% min(@dropped, 31)
+  low = @lowest +% i32.wrap(above_lowest)
+  high = @lowest +% i32.wrap(min(above_lowest | u32((1 << @dropped) - 1), @span()))
+  spread = u32.wrap(high -% low)
+  Estimate { value: low +% i32(spread / 2), error: spread - spread / 2, low, high }
+}
+
+spec fn Block.plain_estimate(self, code: u32) -> Estimate {
+  require code <= Int(@span()) >> @dropped
+
+  bounds = @bounds(code)
+  Estimate { value: bounds.middle(), error: bounds.error(), low: bounds.low, high: bounds.high }
+}
+
 pub fn Block.header(self) -> Row {
   claim Block.from_header(result) == self
 

@@ -6,7 +6,8 @@
 // is, the more sweeps it has met, and the fewer bits it has. Calm blocks and sharp ones each have a
 // sweep of their own, and the sharp one only runs when the calm one has nothing left to take.
 
-import ./block { Block, Bounds }
+import ./block { Block }
+import ./columns { Columns }
 import ./packing { Row, lanes, max_codes }
 
 // A header and 256 codes of 32 bits. A ring of this size has room for any block.
@@ -77,16 +78,17 @@ pub fn Ring.add(edit self, exact: Block, readings: [i32], on_discard: fn(Block))
   @used += block.size()
 }
 
-// Visits a sensor's readings, oldest first, each with its block and its position in that block.
-pub fn Ring.each_reading<E>(self, sensor: Size, visit: fn(Block, Size, Bounds) fails E) fails E {
-  var offset: Size = 0, codes = [u32(0); max_codes]
+// Visits a sensor's blocks, oldest first, each with its readings.
+pub fn Ring.each_block<E>(self, sensor: Size, visit: fn(Block, Columns) fails E) fails E {
+  var offset: Size = 0, codes = [u32(0); max_codes], columns = Columns {}
   while offset < @used {
     decreases @used - offset
 
     block = @block_at(offset)
     if block.sensor == sensor {
       packing.unpack(@rows, @row_at(offset + 1), block.count, block.width(), edit codes)
-      for i in 0..block.count { visit(block, i, block.bounds(codes[i])) }
+      columns.fill(block, codes)
+      visit(block, columns)
     }
 
     offset += block.size()

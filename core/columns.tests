@@ -1,0 +1,25 @@
+test "the columns have each code's bounds" {
+  block = Block {
+    sensor: 0,
+    start: 0,
+    count: 126,
+    lowest: -100,
+    highest: 900,
+    max_error: 4,
+    is_sharp: false,
+    dropped: 3,
+  }
+
+  var codes = [u32(0); max_codes], columns = Columns {}
+  for i in 0..block.count { codes[i] = u32(i) }
+  columns.fill(block, codes)
+  expect columns.lows[1] == -92 and columns.highs[1] == -85
+  expect columns.values[1] == -89 and columns.errors[1] == 4
+  expect columns.lows[125] == 900 and columns.highs[125] == 900 and columns.errors[125] == 0
+}
+
+test "a timetable stops at the last delay that fits in an Int" {
+  expect Timetable.new(1).count == 256 and Timetable.new(Int.max_value() / 255).count == 256
+  expect Timetable.new(Int.max_value() / 255 + 1).count == 255
+  expect Timetable.new(Int.max_value()).delays[..3] == [0, Int.max_value(), 0]
+}
