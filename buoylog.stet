@@ -4,18 +4,17 @@
 pub module
 
 import cpu/simd512
-import ./core/block { Block }
+import ./core/block { Block, row_bytes }
 import ./core/columns { Columns, Timetable }
-import ./core/packing { max_codes }
+import ./core/planes { max_codes }
 import ./core/ring { Ring }
 import ./core/survey { survey }
 
 // The most readings that a block holds.
 pub const block_size = max_codes
 
-// How the space is shared out. The last two are at least what a BuoyLog's own fields and a Channel
-// take in memory.
-const row_bytes = 32
+// The bookkeeping's share of the space. A BuoyLog's own fields take 152 bytes, and a Channel 64, so
+// they fit if there's a sensor. A log with none leaves its ring without memory.
 const log_bytes = 128
 const channel_bytes = 96
 
@@ -67,8 +66,15 @@ pub type BuoyLog { ring: Ring, channels: List<Channel> }
 
 // What the log keeps for a sensor, apart from its blocks. Blocks are discarded oldest first, so one
 // period covers all that a sensor has lost, and recording a loss never needs more room.
-type Channel { sensor: Sensor, latest: Sample? = none, discarded: Period? = none }
-type Sample { time: Int, value: i32 }
+//
+// The fields aren't optionals, which would take more room.
+type Channel {
+  sensor: Sensor,
+  has_readings: Bool = false,
+  latest_value: i32 = 0,
+  latest_time: Int = 0,
+  discarded: Period = Period { first: 0, last: 0, count: 0 },
+}
 
 // Makes a log that takes at most `space` bytes, bookkeeping included. Other calls name a sensor by
 // its position in `sensors`.
@@ -78,7 +84,7 @@ pub fn BuoyLog.new(space: Size, sensors: [Sensor]) -> BuoyLog fails TooSmall {
 
   if space < min_space(sensors.size) { fail TooSmall { min_space: min_space(sensors.size) } }
   BuoyLog {
-    ring: Ring.new((space - bookkeeping_bytes(sensors.size)) / row_bytes),
+    ring: Ring.new((space - bookkeeping_bytes(sensors.size)) / row_bytes, sensors.size > 0),
     channels: List.filled_by(sensors.size, i => Channel { sensor: sensors[i] }),
   }
 }
@@ -109,7 +115,10 @@ pub fn BuoyLog.append(edit self, sensor: Int, start: Int, readings: [i32])
 
   channel = @channel(sensor)
   if readings.is_empty() { return }
-  if channel.latest?.time is some(latest) and start <= latest { fail BadTime.not_after(latest) }
+  if channel.has_readings and start <= channel.latest_time {
+    fail BadTime.not_after(channel.latest_time)
+  }
+
   interval = channel.sensor.interval
   duration = (readings.size - 1).checked_mul(interval) else fail BadTime.overflow
   if start.checked_add(duration) is none { fail BadTime.overflow }
@@ -123,7 +132,7 @@ pub fn BuoyLog.append(edit self, sensor: Int, start: Int, readings: [i32])
 spec fn BuoyLog.accepts(self, sensor: Int, start: Int, count: Int) -> Bool {
   channel = @channels.get(sensor) else return false
   if count == 0 { return true }
-  if channel.latest is some(latest) and start <= latest.time { return false }
+  if channel.has_readings and start <= channel.latest_time { return false }
   duration = (count - 1) * channel.sensor.interval
   duration <= Int.max_value() and start + duration <= Int.max_value()
 }
@@ -132,22 +141,25 @@ fn BuoyLog.add_block(edit self, sensor: Size, start: Int, readings: [i32]) {
   require 1 <= readings.size <= block_size
 
   channel = @channels[sensor]
-  summary = survey(readings, channel.latest?.value else readings[0])
+  summary = survey(readings, if channel.has_readings { channel.latest_value } else { readings[0] })
   block = Block {
     sensor: u32(sensor),
     start,
     count: readings.size,
     lowest: summary.lowest,
     highest: summary.highest,
-    max_error: channel.sensor.max_error,
     is_sharp: summary.largest_change > channel.sensor.max_calm_change,
   }
 
-  @ring.add(block, readings, lost => @channels[lost.sensor].record_discard(lost))
-  @channels[sensor].latest = Sample {
-    time: channel.last_time(block),
-    value: readings[readings.size - 1],
-  }
+  max_error = channel.sensor.max_error
+  @ring.add(block, max_error, readings, lost => @channels[lost.sensor].record_discard(lost))
+  @channels[sensor].record_latest(block, readings[readings.size - 1])
+}
+
+fn Channel.record_latest(edit self, block: Block, value: i32) {
+  @has_readings = true
+  @latest_value = value
+  @latest_time = @last_time(block)
 }
 
 fn Channel.last_time(self, block: Block) -> Int {
@@ -155,8 +167,9 @@ fn Channel.last_time(self, block: Block) -> Int {
 }
 
 fn Channel.record_discard(edit self, block: Block) {
-  before = @discarded else Period { first: block.start, last: block.start, count: 0 }
-  @discarded = Period { ..before, last: @last_time(block), count: before.count + block.count }
+  if @discarded.count == 0 { @discarded.first = block.start }
+  @discarded.last = @last_time(block)
+  @discarded.count += block.count
 }
 
 // Returns the sensor's surviving readings, oldest first. The list is outside the log's space, and
@@ -201,7 +214,8 @@ simd fn visit_block<E>(
 // Returns the period whose readings were discarded, or none if the sensor has lost nothing. All of
 // its later readings survive.
 pub fn BuoyLog.discarded(self, sensor: Int) -> Period? fails UnknownSensor {
-  @channel(sensor).discarded
+  period = @channel(sensor).discarded
+  if period.count > 0 { period } else { none }
 }
 
 fn BuoyLog.channel(self, sensor: Int) -> Channel fails UnknownSensor {

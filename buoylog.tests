@@ -103,8 +103,8 @@ const coarse = Sensor { ..exact, max_error: 4 }  // This allows three bits to be
 
 // Adds a block that carries on from the time and the level of the sensor's latest reading.
 fn BuoyLog.add(edit self, sensor: Size, rises: [i32]) {
-  latest = @channels[sensor].latest else Sample { time: 0, value: 0 }
-  @append(sensor, latest.time + 10, rises.map(rise => latest.value + rise))
+  channel = @channels[sensor]
+  @append(sensor, channel.latest_time + 10, rises.map(rise => channel.latest_value + rise))
 }
 
 // The error in each of a sensor's full blocks, oldest first.

@@ -5,7 +5,13 @@
 // `dropped` lowest bits. Narrowing cuts off a bit and never rounds, so a code that was narrowed
 // five times is the one that dropping five bits at once would give, and errors don't add up.
 
-import ./packing { Bits, Count, Row }
+import ./planes { Bits, Count, Groups }
+
+// The log counts its space in rows. A block's first row pays for its header, and for its entry
+// among the blocks that can still be narrowed.
+pub const row_bytes = 32
+pub const header_bytes = 24
+pub const entry_bytes = row_bytes - header_bytes
 
 // A reading was at least `low` and at most `high`.
 pub data Bounds { low: i32, high: i32 } where low <= high
@@ -26,7 +32,6 @@ pub data Block {
   count: Count,
   lowest: i32,
   highest: i32,
-  max_error: u32,
   is_sharp: Bool,
   dropped: Bits = 0,
 } where lowest <= highest
@@ -34,26 +39,40 @@ pub data Block {
 // The bits that each code takes.
 pub fn Block.width(self) -> Bits { max(@span().bit_width() - @dropped, 0) }
 
-// The rows that the block takes, with its header.
-pub fn Block.size(self) -> Size { 1 + packing.packed_rows(@count, @width()) }
+pub fn Block.groups(self) -> Groups { planes.groups_for(@count) }
+
+// The rows that the log counts for the block.
+pub fn Block.rows(self) -> Size { rows_for(@groups(), @width()) }
+
+pub fn rows_for(groups: Groups, width: Bits) -> Size {
+  claim result * row_bytes >= header_bytes + entry_bytes + groups * width
+
+  1 + (groups * width + row_bytes - 1) / row_bytes
+}
+
+// The bytes that its header and its codes take.
+pub fn Block.stored_bytes(self) -> Size { header_bytes + @groups() * @width() }
 
 fn Block.span(self) -> u32 { u32(Int(@highest) - @lowest) }
 
 // The largest error that a reading could have with this many bits dropped.
-fn Block.error_at(self, dropped: Bits) -> Int { (min((1 << dropped) - 1, Int(@span())) + 1) / 2 }
-
-pub fn Block.can_narrow(self) -> Bool { @width() > 0 and @error_at(@dropped + 1) <= @max_error }
-
-// Drops one more bit. The codes have to be repacked to match.
-pub fn Block.narrow(edit self) {
-  require @can_narrow()
-  claim self == Block { ..old self, dropped: old @dropped + 1 }
-  claim @width() == (old self).width() - 1
-
-  @dropped += 1
+spec fn Block.error_at(self, dropped: Bits) -> Int {
+  (min((1 << dropped) - 1, Int(@span())) + 1) / 2
 }
 
-// What `packing.pack` stores for a reading.
+spec fn Block.can_narrow(self, max_error: u32) -> Bool {
+  @width() > 0 and @error_at(@dropped + 1) <= max_error
+}
+
+// How many bits the block has dropped once it's at its minimum precision.
+pub fn Block.droppable_bits(self, max_error: u32) -> Bits {
+  tested claim result <= @span().bit_width()
+  tested claim @can_narrow(max_error) == (@dropped < result)
+
+  if (Int(@span()) + 1) / 2 <= max_error { @span().bit_width() } else { max_error.bit_width() }
+}
+
+// What `planes.pack` stores for a reading.
 spec fn Block.code_of(self, reading: Int) -> Int { (reading - @lowest) / (1 << @dropped) }
 
 // The bounds of the readings that have this code.
@@ -87,31 +106,29 @@ spec fn Block.plain_estimate(self, code: u32) -> Estimate {
   Estimate { value: bounds.middle(), error: bounds.error(), low: bounds.low, high: bounds.high }
 }
 
-pub fn Block.header(self) -> Row {
-  claim Block.from_header(result) == self
+pub inline fn Block.store_header(self, edit memory: [u8], at: Size) {
+  require at + header_bytes <= memory.size
+  tested claim Block.load_header(memory, at) == self
 
-  [
-    @sensor,
-    u32.wrap(@start),
-    u32.wrap(@start >> 32),
-    u32(@count),
-    u32.wrap(@lowest),
-    u32.wrap(@highest),
-    @max_error,
-    u32(@dropped * 2 + Int(@is_sharp)),
-  ]
+  memory.store_le64(at, u64.wrap(@start))
+  memory.store_le32(at + 8, u32.wrap(@lowest))
+  memory.store_le32(at + 12, u32.wrap(@highest))
+  memory.store_le32(at + 16, @sensor)
+  memory[at + 20] = u8(@count - 1)
+  memory[at + 21] = u8(@dropped * 2 + Int(@is_sharp))
 }
 
-pub inline fn Block.from_header(row: Row) -> Block {
+pub inline fn Block.load_header(memory: [u8], at: Size) -> Block {
+  require at + header_bytes <= memory.size
+
   Block {
-    sensor: row[0],
-    start: Int(i32.wrap(row[2])) * (1 << 32) + row[1],
-    count: Int(row[3]),
-    lowest: i32.wrap(row[4]),
-    highest: i32.wrap(row[5]),
-    max_error: row[6],
-    is_sharp: row[7] % 2 == 1,
-    dropped: Int(row[7] / 2),
+    sensor: memory.load_le32(at + 16),
+    start: Int.wrap(memory.load_le64(at)),
+    count: Int(memory[at + 20]) + 1,
+    lowest: i32.wrap(memory.load_le32(at + 8)),
+    highest: i32.wrap(memory.load_le32(at + 12)),
+    is_sharp: memory[at + 21] % 2 == 1,
+    dropped: Int(memory[at + 21] / 2),
   }
 }
 
@@ -123,20 +140,21 @@ pub proof fn bounds_hold_the_reading(block: Block, reading: i32, code: u32) {
   claim block.bounds(code).low <= reading <= block.bounds(code).high
 }
 
-// Halving a code, as `packing.repack` does, gives the reading's code in the narrowed block.
+// Halving a code, as `planes.repack` does, gives the reading's code in the narrowed block.
 pub proof fn halving_narrows(block: Block, reading: i32) {
-  require block.lowest <= reading <= block.highest, block.can_narrow()
+  require block.lowest <= reading <= block.highest, block.width() > 0
   claim Block { ..block, dropped: block.dropped + 1 }.code_of(reading) == block.code_of(reading) / 2
 }
 
 // Narrowing a block that allows it leaves every reading within the sensor's limit.
-pub proof fn narrowing_keeps_the_minimum(block: Block, code: u32) {
-  require block.can_narrow(), code <= Int(block.span()) >> (block.dropped + 1)
-  claim Block { ..block, dropped: block.dropped + 1 }.bounds(code).error() <= block.max_error
+pub proof fn narrowing_keeps_the_minimum(block: Block, max_error: u32, code: u32) {
+  require block.dropped < block.droppable_bits(max_error)
+  require code <= Int(block.span()) >> (block.dropped + 1)
+  claim Block { ..block, dropped: block.dropped + 1 }.bounds(code).error() <= max_error
 }
 
 // A block only refuses if it has no bits left, or if its lowest reading would go over the limit.
-pub proof fn narrowing_goes_all_the_way(block: Block) {
-  require not block.can_narrow(), block.width() > 0
-  claim Block { ..block, dropped: block.dropped + 1 }.bounds(0).error() > block.max_error
+pub proof fn narrowing_goes_all_the_way(block: Block, max_error: u32) {
+  require block.dropped >= block.droppable_bits(max_error), block.width() > 0
+  claim Block { ..block, dropped: block.dropped + 1 }.bounds(0).error() > max_error
 }

@@ -1,20 +1,19 @@
-fn block_from(lowest: i32, highest: i32, max_error: u32) -> Block {
-  Block { sensor: 0, start: 0, count: 256, lowest, highest, max_error, is_sharp: false }
+fn block_from(lowest: i32, highest: i32) -> Block {
+  Block { sensor: 0, start: 0, count: 256, lowest, highest, is_sharp: false }
 }
 
-fn narrowest(take block: Block) -> Block {
-  while block.can_narrow() { block.narrow() }
-  block
+fn narrowest(block: Block, max_error: u32) -> Block {
+  Block { ..block, dropped: block.droppable_bits(max_error) }
 }
 
 test "narrowing, worked by hand" {
-  exact = block_from(-100, 900, 4)
-  expect exact.width() == 10 and exact.size() == 11
+  exact = block_from(-100, 900)
+  expect exact.width() == 10 and exact.rows() == 11
   expect exact.bounds(7) == Bounds { low: -93, high: -93 }
 
   // Steps of 8 have an error of 4, and steps of 16 would be too coarse.
-  faded = narrowest(exact)
-  expect faded.width() == 7 and faded.size() == 8
+  faded = narrowest(exact, 4)
+  expect faded.width() == 7 and faded.rows() == 8
   expect faded.bounds(1) == Bounds { low: -92, high: -85 }
   expect faded.bounds(1).middle() == -89 and faded.bounds(1).error() == 4
 
@@ -23,19 +22,19 @@ test "narrowing, worked by hand" {
 }
 
 test "a sensor that allows no error is never narrowed" {
-  expect not block_from(0, 1000, 0).can_narrow()
+  expect block_from(0, 1000).droppable_bits(0) == 0
 }
 
 test "a block whose whole range is within the limit shrinks to its header" {
-  expect narrowest(block_from(0, 6, 3)).size() == 1
-  expect narrowest(block_from(0, 7, 3)).size() == 2
+  expect narrowest(block_from(0, 6), 3).rows() == 1
+  expect narrowest(block_from(0, 7), 3).rows() == 2
 }
 
 test "the widest block can lose all 32 bits" {
-  widest = block_from(i32.min_value(), i32.max_value(), 1 << 31)
-  expect widest.size() == 33
+  widest = block_from(i32.min_value(), i32.max_value())
+  expect widest.rows() == 33
 
-  bounds = narrowest(widest).bounds(0)
+  bounds = narrowest(widest, 1 << 31).bounds(0)
   expect bounds == Bounds { low: i32.min_value(), high: i32.max_value() }
   expect bounds.middle() == -1 and bounds.error() == 1 << 31
 }

@@ -3,7 +3,7 @@
 
 import cpu/simd512
 import ./block { Block }
-import ./packing { max_codes }
+import ./planes { max_codes }
 
 pub data Columns {
   values: [i32; max_codes] = [0; max_codes],

@@ -5,7 +5,6 @@ test "the columns have each code's bounds" {
     count: 126,
     lowest: -100,
     highest: 900,
-    max_error: 4,
     is_sharp: false,
     dropped: 3,
   }

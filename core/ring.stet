@@ -1,180 +1,168 @@
-// Keeps blocks in a fixed ring of rows, oldest first and with no gaps between them. Each block is a
-// header row followed by its codes. An offset counts rows from the start of the oldest block.
+// Keeps blocks in fixed memory. A block is stored in two parts. Its base is a header and the bits
+// that it keeps even at its minimum precision, and so never changes. The rest is its detail.
 //
-// Room is made by a sweep, which goes from the oldest block to the newest and takes one bit from
-// each. It pauses when there's room, and starts over when it reaches the end. So the older a block
-// is, the more sweeps it has met, and the fewer bits it has. Calm blocks and sharp ones each have a
-// sweep of their own, and the sharp one only runs when the calm one has nothing left to take.
+// The bases form a ring, oldest first. An offset counts bytes from the start of the oldest. The
+// detail goes in the gap after the newest, and since a block is only discarded when there's no
+// detail left, the gap's far end stays put for as long as anything is stored against it.
+//
+// Room is counted in rows, as `Block.rows` says. A block's parts and its entry never take more
+// bytes than its rows have, so whatever fits by that count also fits in the gap.
 
-import ./block { Block }
+import ./block { Block, header_bytes, row_bytes }
 import ./columns { Columns }
-import ./packing { Row, lanes, max_codes }
+import ./detail { Detail }
+import ./planes { Bits, max_codes }
 
 // A header and 256 codes of 32 bits. A ring of this size has room for any block.
 pub const min_rows = 33
 
-// A sweep that pauses has to slide all the newer blocks over the rows that it freed. To keep a
-// large log from doing that for each block that's added, it only pauses once it has freed a row for
-// every this many that it would slide.
-const slide_ratio = 32
-
-// No block of the sweep's kind before offset `first` can be narrowed. It goes on from offset
-// `next`.
-type Sweep { is_sharp: Bool, first: Size = 0, next: Size = 0 }
-
-fn Sweep.narrows(self, block: Block) -> Bool { block.is_sharp == @is_sharp and block.can_narrow() }
-
-// Records that the sweep has nothing to do before `end`.
-fn Sweep.skip_to(edit self, end: Size) {
-  @first = end
-  @next = end
-}
-
 pub type Ring {
-  rows: List<Row>,
-  head: Size = 0,  // The row where the oldest block starts.
-  used: Size = 0,
-  calm: Sweep = Sweep { is_sharp: false },
-  sharp: Sweep = Sweep { is_sharp: true },
-} where min_rows <= rows.size and head < rows.size and used <= rows.size
+  memory: List<u8>,
+  size: Size,  // In rows.
+  free_rows: Size,
+  head: Size = 0,  // The address of the oldest base.
+  used: Size = 0,  // The bytes of all the bases.
 
-pub fn Ring.new(size: Size) -> Ring {
+  // A base is never split, so the ring may turn this many bytes before the memory's end.
+  skipped: u16 = 0,
+
+  newest_rows: u8 = 0,  // What the newest block takes with no detail.
+  detail: Detail = Detail.new(),
+} where min_rows <= size and free_rows <= size
+
+// A ring that no block will be added to needs no memory.
+pub fn Ring.new(size: Size, will_be_used: Bool) -> Ring {
   require size >= min_rows
   claim result.size() == size
 
-  Ring { rows: List.filled(size, [u32(0); lanes]) }
+  Ring {
+    memory: List.filled(if will_be_used { size * row_bytes } else { 0 }, u8(0)),
+    size,
+    free_rows: size,
+  }
 }
 
-pub fn Ring.size(self) -> Size { @rows.size }
+pub fn Ring.size(self) -> Size { @size }
 
-pub fn Ring.free_rows(self) -> Size { @rows.size - @used }
+pub fn Ring.free_rows(self) -> Size { @free_rows }
 
 // Stores the readings that `exact` describes, and tells `on_discard` of each block that had to go.
 // The new block is the last in its sweep, so it may be narrowed before it's stored.
-pub fn Ring.add(edit self, exact: Block, readings: [i32], on_discard: fn(Block)) {
+pub fn Ring.add(edit self, exact: Block, max_error: u32, readings: [i32], on_discard: fn(Block)) {
   require readings.size == exact.count
   claim @size() == (old self).size()
 
+  base = Block { ..exact, dropped: exact.droppable_bits(max_error) }
   var block = exact
+  if base.rows() > @free_rows + @detail.rows {
+    // The sweeps would take every bit that they can and still not make room, so none has to run.
+    block.dropped = base.dropped
+    @free_rows += @detail.rows
+    @detail = Detail.new()
+    while base.rows() > @free_rows {
+      decreases @size - @free_rows
 
-  // The calm sweep is never behind the sharp one, so it doesn't move the rows at that one's
-  // offsets.
-  @calm = @narrow_until_room(@calm, edit block)
-  if not @has_room(block) {
-    @sharp = @narrow_until_room(@sharp, edit block)
-    @calm.skip_to(@used)
+      on_discard(@discard_oldest())
+    }
+
+    @join_free_bytes()
+  } else if exact.rows() > @free_rows {
+    @narrow_until_room(edit block, base.dropped)
   }
 
-  while not @has_room(block) {
-    decreases @used
-
-    on_discard(@discard_oldest())
-  }
-
-  header_row = @row_at(@used)
-  codes_row = @row_at(@used + 1)
-  @rows[header_row] = block.header()
-  packing.pack(readings, block.lowest, block.dropped, block.width(), edit @rows, codes_row)
-  @used += block.size()
+  at = @address(@used)
+  @detail.add(edit @memory, at + base.stored_bytes(), @top(), block, base, readings)
+  base.store_header(edit @memory, at)
+  planes.pack(readings, base.lowest, base.dropped, base.width(), edit @memory, at + header_bytes)
+  @used += base.stored_bytes()
+  @free_rows -= block.rows()
+  @newest_rows = u8(base.rows())
 }
 
 // Visits a sensor's blocks, oldest first, each with its readings.
 pub fn Ring.each_block<E>(self, sensor: Size, visit: fn(Block, Columns) fails E) fails E {
-  var offset: Size = 0, codes = [u32(0); max_codes], columns = Columns {}
+  var offset: Size = 0, finder = @detail.finder(@memory, @top(), @used)
+  var codes = [u32(0); max_codes], columns = Columns {}
   while offset < @used {
     decreases @used - offset
 
-    block = @block_at(offset)
-    if block.sensor == sensor {
-      packing.unpack(@rows, @row_at(offset + 1), block.count, block.width(), edit codes)
+    at = @address(offset)
+    base = Block.load_header(@memory, at)
+    if base.sensor == sensor {
+      place = @detail.find(@memory, edit finder, offset)
+      block = Block { ..base, dropped: base.dropped - place.width }
+      codes.fill(0)
+      planes.unpack(@memory, place.at, block.groups(), 0, place.width, edit codes)
+      planes.unpack(
+        @memory,
+        at + header_bytes,
+        block.groups(),
+        place.width,
+        base.width(),
+        edit codes,
+      )
       columns.fill(block, codes)
       visit(block, columns)
     }
 
-    offset += block.size()
+    offset += base.stored_bytes()
   }
 }
 
-fn Ring.has_room(self, block: Block) -> Bool { block.size() <= @free_rows() }
-
-// Narrows blocks of one kind until `incoming` fits, or until none is left that can be narrowed.
-// Returns where the sweep stands.
-fn Ring.narrow_until_room(edit self, take sweep: Sweep, edit incoming: Block) -> Sweep {
-  claim @has_room(incoming) or (result.first >= @used and not result.narrows(incoming))
-
-  while not @has_room(incoming) and (sweep.first < @used or sweep.narrows(incoming)) {
-    @resume(edit sweep, incoming.size() - @free_rows())
+// Narrows blocks until `incoming` fits, which it has to once none has any detail. It may drop up to
+// `droppable` of its own bits.
+fn Ring.narrow_until_room(edit self, edit incoming: Block, droppable: Bits) {
+  while incoming.rows() > @free_rows {
+    has_detail = incoming.dropped < droppable
+    is_sharp = not (@detail.may_have_calm() or (has_detail and not incoming.is_sharp))
+    needed = incoming.rows() - @free_rows
+    freed = @detail.sweep(edit @memory, @top(), is_sharp, needed, @newest_rows)
+    @free_rows += freed
 
     // If there's still no room, the sweep went past every stored block.
-    if not @has_room(incoming) and sweep.narrows(incoming) { incoming.narrow() }
-  }
-
-  sweep
-}
-
-// Runs a sweep until it has freed `needed` rows or reached the end.
-fn Ring.resume(edit self, edit sweep: Sweep, needed: Size) {
-  // The rows from `to` up to `from` are the ones that have been freed.
-  var from = sweep.next, to = sweep.next
-  while from < @used and (from - to < needed or (from - to) * slide_ratio < @used - from) {
-    var block = @block_at(from)
-    old_size = block.size()
-    if sweep.narrows(block) {
-      @narrow_block(edit block, from, to)
-    } else {
-      @slide(from, to, old_size)
-    }
-
-    if sweep.first == to and not sweep.narrows(block) { sweep.first += block.size() }
-    from += old_size
-    to += block.size()
-  }
-
-  @slide(from, to, @used - from)
-  @used -= from - to
-  sweep.next = if to < @used { to } else { sweep.first }
-}
-
-// Repacks the block that's at offset `from` with one bit less, at offset `to`.
-fn Ring.narrow_block(edit self, edit block: Block, from: Size, to: Size) {
-  require to <= from
-
-  packing.repack(edit @rows, @row_at(from + 1), @row_at(to + 1), block.count, block.width())
-  block.narrow()
-  @rows[@row_at(to)] = block.header()
-}
-
-// Moves `count` rows to an earlier offset, in pieces that don't cross the end of the ring.
-fn Ring.slide(edit self, from: Size, to: Size, count: Size) {
-  require to <= from
-
-  if to == from { return }
-  var moved: Size = 0
-  while moved < count {
-    source = @row_at(from + moved)
-    target = @row_at(to + moved)
-    piece = min(count - moved, @rows.size - max(source, target))
-    @rows.copy_items(source, target, piece)
-    moved += piece
+    if freed < needed and has_detail and incoming.is_sharp == is_sharp { incoming.dropped += 1 }
   }
 }
 
-fn Ring.discard_oldest(edit self) -> Block {
-  require @calm.first >= @used, @sharp.first >= @used
-
-  oldest = @block_at(0)
-  @head = @row_at(oldest.size())
-  @used -= oldest.size()
-  @calm.skip_to(@used)
-  @sharp.skip_to(@used)
+inline fn Ring.discard_oldest(edit self) -> Block {
+  oldest = Block.load_header(@memory, @head)
+  @head = @address(oldest.stored_bytes())
+  if @head == 0 { @skipped = 0 }
+  @used -= oldest.stored_bytes()
+  @free_rows += oldest.rows()
   oldest
 }
 
-fn Ring.row_at(self, offset: Size) -> Size {
-  require offset <= @rows.size
-  claim result < @rows.size
+// Makes the gap as large as the free rows, so that it lasts until the next discard.
+inline fn Ring.join_free_bytes(edit self) {
+  needed = @free_rows * row_bytes
+  if @top() - @address(@used) >= needed { return }
+  if @used == 0 {
+    @head = 0
+    return
+  }
 
-  if @head + offset < @rows.size { @head + offset } else { @head + offset - @rows.size }
+  if not @has_turned() { @skipped = u16(@memory.size - @head - @used) }
+
+  // Each base takes eight bytes less than its rows. That makes up for the skipped bytes unless the
+  // blocks are few, so only a small ring is ever moved.
+  if @top() - @address(@used) < needed {
+    @memory.copy_items(@head, @head + @skipped, @end() - @head)
+    @head += @skipped
+    @skipped = 0
+  }
 }
 
-inline fn Ring.block_at(self, offset: Size) -> Block { Block.from_header(@rows[@row_at(offset)]) }
+// The address where the ring turns.
+inline fn Ring.end(self) -> Size { @memory.size - @skipped }
+
+inline fn Ring.has_turned(self) -> Bool { @head + @used >= @end() }
+
+// The address where the gap ends.
+inline fn Ring.top(self) -> Size {
+  if @has_turned() { @head } else { @memory.size }
+}
+
+inline fn Ring.address(self, offset: Size) -> Size {
+  if @head + offset < @end() { @head + offset } else { @head + offset - @end() }
+}

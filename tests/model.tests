@@ -118,3 +118,26 @@ test "the log keeps exactly what the plain version does" (seed: u64) { compare(v
 test "and does so on longer voyages, where sweeps pause many times" (seed: u64) {
   compare(voyage(seed, 10), 50)
 }
+
+// A voyage of full blocks. Each is given as its sensor and its width. Sensor 0 stays exact, and
+// sensor 1 may lose three bits.
+fn planned_voyage(rows: Size, blocks: [(Int, Int)]) -> Voyage {
+  exact = Sensor { interval: 1, max_error: 0, max_calm_change: u32.max_value() }
+  batches = List.filled_by(blocks.size, position => {
+    (sensor, width) = blocks[position]
+    readings = List.filled_by(256, i => i32(((1 << width) - 1) * i / 255 - (1 << 31)))
+    Batch { sensor, start: 256 * position, readings, is_sharp: false }
+  })
+
+  Voyage { rows, sensors: [exact, Sensor { ..exact, max_error: 4 }], batches }
+}
+
+test "a sweep pauses before an exact newest block, unless it's too large to slide for one row" {
+  width = each(31, 32)
+  compare(planned_voyage(22 + width, [(1, 10), (0, width), (1, 10), (0, 0)]), 1)
+}
+
+test "a run of exact blocks can be longer than one entry covers" {
+  stretch = [(1, 10)] + List.filled(70, (0, 32))
+  compare(planned_voyage(4680, stretch + stretch + List.filled(20, (1, 12)) + stretch), 6)
+}
