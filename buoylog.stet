@@ -7,7 +7,7 @@ import cpu/simd512
 import ./core/block { Block, row_bytes }
 import ./core/columns { Columns, Timetable }
 import ./core/planes { max_codes }
-import ./core/ring { Ring }
+import ./core/ring { Position, Ring }
 import ./core/survey { survey }
 
 // The most readings that a block holds.
@@ -73,6 +73,7 @@ type Channel {
   has_readings: Bool = false,
   latest_value: i32 = 0,
   latest_time: Int = 0,
+  latest_block: Position = 0,
   discarded: Period = Period { first: 0, last: 0, count: 0 },
 }
 
@@ -152,14 +153,19 @@ fn BuoyLog.add_block(edit self, sensor: Size, start: Int, readings: [i32]) {
   }
 
   max_error = channel.sensor.max_error
-  @ring.add(block, max_error, readings, lost => @channels[lost.sensor].record_discard(lost))
-  @channels[sensor].record_latest(block, readings[readings.size - 1])
+  previous = if channel.has_readings { channel.latest_block } else { none }
+  position = @ring.add(block, max_error, readings, previous, lost => {
+    @channels[lost.sensor].record_discard(lost)
+  })
+
+  @channels[sensor].record_latest(block, position, readings[readings.size - 1])
 }
 
-fn Channel.record_latest(edit self, block: Block, value: i32) {
+fn Channel.record_latest(edit self, block: Block, position: Position, value: i32) {
   @has_readings = true
   @latest_value = value
   @latest_time = @last_time(block)
+  @latest_block = position
 }
 
 fn Channel.last_time(self, block: Block) -> Int {
@@ -184,8 +190,12 @@ pub fn BuoyLog.readings(self, sensor: Int) -> List<Reading> fails UnknownSensor 
 // fails.
 pub fn BuoyLog.each_reading<E>(self, sensor: Int, visit: fn(Reading) fails E)
     fails UnknownSensor | E {
-  timetable = Timetable.new(@channel(sensor).sensor.interval)
-  @ring.each_block(sensor, (block, columns) => visit_block(block, columns, timetable, visit))
+  channel = @channel(sensor)
+  if not channel.has_readings { return }
+  timetable = Timetable.new(channel.sensor.interval)
+  @ring.each_block(sensor, channel.latest_block, (block, columns) => {
+    visit_block(block, columns, timetable, visit)
+  })
 }
 
 // `visit` is compiled into this loop, so a simple one is vectorized along with it.

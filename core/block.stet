@@ -106,6 +106,16 @@ spec fn Block.plain_estimate(self, code: u32) -> Estimate {
   Estimate { value: bounds.middle(), error: bounds.error(), low: bounds.low, high: bounds.high }
 }
 
+// A header ends with a link, which is the distance to the sensor's next block. It's 0 if there's
+// none, or if it's too far away.
+const link_at = 22
+
+pub inline fn store_link(edit memory: [u8], at: Size, distance: Size) {
+  memory.store_le16(at + link_at, u16.of(distance) else 0)
+}
+
+pub inline fn load_link(memory: [u8], at: Size) -> Size { memory.load_le16(at + link_at) }
+
 pub inline fn Block.store_header(self, edit memory: [u8], at: Size) {
   require at + header_bytes <= memory.size
   tested claim Block.load_header(memory, at) == self
@@ -116,6 +126,7 @@ pub inline fn Block.store_header(self, edit memory: [u8], at: Size) {
   memory.store_le32(at + 16, @sensor)
   memory[at + 20] = u8(@count - 1)
   memory[at + 21] = u8(@dropped * 2 + Int(@is_sharp))
+  store_link(edit memory, at, 0)
 }
 
 pub inline fn Block.load_header(memory: [u8], at: Size) -> Block {

@@ -8,7 +8,7 @@
 // Room is counted in rows, as `Block.rows` says. A block's parts and its entry never take more
 // bytes than its rows have, so whatever fits by that count also fits in the gap.
 
-import ./block { Block, header_bytes, row_bytes }
+import ./block { Block, header_bytes, load_link, row_bytes, store_link }
 import ./columns { Columns }
 import ./detail { Detail }
 import ./planes { Bits, max_codes }
@@ -16,12 +16,18 @@ import ./planes { Bits, max_codes }
 // A header and 256 codes of 32 bits. A ring of this size has room for any block.
 pub const min_rows = 33
 
+// Names a block for good, by the bytes of all the bases that were ever stored before it.
+pub type Position = Int where it >= 0
+
+const cache_line = 64
+
 pub type Ring {
   memory: List<u8>,
   size: Size,  // In rows.
   free_rows: Size,
-  head: Size = 0,  // The address of the oldest base.
-  used: Size = 0,  // The bytes of all the bases.
+  head: Size = 0,        // The address of the oldest base.
+  used: Size = 0,        // The bytes of all the bases.
+  origin: Position = 0,  // The position of the oldest base.
 
   // A base is never split, so the ring may turn this many bytes before the memory's end.
   skipped: u16 = 0,
@@ -47,8 +53,16 @@ pub fn Ring.size(self) -> Size { @size }
 pub fn Ring.free_rows(self) -> Size { @free_rows }
 
 // Stores the readings that `exact` describes, and tells `on_discard` of each block that had to go.
-// The new block is the last in its sweep, so it may be narrowed before it's stored.
-pub fn Ring.add(edit self, exact: Block, max_error: u32, readings: [i32], on_discard: fn(Block)) {
+// The new block is the last in its sweep, so it may be narrowed before it's stored. `previous` is
+// the position of the sensor's latest block, and the new one's is returned.
+pub fn Ring.add(
+  edit self,
+  exact: Block,
+  max_error: u32,
+  readings: [i32],
+  previous: Position?,
+  on_discard: fn(Block),
+) -> Position {
   require readings.size == exact.count
   claim @size() == (old self).size()
 
@@ -74,39 +88,61 @@ pub fn Ring.add(edit self, exact: Block, max_error: u32, readings: [i32], on_dis
   @detail.add(edit @memory, at + base.stored_bytes(), @top(), block, base, readings)
   base.store_header(edit @memory, at)
   planes.pack(readings, base.lowest, base.dropped, base.width(), edit @memory, at + header_bytes)
+  position = @origin + @used
+  if previous is some(earlier) and earlier >= @origin {
+    store_link(edit @memory, @address(earlier - @origin), position - earlier)
+  }
+
   @used += base.stored_bytes()
   @free_rows -= block.rows()
   @newest_rows = u8(base.rows())
+  position
 }
 
-// Visits a sensor's blocks, oldest first, each with its readings.
-pub fn Ring.each_block<E>(self, sensor: Size, visit: fn(Block, Columns) fails E) fails E {
-  var offset: Size = 0, finder = @detail.finder(@memory, @top(), @used)
+// Visits a sensor's blocks, oldest first, each with its readings. `latest` is the position of its
+// latest block.
+pub fn Ring.each_block<E>(self, sensor: Size, latest: Position, visit: fn(Block, Columns) fails E)
+    fails E {
+  var finder = @detail.finder(@memory, @top(), @used)
   var codes = [u32(0); max_codes], columns = Columns {}
-  while offset < @used {
-    decreases @used - offset
+  @each_base(sensor, latest, (offset, base) => {
+    @prefetch(@follow(@follow(offset)), base.stored_bytes())
+    place = @detail.find(@memory, edit finder, offset)
+    block = Block { ..base, dropped: base.dropped - place.width }
+    codes.fill(0)
+    planes.unpack(@memory, place.at, block.groups(), 0, place.width, edit codes)
+    at = @address(offset) + header_bytes
+    planes.unpack(@memory, at, block.groups(), place.width, base.width(), edit codes)
+    columns.fill(block, codes)
+    visit(block, columns)
+  })
+}
 
-    at = @address(offset)
-    base = Block.load_header(@memory, at)
+// Visits the offset and the header of each of a sensor's blocks. It follows their links, and goes a
+// block at a time where there's none.
+inline fn Ring.each_base<E>(self, sensor: Size, latest: Position, visit: fn(Size, Block) fails E)
+    fails E {
+  var offset: Size = 0
+  while offset <= latest - @origin {
+    decreases latest - @origin - offset
+
+    base = Block.load_header(@memory, @address(offset))
+    var next = offset + base.stored_bytes()
     if base.sensor == sensor {
-      place = @detail.find(@memory, edit finder, offset)
-      block = Block { ..base, dropped: base.dropped - place.width }
-      codes.fill(0)
-      planes.unpack(@memory, place.at, block.groups(), 0, place.width, edit codes)
-      planes.unpack(
-        @memory,
-        at + header_bytes,
-        block.groups(),
-        place.width,
-        base.width(),
-        edit codes,
-      )
-      columns.fill(block, codes)
-      visit(block, columns)
+      visit(offset, base)
+      next = max(next, @follow(offset))
     }
 
-    offset += base.stored_bytes()
+    offset = next
   }
+}
+
+// The offset that a block links to, or its own if it has no link.
+inline fn Ring.follow(self, offset: Size) -> Size { offset + load_link(@memory, @address(offset)) }
+
+inline fn Ring.prefetch(self, offset: Size, size: Size) {
+  at = @address(offset)
+  for ahead in 0..size + cache_line by cache_line { @memory.prefetch(at + ahead) }
 }
 
 // Narrows blocks until `incoming` fits, which it has to once none has any detail. It may drop up to
@@ -129,6 +165,7 @@ inline fn Ring.discard_oldest(edit self) -> Block {
   @head = @address(oldest.stored_bytes())
   if @head == 0 { @skipped = 0 }
   @used -= oldest.stored_bytes()
+  @origin += oldest.stored_bytes()
   @free_rows += oldest.rows()
   oldest
 }
