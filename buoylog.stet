@@ -3,7 +3,6 @@
 
 pub module
 
-import cpu/simd512
 import ./core/block { Block, row_bytes }
 import ./core/columns { Columns, Timetable }
 import ./core/planes { max_codes }
@@ -199,7 +198,7 @@ pub fn BuoyLog.each_reading<E>(self, sensor: Int, visit: fn(Reading) fails E)
 }
 
 // `visit` is compiled into this loop, so a simple one is vectorized along with it.
-simd fn visit_block<E>(
+inline fn visit_block<E>(
   block: Block,
   columns: Columns,
   timetable: Timetable,
@@ -208,7 +207,6 @@ simd fn visit_block<E>(
   // `append` has checked this. Testing it once here saves a test for each reading.
   require timetable.fits(block)
 
-  simd512.enable()
   for i in 0..block.count {
     visit(Reading {
       time: timetable.time(block, i),

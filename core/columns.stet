@@ -3,31 +3,38 @@
 
 import cpu/simd512
 import ./block { Block }
-import ./planes { max_codes }
+import ./detail { Place }
+import ./planes { Unpacker, max_codes }
 
-pub data Columns {
-  values: [i32; max_codes] = [0; max_codes],
-  errors: [u32; max_codes] = [0; max_codes],
-  lows: [i32; max_codes] = [0; max_codes],
-  highs: [i32; max_codes] = [0; max_codes],
+pub type Columns {
+  pub readonly values: [i32; max_codes] = [0; max_codes],
+  pub readonly errors: [u32; max_codes] = [0; max_codes],
+  pub readonly lows: [i32; max_codes] = [0; max_codes],
+  pub readonly highs: [i32; max_codes] = [0; max_codes],
+  unpacker: Unpacker = Unpacker.new(),
 }
 
-pub simd fn Columns.fill(edit self, block: Block, codes: [u32; max_codes]) {
+pub fn Columns.new() -> Columns { Columns {} }
+
+// Unpacks a block whose base has its codes at `base_at`.
+pub simd fn Columns.fill(edit self, block: Block, memory: [u8], base_at: Size, detail: Place) {
   simd512.enable()
-  for i in 0..block.count.round_up(16) {
-    estimate = block.estimate(codes[i])
+  @unpacker.clear()
+  @unpacker.add(memory, detail.at, block.groups(), detail.width)
+  @unpacker.add(memory, base_at, block.groups(), block.width() - detail.width)
+  @unpacker.each_code(block.count, (i, code) => {
+    estimate = block.estimate(code)
     @values[i] = estimate.value
     @errors[i] = estimate.error
     @lows[i] = estimate.low
     @highs[i] = estimate.high
-  }
+  })
 }
 
 // How long after a block's start each of its readings was taken. Only the first `count` delays fit
-// in an Int.
+// in an Int. The condition is what lets a reader's loop do without a test for overflow.
 pub type Timetable { interval: Int, count: Size, delays: [Int; max_codes] }
-  claim @interval >= 1 and @count <= max_codes
-  claim every i in 0..@count { @delays[i] == i * @interval }
+  where interval >= 1 and count <= max_codes and every i in 0..count { delays[i] == i * interval }
 
 pub fn Timetable.new(interval: Int) -> Timetable {
   require interval >= 1
@@ -43,7 +50,7 @@ pub inline fn Timetable.fits(self, block: Block) -> Bool {
 }
 
 pub inline fn Timetable.time(self, block: Block, i: Size) -> Int {
-  proved require @fits(block) and i < block.count
+  require @fits(block) and i < block.count
   claim result == block.start + i * @interval
 
   block.start + @delays[i]

@@ -9,9 +9,12 @@ test "the columns have each code's bounds" {
     dropped: 3,
   }
 
-  var codes = [u32(0); max_codes], columns = Columns {}
-  for i in 0..block.count { codes[i] = u32(i) }
-  columns.fill(block, codes)
+  // Its seven bits are two of detail and five of base.
+  readings = List.filled_by(block.count, i => i32(-100 + 8 * i))
+  var memory = List.filled(200, u8(0)), columns = Columns.new()
+  planes.pack(readings, -100, 3, 2, edit memory, 100)
+  planes.pack(readings, -100, 5, 5, edit memory, 0)
+  columns.fill(block, memory, 0, Place { at: 100, width: 2 })
   expect columns.lows[1] == -92 and columns.highs[1] == -85
   expect columns.values[1] == -89 and columns.errors[1] == 4
   expect columns.lows[125] == 900 and columns.highs[125] == 900 and columns.errors[125] == 0

@@ -19,6 +19,7 @@ pub type Groups = Int where 1 <= it <= lanes
 pub type Bits = Int where 0 <= it <= 32
 
 type PlaneWidth = Int where 1 <= it <= 8
+type Shift = Int where 0 <= it < 32
 type Vector = [u8; lanes]
 
 // A byte for each code, in order.
@@ -77,32 +78,71 @@ pub simd fn pack(
   }
 }
 
-// Reads the codes at `at` into the bits of `codes` from `shift` up, which have to be clear. What it
-// leaves after the last code means nothing.
-pub simd fn unpack(
-  bytes: [u8],
-  at: Size,
-  groups: Groups,
-  shift: Bits,
-  width: Bits,
-  edit codes: [u32; max_codes],
-) {
-  require shift + width <= 32
+// Codes of up to 32 bits have this many planes at most, if they're stored in two parts.
+const max_planes = 5
 
-  simd512.enable()
-  var plane = [u8(0); max_codes], done: Bits = 0
+// Puts codes back together from their parts. It holds `count` planes, with `width` bits in all, and
+// each goes at its own shift.
+pub type Unpacker {
+  planes: [Plane; max_planes] = [[0; max_codes]; max_planes],
+  shifts: [Shift; max_planes] = [0; max_planes],
+  count: Int where 0 <= it <= max_planes = 0,
+  width: Bits = 0,
+}
+
+pub fn Unpacker.new() -> Unpacker { Unpacker {} }
+
+pub inline fn Unpacker.clear(edit self) {
+  @count = 0
+  @width = 0
+}
+
+// Reads the codes at `at`, as the bits above those that it has.
+pub inline fn Unpacker.add(edit self, bytes: [u8], at: Size, groups: Groups, width: Bits) {
+  var done: Bits = 0
   while done < width {
     plane_width = lowest_plane(width - done)
     start = at + done * groups
     if start <= bytes.size - reach {
-      unpack_plane(bytes[start..start + reach], groups, plane_width, edit plane)
+      unpack_plane(bytes[start..start + reach], groups, plane_width, edit @planes[@count])
     } else {
-      unpack_last_plane(bytes[start..], groups, plane_width, edit plane)
+      unpack_last_plane(bytes[start..], groups, plane_width, edit @planes[@count])
     }
 
-    low_bit = shift + done
-    for i in 0..max_codes { codes[i] |= u32(plane[i]) <<% low_bit }
+    @shifts[@count] = @width + done
+    @count += 1
     done += plane_width
+  }
+
+  @width += width
+}
+
+// Visits the first `count` codes, and maybe a few after them that mean nothing.
+pub inline fn Unpacker.each_code(self, count: Count, visit: fn(Size, u32)) {
+  match @count {
+    0 => @combine(0, count, visit)
+    1 => @combine(1, count, visit)
+    2 => @combine(2, count, visit)
+    3 => @combine(3, count, visit)
+    4 => @combine(4, count, visit)
+    else => @combine(5, count, visit)
+  }
+}
+
+inline fn Unpacker.combine(self, plane_count: Size, count: Count, visit: fn(Size, u32)) {
+  require plane_count <= max_planes
+
+  shifts = @shifts
+  for chunk in 0..(count + 15) / 16 {
+    var codes = [u32(0); 16]
+    for p in 0..max_planes {
+      if p < plane_count {
+        shift = if p == 0 { 0 } else { shifts[p] }
+        for k in 0..16 { codes[k] |= u32(@planes[p][16 * chunk + k]) <<% shift }
+      }
+    }
+
+    for k in 0..16 { visit(16 * chunk + k, codes[k]) }
   }
 }
 

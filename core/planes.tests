@@ -36,6 +36,12 @@ fn random_codes(count: Size, width: Bits) -> List<u32> {
   List.filled_by(count, _ => u32(rng.below(1 << width)))
 }
 
+fn Unpacker.codes(self, count: Count) -> List<u32> {
+  var codes = [u32(0); max_codes]
+  @each_code(count, (i, code) => { codes[i] = code })
+  copy codes[..count]
+}
+
 test "the layout, worked by hand" {
   // Two groups make two lanes. The first has the codes 0, 1, 2, 3 and 3, and the second 0, 1, 2, 3.
   var bytes = List.filled(5, untouched)
@@ -58,10 +64,24 @@ test "pack and unpack follow the layout at every width, and at the memory's end"
       pack(readings, i32.min_value(), shift, width, edit bytes, at)
       expect bytes == expected
 
-      var unpacked = [u32((1 << shift) - 1); max_codes]
-      unpack(expected, at, groups_for(count), shift, width, edit unpacked)
-      expect unpacked[..count] == readings.map(reading => u32(Int(reading) + (1 << 31)))
+      var unpacker = Unpacker.new()
+      unpacker.add(expected, at, groups_for(count), width)
+      expect unpacker.codes(count) == codes
     }
+  }
+}
+
+test "codes can be stored in two parts, split at any bit" {
+  codes = random_codes(100, 32)
+  readings = codes.map(code => i32.wrap(code))
+  var bytes = List.filled(2 * at, untouched), unpacker = Unpacker.new()
+  for split in 0..=32 {
+    pack(readings, 0, 0, split, edit bytes, 0)
+    pack(readings, 0, split, 32 - split, edit bytes, at)
+    unpacker.clear()
+    unpacker.add(bytes, 0, groups_for(100), split)
+    unpacker.add(bytes, at, groups_for(100), 32 - split)
+    expect unpacker.codes(100) == codes
   }
 }
 

@@ -8,10 +8,11 @@
 // Room is counted in rows, as `Block.rows` says. A block's parts and its entry never take more
 // bytes than its rows have, so whatever fits by that count also fits in the gap.
 
+import cpu/simd512
 import ./block { Block, header_bytes, load_link, row_bytes, store_link }
 import ./columns { Columns }
-import ./detail { Detail }
-import ./planes { Bits, max_codes }
+import ./detail { Detail, Place }
+import ./planes { Bits }
 
 // A header and 256 codes of 32 bits. A ring of this size has room for any block.
 pub const min_rows = 33
@@ -101,48 +102,78 @@ pub fn Ring.add(
 
 // Visits a sensor's blocks, oldest first, each with its readings. `latest` is the position of its
 // latest block.
-pub fn Ring.each_block<E>(self, sensor: Size, latest: Position, visit: fn(Block, Columns) fails E)
-    fails E {
-  var finder = @detail.finder(@memory, @top(), @used)
-  var codes = [u32(0); max_codes], columns = Columns {}
-  @each_base(sensor, latest, (offset, base) => {
-    @prefetch(@follow(@follow(offset)), base.stored_bytes())
-    place = @detail.find(@memory, edit finder, offset)
-    block = Block { ..base, dropped: base.dropped - place.width }
-    codes.fill(0)
-    planes.unpack(@memory, place.at, block.groups(), 0, place.width, edit codes)
-    at = @address(offset) + header_bytes
-    planes.unpack(@memory, at, block.groups(), place.width, base.width(), edit codes)
-    columns.fill(block, codes)
-    visit(block, columns)
-  })
-}
-
-// Visits the offset and the header of each of a sensor's blocks. It follows their links, and goes a
-// block at a time where there's none.
-inline fn Ring.each_base<E>(self, sensor: Size, latest: Position, visit: fn(Size, Block) fails E)
-    fails E {
-  var offset: Size = 0
-  while offset <= latest - @origin {
-    decreases latest - @origin - offset
-
-    base = Block.load_header(@memory, @address(offset))
-    var next = offset + base.stored_bytes()
-    if base.sensor == sensor {
-      visit(offset, base)
-      next = max(next, @follow(offset))
+//
+// The blocks are scattered, and waiting for one takes longer than unpacking it. So each is found
+// and prefetched, and then waits in a short queue for its turn.
+pub simd fn Ring.each_block<E>(
+  self,
+  sensor: Size,
+  latest: Position,
+  visit: fn(Block, Columns) fails E,
+) fails E {
+  simd512.enable()
+  var trail = Trail { sensor, last: latest - @origin }
+  var finder = @detail.finder(@memory, @top(), @used), columns = Columns.new()
+  var queue = [Stored { at: 0, detail: Place { at: 0, width: 0 } }; queue_size]
+  var found: Size = 0, visited: Size = 0
+  loop {
+    if @next_on(edit trail) is some(offset) {
+      stored = Stored { at: @address(offset), detail: @detail.find(@memory, edit finder, offset) }
+      prefetch(@memory, stored.at, 9)
+      if stored.detail.width > 0 { prefetch(@memory, stored.detail.at, 5) }
+      queue[found % queue_size] = stored
+      found += 1
+      if found - visited < queue_size { continue }
     }
 
-    offset = next
+    if visited == found { return }
+    stored = queue[visited % queue_size]
+    visited += 1
+    base = Block.load_header(@memory, stored.at)
+    block = Block { ..base, dropped: base.dropped - stored.detail.width }
+    columns.fill(block, @memory, stored.at + header_bytes, stored.detail)
+    visit(block, columns)
   }
 }
 
-// The offset that a block links to, or its own if it has no link.
-inline fn Ring.follow(self, offset: Size) -> Size { offset + load_link(@memory, @address(offset)) }
+const queue_size = 4
 
-inline fn Ring.prefetch(self, offset: Size, size: Size) {
-  at = @address(offset)
-  for ahead in 0..size + cache_line by cache_line { @memory.prefetch(at + ahead) }
+// The addresses of a block's two parts.
+type Stored { at: Size, detail: Place }
+
+// A search for a sensor's blocks, from offset `next` to offset `last`. `stride` is a running
+// average of their links.
+type Trail { sensor: Size, last: Int, next: Size = 0, stride: Int = 0 }
+
+// Returns the offset of the sensor's next block. It follows links, and goes a block at a time where
+// there's none.
+inline fn Ring.next_on(self, edit trail: Trail) -> Size? {
+  while trail.next <= trail.last {
+    decreases trail.last - trail.next
+
+    offset = trail.next
+    at = @address(offset)
+    base = Block.load_header(@memory, at)
+    trail.next += base.stored_bytes()
+    if base.sensor == trail.sensor {
+      link = load_link(@memory, at)
+      trail.next = max(trail.next, offset + link)
+
+      // A link only leads one block on, which is too late to hide the wait for memory. But sensors
+      // tend to keep their pace, so the block after that is likely to be near the next stride.
+      trail.stride += (link - trail.stride) >> 3
+      prefetch(@memory, at + link, 1)
+      prefetch(@memory, at + link + trail.stride - 4 * cache_line, 12)
+      return offset
+    }
+  }
+
+  none
+}
+
+// The count is fixed at each call, since a loop that ends unpredictably costs more than it saves.
+inline fn prefetch(memory: [u8], at: Int, lines: Size) {
+  for line in 0..lines { memory.prefetch(at + line * cache_line) }
 }
 
 // Narrows blocks until `incoming` fits, which it has to once none has any detail. It may drop up to
@@ -162,6 +193,7 @@ fn Ring.narrow_until_room(edit self, edit incoming: Block, droppable: Bits) {
 
 inline fn Ring.discard_oldest(edit self) -> Block {
   oldest = Block.load_header(@memory, @head)
+  prefetch(@memory, @head + 32 * cache_line, 8)
   @head = @address(oldest.stored_bytes())
   if @head == 0 { @skipped = 0 }
   @used -= oldest.stored_bytes()
