@@ -3,6 +3,7 @@
 
 pub module
 
+import cpu/simd512
 import ./core/block { Block, row_bytes }
 import ./core/columns { Columns, Timetable }
 import ./core/planes { max_codes }
@@ -137,9 +138,10 @@ spec fn BuoyLog.accepts(self, sensor: Int, start: Int, count: Int) -> Bool {
   duration <= Int.max_value() and start + duration <= Int.max_value()
 }
 
-fn BuoyLog.add_block(edit self, sensor: Size, start: Int, readings: [i32]) {
+simd fn BuoyLog.add_block(edit self, sensor: Size, start: Int, readings: [i32]) {
   require 1 <= readings.size <= block_size
 
+  simd512.enable()
   channel = @channels[sensor]
   summary = survey(readings, if channel.has_readings { channel.latest_value } else { readings[0] })
   block = Block {

@@ -56,7 +56,7 @@ pub fn Ring.free_rows(self) -> Size { @free_rows }
 // Stores the readings that `exact` describes, and tells `on_discard` of each block that had to go.
 // The new block is the last in its sweep, so it may be narrowed before it's stored. `previous` is
 // the position of the sensor's latest block, and the new one's is returned.
-pub fn Ring.add(
+pub inline fn Ring.add(
   edit self,
   exact: Block,
   max_error: u32,
