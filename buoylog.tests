@@ -25,6 +25,17 @@ test "readings come back exact while there's room" {
   expect log.free_space() == 35 * 32
 }
 
+test "a sensor can be read across a stretch of other blocks that's too long for a link" {
+  var log = log_of(4000, [exact, exact])
+  widest = List.filled_by(256, i => if i % 2 == 0 { i32.min_value() } else { i32.max_value() })
+  for i in 0..3 {
+    log.append(0, 10 * i, [i32(i)])
+    log.append(1, 1_000_000 * i, widest.repeat(if i == 0 { 70 } else { 1 }))
+  }
+
+  expect log.readings(0).map(reading => reading.value) == [0, 1, 2]
+}
+
 test "a long batch is split into blocks" {
   var log = log_of(40, [exact])
   batch = List.filled_by(600, i => i32(i))
