@@ -182,7 +182,12 @@ fn Channel.record_discard(edit self, block: Block) {
 // Returns the sensor's surviving readings, oldest first. The list is outside the log's space, and
 // can be many times its size.
 pub fn BuoyLog.readings(self, sensor: Int) -> List<Reading> fails UnknownSensor {
+  channel = @channel(sensor)
   var readings = List<Reading>()
+  if channel.has_readings {
+    readings.reserve_exact(@ring.count_readings(sensor, channel.latest_block))
+  }
+
   @each_reading(sensor, reading => readings.push(reading))
   readings
 }

@@ -136,6 +136,16 @@ pub simd fn Ring.each_block<E>(
   }
 }
 
+// How many of a sensor's readings survive. `latest` is the position of its latest block.
+pub fn Ring.count_readings(self, sensor: Size, latest: Position) -> Size {
+  var trail = Trail { sensor, last: latest - @origin }, count: Size = 0
+  while @next_on(edit trail) is some(offset) {
+    count += Block.load_header(@memory, @address(offset)).count
+  }
+
+  count
+}
+
 const queue_size = 4
 
 // The addresses of a block's two parts.
