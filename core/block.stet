@@ -66,8 +66,8 @@ spec fn Block.can_narrow(self, max_error: u32) -> Bool {
 
 // How many bits the block has dropped once it's at its minimum precision.
 pub fn Block.droppable_bits(self, max_error: u32) -> Bits {
-  tested claim result <= @span().bit_width()
-  tested claim @can_narrow(max_error) == (@dropped < result)
+  claim result <= @span().bit_width()
+  claim @can_narrow(max_error) == (@dropped < result)
 
   if (Int(@span()) + 1) / 2 <= max_error { @span().bit_width() } else { max_error.bit_width() }
 }
@@ -89,7 +89,7 @@ pub data Estimate { value: i32, error: u32, low: i32, high: i32 }
 // Works out a code's bounds, and their middle and error, without leaving 32-bit lanes. The sums
 // wrap because two i32s can differ by as much as a u32 holds.
 pub inline fn Block.estimate(self, code: u32) -> Estimate {
-  tested claim if code <= Int(@span()) >> @dropped { result == @plain_estimate(code) }
+  claim if code <= Int(@span()) >> @dropped { result == @plain_estimate(code) }
 
   // With all 32 bits dropped, the only code is 0.
   above_lowest = code <<% min(@dropped, 31)
@@ -118,7 +118,7 @@ pub inline fn load_link(memory: [u8], at: Size) -> Size { memory.load_le16(at + 
 
 pub inline fn Block.store_header(self, edit memory: [u8], at: Size) {
   require at + header_bytes <= memory.size
-  tested claim Block.load_header(memory, at) == self
+  claim Block.load_header(memory, at) == self
 
   memory.store_le64(at, u64.wrap(@start))
   memory.store_le32(at + 8, u32.wrap(@lowest))

@@ -36,6 +36,7 @@ pub type Ring {
   newest_rows: u8 = 0,  // What the newest block takes with no detail.
   detail: Detail = Detail.new(),
 } where min_rows <= size and free_rows <= size
+  claim @memory.size <= @size * row_bytes
 
 // A ring that no block will be added to needs no memory.
 pub fn Ring.new(size: Size, will_be_used: Bool) -> Ring {

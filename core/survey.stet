@@ -7,8 +7,8 @@ pub data Summary { lowest: i32, highest: i32, largest_change: u32 }
 // `previous` is the reading before the first, so that a jump between two blocks isn't missed.
 pub inline fn survey(readings: [i32], previous: i32) -> Summary {
   require readings.size >= 1
-  tested claim every reading in readings { result.lowest <= reading <= result.highest }
-  tested claim readings.has(result.lowest) and readings.has(result.highest)
+  claim every reading in readings { result.lowest <= reading <= result.highest }
+  claim readings.has(result.lowest) and readings.has(result.highest)
 
   var lowest = readings[0], highest = readings[0], largest_change = distance(previous, readings[0])
   if readings.size <= lanes {
