@@ -118,6 +118,8 @@ pub simd fn Ring.each_block<E>(
   var queue = [Stored { at: 0, detail: Place { at: 0, width: 0 } }; queue_size]
   var found: Size = 0, visited: Size = 0
   loop {
+    decreases 2 * max(trail.last + 1 - trail.next, 0) + found - visited
+
     if @next_on(edit trail) is some(offset) {
       stored = Stored { at: @address(offset), detail: @detail.find(@memory, edit finder, offset) }
       prefetch(@memory, stored.at, 9)
@@ -127,7 +129,7 @@ pub simd fn Ring.each_block<E>(
       if found - visited < queue_size { continue }
     }
 
-    if visited == found { return }
+    if visited >= found { return }
     stored = queue[visited % queue_size]
     visited += 1
     base = Block.load_header(@memory, stored.at)
