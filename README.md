@@ -57,27 +57,39 @@ day 176  6666666!66666666666666666666!6666666666666666666666666666666665532
 day 192  ____66666666666666666666666666666666666666666666666666666666666666666666
 ```
 
+Each block is stored in two parts: the bits that it keeps even at its minimum precision, and the bits that it may lose. A sweep repacks only the second part. core/ring.stet and core/detail.stet describe the layout.
+
 ## Speed
-bench/main.stet appends 12-bit readings from eight sensors, and lets them fade to 5 bits. These are its times for each reading, on one core of an AMD EPYC with AVX2:
+These times are from one core of a shared AMD EPYC, and vary by about a fifth from run to run. The package uses AVX-512 where there is any, and is nearly as fast with AVX2.
+
+bench/voyage.stet has 16 tide sensors fill a log, fade it and discard its own size again, and reads everything back after each stage (`stet build bench/voyage.stet -o tmp/voyage && tmp/voyage 65536 20 visit`). With 64 MiB, a voyage takes about 155 ms:
+
+| Filling | Fading | Discarding | Reading back three times |
+|-|-|-|-|
+| 25 ms | 33 ms | 28 ms | 69 ms with `each_reading`, or about 500 ms with `readings` |
+
+bench/main.stet appends 12-bit readings from eight sensors, lets them fade to 5 bits, and checks each one that it reads back. These are its times for each reading:
 
 | Log | Filling | Fading | Discarding | Reading back | Longest pause |
 |-|-|-|-|-|-|
-| 1 MiB | 0.8 ns | 4.1 ns | 0.5 ns | 2.8 ns | 0.08 ms |
-| 64 MiB | 1.5 ns | 6.5 ns | 0.5 ns | 3.4 ns | 6 ms |
-| 1 GiB | 1.8 ns | 7.5 ns | 0.5 ns | 3.4 ns | 110 ms |
+| 1 MiB | 1.0 ns | 1.4 ns | 0.3 ns | 1.5 ns | 0.05 ms |
+| 64 MiB | 0.5 ns | 2.0 ns | 0.3 ns | 1.5 ns | 2 ms |
+| 1 GiB | 0.9 ns | 3.4 ns | 0.3 ns | 1.5 ns | 50 ms |
 
-While the log is fading, an occasional `append` has to move most of it, which is the pause.
+While the log is fading, an occasional `append` has to move most of the bits that can still be lost, which is the pause.
+
+A reader jumps from each of a sensor's blocks to the next if they're within 64 KiB of each other. Otherwise it has to pass every block between them, which is slower.
 
 ## What's proved
 These hold for calls that return.
 - `append` never allocates, and never changes the log's size.
 - `append` refuses exactly the readings that have an unknown sensor, start too early, or have times that overflow. A refusal changes nothing, and a full log is never a reason for one.
-- The arithmetic of narrowing: at any width, a reading's code has bounds that hold the reading, and halving a code gives the code for the next width. A block may be narrowed exactly when it has a bit left and its errors would stay within its `max_error`. `error` is the farthest that `value` is from either bound.
+- The arithmetic of narrowing: at any width, a reading's code has bounds that hold the reading, and halving a code gives the code for the next width. A block may be narrowed exactly when it has a bit left and its errors would stay within its `max_error`. `error` is the farthest that `value` is from either bound. The faster arithmetic that readers use gives the same bounds, `value` and `error`.
 - A block's header reads back as it was written, and its lowest and highest readings are found correctly.
 
 ## What's only tested
-- That the vector code stores and halves those codes, and that the ring moves them intact. The vector code is compared with a bit-by-bit version at every width.
-- That sharp blocks are recognized and narrowed last, that nothing is discarded while a block can be narrowed, and that every loss is recorded. These, and each reading's time and bounds, are checked after every append of generated voyages, which are also compared with a plain version of the log.
+- That the vector code stores and halves those codes, and that a block's two parts always fit in the ring, are moved intact and are found again. The vector code is compared with a bit-by-bit version at every width.
+- That sharp blocks are recognized and narrowed last, that nothing is discarded while a block can be narrowed, and that every loss is recorded. These, and each reading's time and bounds, are checked after every append of generated voyages, which are also compared with a plain version of the log. Voyages of up to 64 MiB are compared by checksum with the package as it was before it was tuned.
 - That the bookkeeping fits in its share of the space, and that `append` always finishes.
 
 Some indexes and sums are checked at run time, where only a bug in this package should make one panic.
