@@ -18,6 +18,9 @@ pub fn Columns.new() -> Columns { Columns {} }
 
 // Unpacks a block whose base has its codes at `base_at`.
 pub simd fn Columns.fill(edit self, block: Block, memory: [u8], base_at: Size, detail: Place) {
+  require detail.at + block.groups() * detail.width <= memory.size
+  require base_at + block.groups() * (block.width() - detail.width) <= memory.size
+
   simd512.enable()
   @unpacker.clear()
   @unpacker.add(memory, detail.at, block.groups(), detail.width)
