@@ -60,7 +60,7 @@ day 192  ____6666666666666666666666666666666666666666666666666666666666666666666
 Each block is stored in two parts: the bits that it keeps even at its minimum precision, and the bits that it may lose. A sweep repacks only the second part. core/ring.stet and core/detail.stet describe the layout.
 
 ## Speed
-These times are from one core of a shared AMD EPYC, and vary by about a fifth from run to run. The package uses AVX-512 where there is any, and is nearly as fast with AVX2.
+These times are from one core of a shared AMD EPYC, and are about a third lower when the machine is quiet. The package uses AVX-512 where there is any, and is nearly as fast with AVX2.
 
 bench/voyage.stet has 16 tide sensors fill a log, fade it and discard its own size again, and reads everything back after each stage (`stet build bench/voyage.stet -o tmp/voyage && tmp/voyage 65536 20 visit`). With 64 MiB, a voyage takes about 155 ms:
 

@@ -7,7 +7,6 @@
 // another, lowest bit first, and one that doesn't fit goes on in the same lane of the next row. All
 // the lanes thus shift by the same amounts, and a row of any block fits in one vector.
 
-import hint
 import cpu/simd512
 
 pub const max_codes = 256
@@ -216,14 +215,12 @@ inline fn repack_plane(edit bytes: [u8], from: Size, to: Size, groups: Groups, w
 }
 
 simd fn pack_last_plane(plane: Plane, groups: Groups, width: PlaneWidth, edit bytes: [u8]) {
-  hint.no_inline()
   var padded = [u8(0); reach]
   pack_plane(plane, groups, width, edit padded)
   bytes[..width * groups].copy_from(padded[..width * groups])
 }
 
 simd fn unpack_last_plane(bytes: [u8], groups: Groups, width: PlaneWidth, edit plane: Plane) {
-  hint.no_inline()
   var padded = [u8(0); reach]
   padded[..width * groups].copy_from(bytes[..width * groups])
   unpack_plane(padded, groups, width, edit plane)
@@ -236,7 +233,6 @@ simd fn repack_last_plane(
   groups: Groups,
   width: PlaneWidth,
 ) {
-  hint.no_inline()
   var padded = [u8(0); reach]
   padded[..width * groups].copy_from(bytes[from..from + width * groups])
   repack_plane(edit padded, 0, 0, groups, width)
