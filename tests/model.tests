@@ -2,7 +2,7 @@
 // the rules allow but a user wouldn't want, such as narrowing too much, or in the wrong order.
 
 import buoylog { BuoyLog, Period, Reading, Sensor }
-import ./voyages { Batch, Voyage, voyage }
+import ./voyages { Batch, Oddity, Voyage, odd_voyage, voyage }
 
 // The block's readings are known to within a multiple of `step`.
 type Entry { batch: Batch, lowest: Int, range: Int, max_error: Int, step: Int = 1, swept: Bool }
@@ -99,9 +99,13 @@ fn Model.readings(self, sensor: Size) -> List<Reading> {
 // Compares the free space and the losses after every append, and the readings after every `stride`.
 fn compare(trip: Voyage, stride: Size) {
   var log = trip.empty_log(), model = Model { sensors: trip.sensors, free_rows: trip.rows }
+  var first = 0
   for position, batch in trip.batches {
-    log.append(batch.sensor, batch.start, batch.readings)
     model.append(batch)
+    if batch.is_continued { continue }
+    joined = trip.batches[first..=position]
+    log.append(batch.sensor, joined[0].start, joined.flat_map(block => block.readings))
+    first = position + 1
     expect log.free_space() == 32 * model.free_rows
 
     for sensor in 0..trip.sensors.size {
@@ -117,6 +121,24 @@ test "the log keeps exactly what the plain version does" (seed: u64) { compare(v
 
 test "and does so on longer voyages, where sweeps pause many times" (seed: u64) {
   compare(voyage(seed, 10), 50)
+}
+
+test "and with hundreds of sensors" (seed: u64) { compare(odd_voyage(seed, :many_sensors), 100) }
+
+test "and with appends of several blocks" (seed: u64) {
+  compare(odd_voyage(seed, :long_appends), 1)
+}
+
+test "and with long runs of tiny blocks" (seed: u64) {
+  compare(odd_voyage(seed, :tiny_blocks), 100)
+}
+
+test "and at the ends of an i32 and an Int" (seed: u64) { compare(odd_voyage(seed, :extremes), 1) }
+
+// The plain version passes every block in each sweep, so a log this large gets only a few voyages.
+test "and with a sensor that's silent for thousands of blocks" {
+  set_time_limit(120s)
+  compare(odd_voyage(u64(each(0..4)), :silent_sensor), 500)
 }
 
 // A voyage of full blocks. Each is given as its sensor and its width. Sensor 0 stays exact, and

@@ -2,7 +2,7 @@
 // sweeps.
 
 import buoylog { BuoyLog, Period, Reading, Sensor }
-import ./voyages { Batch, Voyage, voyage }
+import ./voyages { Batch, Oddity, Voyage, odd_voyage, voyage }
 
 // A surviving block, and the largest error that any reading in its range could have.
 data Survivor { is_sharp: Bool, error: Int, can_narrow: Bool }
@@ -95,4 +95,26 @@ test "the voyages do reach sharp blocks and discards" {
   var tally = Tally {}
   for seed in 0..20 { check_voyage(voyage(u64(seed)), edit tally) }
   expect tally.narrowed_sharp >= 40 and tally.discarded >= 40
+}
+
+test "the rules hold at the ends of an i32 and an Int" (seed: u64) {
+  var tally = Tally {}
+  check_voyage(odd_voyage(seed, :extremes), edit tally)
+}
+
+test "each kind of odd voyage does narrow calm and sharp blocks, and discards some" {
+  oddity = each(Oddity.all)
+  var calm = 0, sharp = 0, discarded = 0
+  for seed in 0..4 {
+    trip = odd_voyage(u64(seed), oddity)
+    var log = trip.empty_log()
+    for batch in trip.batches { log.append(batch.sensor, batch.start, batch.readings) }
+
+    survivors = check_history(log, trip.sensors, trip.batches)
+    calm += survivors.count((_, block) => not block.is_sharp and block.error > 0)
+    sharp += survivors.count((_, block) => block.is_sharp and block.error > 0)
+    discarded += trip.batches.size - survivors.size
+  }
+
+  expect calm > 0 and sharp > 0 and discarded > 0
 }
