@@ -7,6 +7,8 @@
 
 import ./planes { Bits, Count, Groups }
 
+part proofs/block
+
 // The log counts its space in rows. A block's first row pays for its header, and for its entry
 // among the blocks that can still be narrowed.
 pub const row_bytes = 32
@@ -72,7 +74,7 @@ pub fn Block.droppable_bits(self, max_error: u32) -> Bits {
   if (Int(@span()) + 1) / 2 <= max_error { @span().bit_width() } else { max_error.bit_width() }
 }
 
-// What `planes.pack` stores for a reading.
+// A reading's code, which the block's two parts hold between them.
 spec fn Block.code_of(self, reading: Int) -> Int { (reading - @lowest) / (1 << @dropped) }
 
 // The bounds of the readings that have this code.
@@ -104,6 +106,18 @@ spec fn Block.plain_estimate(self, code: u32) -> Estimate {
 
   bounds = @bounds(code)
   Estimate { value: bounds.middle(), error: bounds.error(), low: bounds.low, high: bounds.high }
+}
+
+// Whether this could be the header of these readings.
+pub spec fn Block.covers(self, readings: [i32]) -> Bool {
+  readings.size == @count and every reading in readings { @lowest <= reading <= @highest }
+}
+
+// What a reader should be told of one of the block's readings.
+pub spec fn Block.estimate_of(self, reading: i32) -> Estimate {
+  opaque
+
+  @estimate(u32.wrap(@code_of(reading)))
 }
 
 // A header ends with a link, which is the distance to the sensor's next block. It's 0 if there's
@@ -168,4 +182,21 @@ pub proof fn narrowing_keeps_the_minimum(block: Block, max_error: u32, code: u32
 pub proof fn narrowing_goes_all_the_way(block: Block, max_error: u32) {
   require block.dropped >= block.droppable_bits(max_error), block.width() > 0
   claim Block { ..block, dropped: block.dropped + 1 }.bounds(0).error() > max_error
+}
+
+// Until a block is past its minimum precision, what a reader is told of a reading is true, and is
+// within the sensor's limit.
+pub proof fn estimate_is_true(block: Block, reading: i32, max_error: u32) {
+  require block.lowest <= reading <= block.highest, block.dropped <= block.droppable_bits(max_error)
+
+  spec told = block.estimate_of(reading)
+  claim told.low <= reading <= told.high
+  claim (Int(reading) - told.value).abs() <= told.error <= max_error
+
+  code = u32(block.code_of(reading))
+  bounds_hold_the_reading(block, reading, code)
+  prove told == block.plain_estimate(code)
+  if block.dropped > 0 {
+    narrowing_keeps_the_minimum(Block { ..block, dropped: block.dropped - 1 }, max_error, code)
+  }
 }

@@ -2,9 +2,9 @@
 // does with them, and leaves the reader's own loop with little but loads.
 
 import cpu/simd512
-import ./block { Block }
+import ./block { Block, Estimate, bits_make_the_code }
 import ./detail { Place }
-import ./planes { Unpacker, max_codes }
+import ./planes { Unpacker, holds, max_codes }
 
 pub type Columns {
   pub readonly values: [i32; max_codes] = [0; max_codes],
@@ -16,16 +16,68 @@ pub type Columns {
 
 pub fn Columns.new() -> Columns { Columns {} }
 
+pub spec fn Columns.estimate(self, i: Int) -> Estimate {
+  require 0 <= i < max_codes
+
+  Estimate { value: @values[i], error: @errors[i], low: @lows[i], high: @highs[i] }
+}
+
+// Whether the columns have what a reader should be told of these readings.
+pub spec fn Columns.show(self, block: Block, readings: [i32]) -> Bool {
+  readings.size <= max_codes
+    and every i in 0..readings.size { @estimate(i) == block.estimate_of(readings[i]) }
+}
+
+// Whether a block's two parts hold the codes of these readings between them.
+pub spec fn is_stored(
+  block: Block,
+  readings: [i32],
+  memory: [u8],
+  base_at: Int,
+  detail: Place,
+) -> Bool {
+  split = block.dropped + detail.width
+  block.covers(readings)
+    and holds(memory, detail.at, readings, block.lowest, block.dropped, detail.width)
+    and holds(memory, base_at, readings, block.lowest, split, block.width() - detail.width)
+}
+
 // Unpacks a block whose base has its codes at `base_at`.
 pub simd fn Columns.fill(edit self, block: Block, memory: [u8], base_at: Size, detail: Place) {
   require detail.at + block.groups() * detail.width <= memory.size
   require base_at + block.groups() * (block.width() - detail.width) <= memory.size
+  require detail.width <= block.width()
+  claim never panics
+  claim every readings: List<i32> {
+    if is_stored(block, readings, memory, base_at, detail) { @show(block, readings) }
+  }
 
   simd512.enable()
   @unpacker.clear()
   @unpacker.add(memory, detail.at, block.groups(), detail.width)
   @unpacker.add(memory, base_at, block.groups(), block.width() - detail.width)
+  prove every readings: List<i32> {
+    every i in 0..block.count {
+      if is_stored(block, readings, memory, base_at, detail) {
+        block.estimate(@unpacker.code(i)) == block.estimate_of(readings[i])
+      }
+    }
+  } by {
+    unfold holds(memory, detail.at, readings, block.lowest, block.dropped, detail.width)
+    unfold holds(
+      memory,
+      base_at,
+      readings,
+      block.lowest,
+      block.dropped + detail.width,
+      block.width() - detail.width,
+    )
+    bits_make_the_code(block, readings[i], @unpacker.code(i))
+  }
+
   @unpacker.each_code(block.count, (i, code) => {
+    invariant every done in 0..i { @estimate(done) == block.estimate(@unpacker.code(done)) }
+
     estimate = block.estimate(code)
     @values[i] = estimate.value
     @errors[i] = estimate.error

@@ -229,7 +229,7 @@ inline fn Unpacker.add_plane(edit self, bytes: [u8], at: Int, groups: Groups, wi
 }
 
 // Visits the first `count` codes, and maybe a few after them that mean nothing.
-pub inline fn Unpacker.each_code(self, count: Count, visit: fn(Size, u32)) {
+pub inline fn Unpacker.each_code(self, count: Count, visit: fn(Int, u32)) {
   match @count {
     0 => @combine(0, count, visit)
     1 => @combine(1, count, visit)
@@ -240,7 +240,7 @@ pub inline fn Unpacker.each_code(self, count: Count, visit: fn(Size, u32)) {
   }
 }
 
-inline fn Unpacker.combine(self, plane_count: Size, count: Count, visit: fn(Size, u32)) {
+inline fn Unpacker.combine(self, plane_count: Size, count: Count, visit: fn(Int, u32)) {
   require plane_count == @count
 
   for chunk in 0..(count + 15) / 16 {

@@ -4,11 +4,20 @@ const lanes = 16
 
 pub data Summary { lowest: i32, highest: i32, largest_change: u32 }
 
+// How far reading `i` is from the one before it.
+pub spec fn change_at(readings: [i32], previous: i32, i: Int) -> Int {
+  require 0 <= i < readings.size
+
+  (Int(readings[i]) - if i == 0 { previous } else { readings[i - 1] }).abs()
+}
+
 // `previous` is the reading before the first, so that a jump between two blocks isn't missed.
 pub inline fn survey(readings: [i32], previous: i32) -> Summary {
   require readings.size >= 1
   claim every reading in readings { result.lowest <= reading <= result.highest }
   claim readings.has(result.lowest) and readings.has(result.highest)
+  claim every i in 0..readings.size { change_at(readings, previous, i) <= result.largest_change }
+  claim any i in 0..readings.size { change_at(readings, previous, i) == result.largest_change }
 
   var lowest = readings[0], highest = readings[0], largest_change = distance(previous, readings[0])
   if readings.size <= lanes {

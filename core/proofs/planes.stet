@@ -2,6 +2,25 @@
 
 part of planes
 
+// Codes can be moved, and nothing outside their own bytes can change them.
+pub proof fn codes_move(
+  before: [u8],
+  from: Int,
+  after: [u8],
+  to: Int,
+  readings: [i32],
+  lowest: i32,
+  shift: Int,
+  width: Bits,
+) {
+  require holds(before, from, readings, lowest, shift, width)
+  require moved(before, from, after, to, (readings.size + 7) / 8 * width)
+  claim holds(after, to, readings, lowest, shift, width)
+
+  unfold holds(before, from, readings, lowest, shift, width)
+  low_planes_move(before, from, after, to, groups_for(readings.size), width, width)
+}
+
 // The plane that starts at bit `start` of the codes has their next bits.
 proof fn codes_have_plane(bytes: [u8], at: Int, groups: Groups, width: Bits, start: Bits) {
   require start < width, start == 0 or (width - start) % 8 == 0

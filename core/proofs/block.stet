@@ -1,0 +1,31 @@
+// Lemmas for block.stet.
+
+part of block
+
+// A number that has the bits which the block keeps of a reading is that reading's code.
+pub proof fn bits_make_the_code(block: Block, reading: i32, code: u32) {
+  require block.lowest <= reading <= block.highest
+  require every b in 0..32 {
+    has_bit32(code, b)
+      == (b < block.width() and has_bit32(u32.wrap(reading -% block.lowest), block.dropped + b))
+  }
+
+  claim block.estimate(code) == block.estimate_of(reading)
+
+  distance = u32.wrap(reading -% block.lowest)
+  prove distance == Int(reading) - block.lowest
+  expected = u32(block.code_of(reading))
+  bounds_hold_the_reading(block, reading, expected)
+  prove expected == u64(distance) >> block.dropped
+  bits_decide(code, distance, block.dropped, block.width())
+  prove code == expected
+}
+
+proof fn bits_decide(code: u32, distance: u32, dropped: Bits, width: Bits) {
+  require u64(distance) >> dropped < u64(1) << width
+  require every b in 0..32 {
+    has_bit32(code, b) == (b < width and has_bit32(distance, dropped + b))
+  }
+
+  claim code == u64(distance) >> dropped by bits
+}
