@@ -120,6 +120,15 @@ pub spec fn Block.estimate_of(self, reading: i32) -> Estimate {
   @estimate(u32.wrap(@code_of(reading)))
 }
 
+// A block as it was added, which only proofs remember. `base` is its header at its minimum
+// precision, and `position` is its place in the ring.
+pub data Original { base: Block, max_error: u32, readings: List<i32>, position: Int }
+
+// Its header while it has this many bits of detail.
+pub spec fn Original.with_detail(self, width: Int) -> Block {
+  Block { ..@base, dropped: (@base.dropped - width).clamp(0, 32) }
+}
+
 // A header ends with a link, which is the distance to the sensor's next block. It's 0 if there's
 // none, or if it's too far away.
 const link_at = 22

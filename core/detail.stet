@@ -14,8 +14,11 @@
 // The entries are small, so they're the part that moves when one free stretch runs out.
 
 import cpu/simd512
-import ./block { Block, entry_bytes, rows_for }
-import ./planes { Bits, Groups }
+import ./block { Block, Original, entry_bytes, row_bytes, rows_for }
+import ./memory { differs_only, moved }
+import ./planes { Bits, Groups, codes_move, holds }
+
+part detail_spec, proofs/detail
 
 // A sweep that pauses has to slide all the newer detail over the bytes that it freed. To keep a
 // large log from doing that for each block that's added, it only pauses once it has freed a row for
@@ -35,6 +38,10 @@ type Entry {
 }
 
 inline fn Entry.load(memory: [u8], at: Size) -> Entry {
+  claim every entry: Entry {
+    if entry.is_at(memory, at) { result == entry }
+  }
+
   word = memory.load_le64(at)
   Entry {
     rows: u16.wrap(word),
@@ -47,6 +54,9 @@ inline fn Entry.load(memory: [u8], at: Size) -> Entry {
 }
 
 inline fn Entry.store(self, edit memory: [u8], at: Size) {
+  require at + entry_bytes <= memory.size
+  claim @is_at(memory, at) and differs_only(old memory, memory, at, at + entry_bytes)
+
   run = u64(@rows) | (u64(@base_bytes) << 16)
   shape = u64(@groups) | (u64(@width) << 8) | (u64(@detail_width) << 16) | (u64(@is_sharp) << 24)
   memory.store_le64(at, run | (shape << 32))
@@ -101,7 +111,24 @@ pub inline fn Detail.add(
   block: Block,
   base: Block,
   readings: [i32],
+  edit listed: ProofOnly<List<Listed>>,
+  original: ProofOnly<Original>,
 ) {
+  proved require @is_valid(memory, top, listed) and ends_at(listed, original.position)
+  proved require original.base == base
+    and original.readings == readings
+    and readings.size == base.count
+  proved require block == Block { ..base, dropped: block.dropped } and block.dropped <= base.dropped
+  proved require block.width() == base.width() + base.dropped - block.dropped
+  proved require base_end - base.stored_bytes() + block.rows() * row_bytes + room(listed) <= top
+  claim never panics
+  claim @is_valid(memory, top, listed) and @lies_above(base_end)
+  claim ends_at(listed, original.position + base.stored_bytes())
+  claim differs_only(old memory, memory, base_end, top)
+  claim @rows == old @rows + block.rows() - base.rows()
+  claim room(listed) <= room(old listed) + block.rows() * row_bytes - base.stored_bytes()
+  claim gains(old listed, listed, original, base.dropped - block.dropped)
+
   entry = Entry {
     rows: u16(block.rows()),
     base_bytes: u16(base.stored_bytes()),
@@ -111,17 +138,33 @@ pub inline fn Detail.add(
     is_sharp: block.is_sharp,
   }
 
+  spec item = Listed { entry, block: original }
+  prove item.is_sound()
+  proof room_is_enough(listed)
   if entry.detail_width == 0 and @count == 0 { return }
   @size += entry.detail_bytes()
   @rows += block.rows() - base.rows()
   @move_entries_between(edit memory, base_end, top - @size - (@count + 1) * entry_bytes)
-  @count += Int(@put(edit memory, @count, entry))
+  proof entries_move(old memory, old @entries_at, memory, @entries_at, listed)
+  @count += Int(@put(edit memory, @count, entry, edit listed, original))
+  spec unpacked = memory
   planes.pack(readings, block.lowest, block.dropped, entry.detail_width, edit memory, top - @size)
+  proof {
+    extending_adds(old listed, item)
+    entries_move(unpacked, @entries_at, memory, @entries_at, listed)
+    detail_stays(old memory, memory, top, old listed)
+    detail_extends(memory, top, old listed, item)
+  }
 }
 
 // Sees that the entries start from `first` to `last`.
 inline fn Detail.move_entries_between(edit self, edit memory: [u8], first: Size, last: Size) {
   require first <= last
+  proved require max(@entries_at, last) + @count * entry_bytes <= memory.size
+  claim never panics
+  claim first <= @entries_at <= last and self == Detail { ..old self, entries_at: @entries_at }
+  claim moved(old memory, old @entries_at, memory, @entries_at, @count * entry_bytes)
+  claim differs_only(old memory, memory, first, last + @count * entry_bytes)
 
   if first <= @entries_at <= last { return }
   middle = first + (last - first) / 2
@@ -131,9 +174,28 @@ inline fn Detail.move_entries_between(edit self, edit memory: [u8], first: Size,
 
 // Makes `entry` the one at `index`, and returns true. But if its block has no detail, the entry
 // before it covers its blocks if it can, and if there's none before it, they need no entry.
-inline fn Detail.put(self, edit memory: [u8], index: Size, entry: Entry) -> Bool {
+inline fn Detail.put(
+  self,
+  edit memory: [u8],
+  index: Size,
+  entry: Entry,
+  edit listed: ProofOnly<List<Listed>>,
+  block: ProofOnly<Original>,
+) -> Bool {
+  proved require index == listed.size and @entries_at + (index + 1) * entry_bytes <= memory.size
+  proved require has_entries(memory, @entries_at, listed) and is_chain(listed)
+  proved require Listed { entry, block }.is_sound()
+  claim never panics
+  claim listed == extended(old listed, Listed { entry, block })
+  claim listed.size == index + Int(result) and has_entries(memory, @entries_at, listed)
+  claim differs_only(old memory, memory, @entries_at, @entries_at + listed.size * entry_bytes)
+
+  listed = proof_only(extended(listed, Listed { entry, block }))
+  proof unfold has_entries(memory, @entries_at, old listed)
   if entry.detail_width == 0 {
     if index == 0 { return false }
+    proof chain_at(old listed, index - 1)
+    prove (old listed)[index - 1].entry.is_at(memory, @address(index - 1))
     var previous = Entry.load(memory, @address(index - 1))
     if previous.can_cover(entry) {
       previous.rows += entry.rows
@@ -150,12 +212,29 @@ inline fn Detail.put(self, edit memory: [u8], index: Size, entry: Entry) -> Bool
 type Totals { rows: Int, base_bytes: Int, detail_bytes: Int }
 
 // Adds up the entries from `first` on.
-simd fn Detail.totals(self, memory: [u8], first: Size) -> Totals {
+simd fn Detail.totals(self, memory: [u8], first: Size, listed: ProofOnly<List<Listed>>) -> Totals {
+  proved require first <= @count
+    and @count == listed.size
+    and has_entries(memory, @entries_at, listed)
+  proved require @entries_at + @count * entry_bytes <= memory.size
+  claim never panics
+  claim result.base_bytes == base_size(listed[first..])
+    and result.detail_bytes == detail_size(listed[first..])
+  claim result.rows >= 0
+
   simd512.enable()
   entries = memory[@address(first)..@address(@count)]
   var rows = 0, base_bytes = 0, detail_bytes = 0
   for i in 0..entries.size / entry_bytes {
+    invariant base_bytes == base_size(listed[first..first + i])
+    invariant detail_bytes == detail_size(listed[first..first + i])
+    invariant 0 <= rows <= 65_535 * i
+      and 0 <= base_bytes <= 65_535 * i
+      and 0 <= detail_bytes <= 65_535 * i
+
+    prove listed[first + i].entry.is_at(memory, @address(first + i))
     word = entries.load_le64(i * entry_bytes)
+    prove word == memory.load_le64(@address(first + i))
     rows += Int(word & 0xffff)
     base_bytes += Int((word >> 16) & 0xffff)
     detail_bytes += Int((word >> 32) & 0xff) * Int((word >> 48) & 0xff)
@@ -173,48 +252,112 @@ pub simd fn Detail.sweep(
   is_sharp: Bool,
   needed: Size,
   newest_rows: Size,
+  edit listed: ProofOnly<List<Listed>>,
 ) -> Size {
+  proved require @is_valid(memory, top, listed) and needed >= 1
+  proved require not (is_sharp and @may_have_calm())
+  claim never panics
+  claim terminates
+  claim @is_valid(memory, top, listed) and fades(old listed, listed, is_sharp)
+  claim @rows == old @rows - result and room(listed) <= room(old listed) - result * row_bytes
+  claim every floor: Size {
+    if (old self).lies_above(floor) {
+      @lies_above(floor) and differs_only(old memory, memory, floor, top)
+    }
+  }
+
+  claim every end: Int {
+    if ends_at(old listed, end) { ends_at(listed, end) }
+  }
+
+  claim if @may_have_calm() { (old self).may_have_calm() }
+
+  // It gets somewhere, unless it has nothing to take.
+  claim @work_left(listed) <= (old self).work_left(old listed)
+  claim if (old self).may_have_calm() or (is_sharp and old @rows > 0) {
+    @work_left(listed) < (old self).work_left(old listed)
+  }
+
   simd512.enable()
   if @count == 0 { return 0 }
+  spec all = listed
+  prove all[@count - 1].entry.is_at(memory, @address(@count - 1))
   last = Entry.load(memory, @address(@count - 1))
 
   // The entries from `to` up to `from` have been freed, and so have the bytes from `source` up to
   // `target`.
   var from = if is_sharp { @sharp_next } else { @calm_next }, to = from, first = @calm_first
-  ahead = @totals(memory, from)
+  ahead = @totals(memory, from, listed)
+  proof splits(memory, @entries_at, top, all, from)
+  spec start = from
+  listed = proof_only(all[..from])
   bottom = top - @size
   var source = bottom + ahead.detail_bytes, target = source, newer_rows = ahead.rows, freed = 0
   while from < @count and not may_pause(freed, needed, newer_rows) {
+    invariant start <= to <= from <= @count and to == listed.size
+    invariant source == top - detail_size(all[..from]) and target == top - detail_size(listed)
+    invariant bottom <= source <= target <= top
+    invariant has_entries(memory, @entries_at, listed) and has_detail(memory, top, listed)
+    invariant moved(old memory, @address(from), memory, @address(from), source - @address(from))
+    invariant differs_only(old memory, memory, @entries_at, top)
+    invariant is_swept(all, start, from, listed, is_sharp, freed)
+    invariant 0 <= freed <= from and newer_rows >= -65_535 * from
+    invariant is_sharp or @calm_first <= first <= to
+    invariant no_calm_detail(listed, if is_sharp { to } else { first })
+    invariant if not is_sharp
+        and start == @calm_first
+        and bit_count(listed) == bit_count(all[..from]) {
+      first == to
+    }
+
+    decreases @count - from
+
+    spec before = memory
+    spec done = listed
+    block: ProofOnly<Original> = proof_only(all[from].block)
+    proof next_is_intact(old memory, memory, @entries_at, top, all, from)
     var entry = Entry.load(memory, @address(from))
     from += 1
     newer_rows -= entry.rows
     source -= entry.detail_bytes()
-    if entry.is_sharp == is_sharp and entry.detail_width > 0 {
-      freed += entry.narrow()
-      target -= entry.detail_bytes()
-      planes.repack(edit memory, source, target, entry.groups, entry.detail_width + 1)
-    } else {
-      target -= entry.detail_bytes()
-      if target != source { memory.copy_items(source, target, entry.detail_bytes()) }
+    spec freed_before = freed
+    freed += entry.sweep(edit memory, source, target, is_sharp, block)
+    target -= entry.detail_bytes()
+
+    spec item = Listed { entry, block }
+    proof {
+      sweep_goes_on(all, start, from - 1, done, is_sharp, freed_before, item)
+      extending_adds(done, item)
+      entries_move(before, @entries_at, memory, @entries_at, done)
+      detail_stays(before, memory, top, done)
+      detail_extends(memory, top, done, item)
     }
 
-    if @put(edit memory, to, entry) {
+    spec repacked = memory
+    if @put(edit memory, to, entry, edit listed, block) {
       if first == to and (entry.is_sharp or entry.detail_width == 0) { first += 1 }
       to += 1
     }
+
+    proof detail_stays(repacked, memory, top, listed)
   }
 
   // A sweep can also pause among the blocks that the last entry covers.
   has_paused =
     from < @count or (last.rows > last.own_rows() and may_pause(freed, needed, newest_rows))
 
-  if from < @count {
-    memory.copy_items(bottom, bottom + target - source, source - bottom)
-    if to < from {
-      memory.copy_items(@address(from), @address(to), (@count - from) * entry_bytes)
-    }
+  spec swept = memory
+  proof splits(old memory, @entries_at, top, all, from)
+  if from < @count { @close_up(edit memory, from, to, bottom, source, target) }
+  proof {
+    sweep_ends(all, start, from, listed, is_sharp, freed)
+    entries_move(swept, @entries_at, memory, @entries_at, listed)
+    detail_stays(swept, memory, top, listed)
+    entries_join(old memory, memory, @entries_at, listed, all, from)
+    detail_joins(old memory, memory, top, listed, all, from)
   }
 
+  listed = proof_only(listed + all[from..])
   @count -= from - to
   @size -= target - source
   @rows -= freed
@@ -230,6 +373,68 @@ pub simd fn Detail.sweep(
   freed
 }
 
+// Moves a block's detail from `source` so that it ends at `end`, and takes a bit from it if it's of
+// the sweep's kind. Returns the rows that this frees.
+inline fn Entry.sweep(
+  edit self,
+  edit memory: [u8],
+  source: Int,
+  end: Int,
+  is_sharp: Bool,
+  block: ProofOnly<Original>,
+) -> Size {
+  spec was = Listed { entry: old self, block }
+  proved require was.is_sound() and was.is_at(memory, source)
+  proved require 0 <= source and source + was.bytes() <= end <= memory.size
+  claim never panics
+  claim Listed { entry: self, block }.follows(was, is_sharp)
+  claim Listed { entry: self, block }.is_at(memory, end - @detail_bytes())
+  claim result == was.spare_rows() - Listed { entry: self, block }.spare_rows() and result <= 1
+  claim differs_only(old memory, memory, source, end)
+
+  if @is_sharp == is_sharp and @detail_width > 0 {
+    freed = @narrow()
+    planes.repack(edit memory, source, end - @detail_bytes(), @groups, @detail_width + 1)
+    proof unfold holds(
+      old memory,
+      source,
+      block.readings,
+      block.base.lowest,
+      block.base.dropped - @detail_width - 1,
+      @detail_width + 1,
+    )
+    return freed
+  }
+
+  target = end - @detail_bytes()
+  if target != source { memory.copy_items(source, target, @detail_bytes()) }
+  proof was.moves(old memory, source, memory, target)
+  0
+}
+
+// Slides the entries from `from` on down to `to`, and the detail below `source` up to `target`.
+inline fn Detail.close_up(
+  self,
+  edit memory: [u8],
+  from: Size,
+  to: Size,
+  bottom: Int,
+  source: Int,
+  target: Int,
+) {
+  proved require to <= from <= @count
+  proved require @entries_at + @count * entry_bytes <= bottom <= source <= target <= memory.size
+  claim never panics
+  claim moved(old memory, bottom, memory, bottom + target - source, source - bottom)
+  claim moved(old memory, @address(from), memory, @address(to), (@count - from) * entry_bytes)
+  claim differs_only(old memory, memory, @address(to), target)
+
+  memory.copy_items(bottom, bottom + target - source, source - bottom)
+  if to < from {
+    memory.copy_items(@address(from), @address(to), (@count - from) * entry_bytes)
+  }
+}
+
 inline fn may_pause(freed: Int, needed: Size, newer_rows: Int) -> Bool {
   freed >= needed and freed * slide_ratio >= newer_rows
 }
@@ -242,20 +447,60 @@ pub data Place { at: Size, width: Bits }
 pub type Finder { index: Size, offset: Size, end: Size }
 
 // `used` is the offset where the newest block's base ends.
-pub fn Detail.finder(self, memory: [u8], top: Size, used: Size) -> Finder {
-  Finder { index: 0, offset: used - @totals(memory, 0).base_bytes, end: top }
+pub fn Detail.finder(
+  self,
+  memory: [u8],
+  top: Size,
+  used: Size,
+  listed: ProofOnly<List<Listed>>,
+  origin: ProofOnly<Int>,
+) -> Finder {
+  proved require @is_valid(memory, top, listed) and ends_at(listed, origin + used)
+  proved require listed.size == 0 or listed[0].block.position >= origin
+  claim never panics
+  claim result.can_find(listed, top, origin, used, 0)
+
+  proof chain_spans(listed)
+  Finder { index: 0, offset: used - @totals(memory, 0, listed).base_bytes, end: top }
 }
 
 // Each call needs a later offset than the one before.
-pub inline fn Detail.find(self, memory: [u8], edit finder: Finder, offset: Size) -> Place {
+pub inline fn Detail.find(
+  self,
+  memory: [u8],
+  edit finder: Finder,
+  offset: Size,
+  listed: ProofOnly<List<Listed>>,
+  block: ProofOnly<Original>,
+  top: ProofOnly<Int>,
+  used: ProofOnly<Size>,
+) -> Place {
+  spec origin = block.position - offset
+  proved require @is_valid(memory, top, listed) and ends_at(listed, origin + used) and offset < used
+  proved require finder.can_find(listed, top, origin, used, offset)
+  proved require every item in listed {
+    item.block.position != block.position or item.block == block
+  }
+
+  claim never panics
+  claim terminates
+  claim finder.can_find(listed, top, origin, used, offset)
+  claim result.width == width_of(listed, block) and result.has_detail_of(block, memory)
+
   while finder.offset < offset {
+    invariant finder.can_find(listed, top, origin, used, offset)
+    decreases @count - finder.index
+
+    proof next_is_intact(memory, memory, @entries_at, top, listed, finder.index)
     entry = Entry.load(memory, @address(finder.index))
     finder.index += 1
     finder.offset += entry.base_bytes
     finder.end -= entry.detail_bytes()
   }
 
+  proof width_is_found(listed, block, finder.index)
   if finder.offset > offset { return Place { at: 0, width: 0 } }
+  proof next_is_intact(memory, memory, @entries_at, top, listed, finder.index)
   entry = Entry.load(memory, @address(finder.index))
   Place { at: finder.end - entry.detail_bytes(), width: entry.detail_width }
 }

@@ -9,9 +9,9 @@
 // bytes than its rows have, so whatever fits by that count also fits in the gap.
 
 import cpu/simd512
-import ./block { Block, header_bytes, load_link, row_bytes, store_link }
+import ./block { Block, Original, header_bytes, load_link, row_bytes, store_link }
 import ./columns { Columns }
-import ./detail { Detail, Place }
+import ./detail { Detail, Listed, Place }
 import ./planes { Bits }
 
 // A header and 256 codes of 32 bits. A ring of this size has room for any block.
@@ -34,6 +34,10 @@ pub type Ring {
   skipped: u16 = 0,
 
   newest_rows: u8 = 0,  // What the newest block takes with no detail.
+
+  // A proof-only field takes a byte, and here it fits in the padding.
+  listed: ProofOnly<List<Listed>> = proof_only([]),
+
   detail: Detail = Detail.new(),
 } where min_rows <= size and free_rows <= size
   claim @memory.size <= @size * row_bytes
@@ -87,7 +91,16 @@ pub inline fn Ring.add(
   }
 
   at = @address(@used)
-  @detail.add(edit @memory, at + base.stored_bytes(), @top(), block, base, readings)
+  @detail.add(
+    edit @memory,
+    at + base.stored_bytes(),
+    @top(),
+    block,
+    base,
+    readings,
+    edit @listed,
+    proof_only(Original { base, max_error, readings, position: @origin +% @used }),
+  )
   base.store_header(edit @memory, at)
   planes.pack(readings, base.lowest, base.dropped, base.width(), edit @memory, at + header_bytes)
   position = @origin + @used
@@ -114,14 +127,27 @@ pub simd fn Ring.each_block<E>(
 ) fails E {
   simd512.enable()
   var trail = Trail { sensor, last: latest - @origin }
-  var finder = @detail.finder(@memory, @top(), @used), columns = Columns.new()
+  var finder = @detail.finder(@memory, @top(), @used, @listed, proof_only(@origin))
+  var columns = Columns.new()
   var queue = [Stored { at: 0, detail: Place { at: 0, width: 0 } }; queue_size]
   var found: Size = 0, visited: Size = 0
   loop {
     decreases 2 * max(trail.last + 1 - trail.next, 0) + found - visited
 
     if @next_on(edit trail) is some(offset) {
-      stored = Stored { at: @address(offset), detail: @detail.find(@memory, edit finder, offset) }
+      stored = Stored {
+        at: @address(offset),
+        detail: @detail.find(
+          @memory,
+          edit finder,
+          offset,
+          @listed,
+          proof_only(@listed[0].block),
+          proof_only(@top()),
+          proof_only(@used),
+        ),
+      }
+
       prefetch(@memory, stored.at, 9)
       if stored.detail.width > 0 { prefetch(@memory, stored.detail.at, 5) }
       queue[found % queue_size] = stored
@@ -196,7 +222,7 @@ fn Ring.narrow_until_room(edit self, edit incoming: Block, droppable: Bits) {
     has_detail = incoming.dropped < droppable
     is_sharp = not (@detail.may_have_calm() or (has_detail and not incoming.is_sharp))
     needed = incoming.rows() - @free_rows
-    freed = @detail.sweep(edit @memory, @top(), is_sharp, needed, @newest_rows)
+    freed = @detail.sweep(edit @memory, @top(), is_sharp, needed, @newest_rows, edit @listed)
     @free_rows += freed
 
     // If there's still no room, the sweep went past every stored block.

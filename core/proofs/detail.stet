@@ -1,0 +1,430 @@
+// Lemmas for detail.stet.
+
+part of detail
+
+// What `Detail.put` does to the list.
+spec fn extended(listed: [Listed], item: Listed) -> [Listed] {
+  if item.entry.detail_width > 0 { return listed + [item] }
+  if listed.size == 0 { return listed }
+  last = listed[listed.size - 1]
+  if not last.entry.can_cover(item.entry) { return listed + [item] }
+  listed[..listed.size - 1] + [last.covering(item)]
+}
+
+spec fn Listed.covering(self, next: Listed) -> Listed {
+  rows = @entry.rows +% next.entry.rows
+  base_bytes = @entry.base_bytes +% next.entry.base_bytes
+  Listed { entry: Entry { ..@entry, rows, base_bytes }, block: @block }
+}
+
+proof fn Listed.is_paid_for(self) {
+  require @is_sound()
+  claim @room() >= entry_bytes + @bytes() and @room() >= @spare_rows() * row_bytes >= 0
+  claim if @entry.detail_width == 0 { @spare_rows() == 0 and @bytes() == 0 }
+}
+
+// What the listed blocks' rows pay for is enough for their entries and their detail.
+proof fn room_is_enough(listed: [Listed]) {
+  require is_chain(listed)
+  claim room(listed) >= listed.size * entry_bytes + detail_size(listed)
+  claim room(listed) >= spare_rows(listed) * row_bytes >= 0
+
+  if listed.size > 0 {
+    chain_at(listed, listed.size - 1)
+    listed[listed.size - 1].is_paid_for()
+    room_is_enough(listed[..listed.size - 1])
+  }
+}
+
+proof fn chain_at(listed: [Listed], i: Int) {
+  require is_chain(listed), 0 <= i < listed.size
+  claim listed[i].is_sound()
+    and is_chain(listed[..i])
+    and ends_at(listed[..i], listed[i].block.position)
+  claim i + 1 == listed.size or listed[i].end() == listed[i + 1].block.position
+
+  unfold is_chain(listed)
+}
+
+proof fn chain_rises(listed: [Listed], i: Int, j: Int) {
+  require is_chain(listed), 0 <= i < j < listed.size
+  decreases j
+  claim listed[i].block.position < listed[i].end() <= listed[j].block.position < listed[j].end()
+
+  chain_at(listed, j - 1)
+  chain_at(listed, j)
+  if i + 1 < j { chain_rises(listed, i, j - 1) }
+}
+
+proof fn chain_spans(listed: [Listed]) {
+  require is_chain(listed)
+  claim listed.size == 0 or ends_at(listed, listed[0].block.position + base_size(listed))
+
+  if listed.size > 0 {
+    chain_at(listed, listed.size - 1)
+    chain_spans(listed[..listed.size - 1])
+  }
+}
+
+// A block's entry, if it has one, is the first that isn't before it.
+proof fn width_is_found(listed: [Listed], block: Original, index: Int) {
+  require is_chain(listed), 0 <= index <= listed.size
+  require index == 0 or listed[index - 1].block.position < block.position
+  require index == listed.size or listed[index].block.position >= block.position
+  claim width_of(listed, block)
+    == if index < listed.size and listed[index].block == block {
+      listed[index].entry.detail_width
+    } else {
+      0
+    }
+
+  prove every i in 0..listed.size { i == index or listed[i].block.position != block.position } by {
+    if i < index - 1 { chain_rises(listed, i, index - 1) }
+    if i > index { chain_rises(listed, index, i) }
+  }
+
+  prove width_of(listed[..index], block) == 0
+
+  if index < listed.size {
+    prove width_of(listed[index + 1..], block) == 0
+    prove listed == listed[..index] + [listed[index]] + listed[index + 1..]
+  }
+}
+
+proof fn extending_adds(listed: [Listed], item: Listed) {
+  require is_chain(listed), item.is_sound(), ends_at(listed, item.block.position)
+
+  spec longer = extended(listed, item)
+  claim is_chain(longer) and ends_at(longer, item.end())
+  claim detail_size(longer) == detail_size(listed) + item.bytes()
+  claim spare_rows(longer) == spare_rows(listed) + item.spare_rows()
+  claim bit_count(longer) == bit_count(listed) + item.entry.detail_width
+  claim room(longer) <= room(listed) + item.room()
+  claim gains(listed, longer, item.block, item.entry.detail_width)
+  claim longer.size == listed.size or longer == listed + [item]
+  claim every i in 0..listed.size { longer[i].can_lose(false) == listed[i].can_lose(false) }
+
+  unfold is_chain(listed)
+  item.is_paid_for()
+  if item.entry.detail_width == 0 and listed.size > 0 {
+    last = listed[listed.size - 1]
+    prove if last.entry.can_cover(item.entry) { last.covering(item).is_sound() }
+    prove listed == listed[..listed.size - 1] + [last]
+  }
+}
+
+proof fn Entry.moves(self, before: [u8], from: Int, after: [u8], to: Int) {
+  require @is_at(before, from), moved(before, from, after, to, entry_bytes)
+  claim @is_at(after, to)
+
+  prove after.load_le64(to) == before.load_le64(from)
+}
+
+proof fn entries_move(before: [u8], from: Int, after: [u8], to: Int, listed: [Listed]) {
+  require has_entries(before, from, listed),
+    moved(before, from, after, to, listed.size * entry_bytes)
+  claim has_entries(after, to, listed)
+
+  unfold has_entries(before, from, listed)
+  prove every i in 0..listed.size { listed[i].entry.is_at(after, to + i * entry_bytes) } by {
+    listed[i].entry.moves(before, from + i * entry_bytes, after, to + i * entry_bytes)
+  }
+}
+
+proof fn entries_join(
+  before: [u8],
+  after: [u8],
+  at: Int,
+  done: [Listed],
+  all: [Listed],
+  from: Int,
+) {
+  require 0 <= from <= all.size, has_entries(before, at, all), has_entries(after, at, done)
+  require moved(
+    before,
+    at + from * entry_bytes,
+    after,
+    at + done.size * entry_bytes,
+    (all.size - from) * entry_bytes,
+  )
+  claim has_entries(after, at, done + all[from..])
+
+  unfold has_entries(before, at, all)
+  unfold has_entries(after, at, done)
+  joined = done + all[from..]
+  prove every i in done.size..joined.size {
+    joined[i].entry.is_at(after, at + i * entry_bytes)
+  } by {
+    was = i - done.size + from
+    all[was].entry.moves(before, at + was * entry_bytes, after, at + i * entry_bytes)
+  }
+}
+
+proof fn Listed.moves(self, before: [u8], from: Int, after: [u8], to: Int) {
+  require @is_sound(), @is_at(before, from), moved(before, from, after, to, @bytes())
+  claim @is_at(after, to)
+
+  width = @entry.detail_width
+  codes_move(
+    before,
+    from,
+    after,
+    to,
+    @block.readings,
+    @block.base.lowest,
+    @block.base.dropped - width,
+    width,
+  )
+}
+
+proof fn size_at(listed: [Listed], i: Int) {
+  require 0 <= i < listed.size
+  claim detail_size(listed[..i + 1]) == detail_size(listed[..i]) + listed[i].bytes()
+  claim detail_size(listed[..i + 1]) <= detail_size(listed)
+
+  prove detail_size(listed) == detail_size(listed[..i + 1]) + detail_size(listed[i + 1..])
+}
+
+proof fn detail_stays(before: [u8], after: [u8], top: Int, listed: [Listed]) {
+  spec bottom = top - detail_size(listed)
+
+  require is_chain(listed), has_detail(before, top, listed)
+  require moved(before, bottom, after, bottom, detail_size(listed))
+
+  claim has_detail(after, top, listed)
+
+  unfold has_detail(before, top, listed)
+  prove every i in 0..listed.size {
+    listed[i].is_at(after, top - detail_size(listed[..i + 1]))
+  } by {
+    chain_at(listed, i)
+    size_at(listed, i)
+    at = top - detail_size(listed[..i + 1])
+    listed[i].moves(before, at, after, at)
+  }
+}
+
+proof fn detail_extends(memory: [u8], top: Int, listed: [Listed], item: Listed) {
+  require has_detail(memory, top, listed),
+    item.is_at(memory, top - detail_size(listed) - item.bytes())
+  claim has_detail(memory, top, extended(listed, item))
+
+  detail_grows(memory, top, listed, item)
+  if listed.size > 0 {
+    rest = listed[..listed.size - 1]
+    last = listed[listed.size - 1]
+    prove listed == rest + [last]
+    detail_grows(memory, top, rest, last)
+    detail_grows(memory, top, rest, last.covering(item))
+  }
+}
+
+proof fn detail_grows(memory: [u8], top: Int, listed: [Listed], item: Listed) {
+  claim has_detail(memory, top, listed + [item])
+    == (has_detail(memory, top, listed)
+      and item.is_at(memory, top - detail_size(listed) - item.bytes()))
+
+  longer = listed + [item]
+  unfold has_detail(memory, top, listed)
+  unfold has_detail(memory, top, longer)
+  prove every i in 0..listed.size {
+    longer[..i + 1] == listed[..i + 1] and longer[i] == listed[i]
+  }
+
+  prove detail_size(longer[..listed.size + 1]) == detail_size(listed) + item.bytes()
+  prove longer[listed.size] == item
+}
+
+proof fn detail_joins(
+  before: [u8],
+  after: [u8],
+  top: Int,
+  done: [Listed],
+  all: [Listed],
+  from: Int,
+) {
+  require 0 <= from <= all.size,
+    is_chain(all),
+    has_detail(before, top, all),
+    has_detail(after, top, done)
+
+  spec size = detail_size(all[from..])
+
+  require moved(before, top - detail_size(all), after, top - detail_size(done) - size, size)
+  decreases all.size - from
+
+  claim has_detail(after, top, done + all[from..])
+
+  if from < all.size {
+    item = all[from]
+    chain_at(all, from)
+    size_at(all, from)
+    prove size == item.bytes() + detail_size(all[from + 1..])
+    prove detail_size(all) == detail_size(all[..from]) + size
+    item.moves(
+      before,
+      top - detail_size(all[..from + 1]),
+      after,
+      top - detail_size(done) - item.bytes(),
+    )
+    detail_grows(after, top, done, item)
+    detail_joins(before, after, top, done + [item], all, from + 1)
+    prove done + all[from..] == done + [item] + all[from + 1..]
+  }
+}
+
+proof fn splits(memory: [u8], at: Int, top: Int, all: [Listed], from: Int) {
+  require 0 <= from <= all.size,
+    is_chain(all),
+    has_entries(memory, at, all),
+    has_detail(memory, top, all)
+  claim has_entries(memory, at, all[..from]) and has_detail(memory, top, all[..from])
+  claim detail_size(all) == detail_size(all[..from]) + detail_size(all[from..])
+  claim every is_sharp: Bool { is_swept(all, from, from, all[..from], is_sharp, 0) }
+
+  unfold is_chain(all)
+  unfold has_entries(memory, at, all)
+  unfold has_detail(memory, top, all)
+  prove every i in 0..from { all[..from][..i + 1] == all[..i + 1] }
+}
+
+// Entry `i` and its detail are still there, if nothing between them has been touched.
+proof fn next_is_intact(before: [u8], after: [u8], at: Int, top: Int, all: [Listed], i: Int) {
+  require 0 <= i < all.size,
+    is_chain(all),
+    has_entries(before, at, all),
+    has_detail(before, top, all)
+
+  spec address = at + i * entry_bytes
+  spec end = top - detail_size(all[..i])
+
+  require at + all.size * entry_bytes + detail_size(all) <= top
+  require moved(before, address, after, address, end - address)
+
+  claim all[i].is_sound()
+    and all[i].entry.is_at(after, address)
+    and all[i].is_at(after, end - all[i].bytes())
+  claim detail_size(all[..i]) + all[i].bytes() == detail_size(all[..i + 1])
+  claim detail_size(all[..i + 1]) <= detail_size(all)
+  claim i + 1 == all.size or all[i].end() == all[i + 1].block.position
+  claim all[i].end() <= all[all.size - 1].end()
+
+  chain_at(all, i)
+  size_at(all, i)
+  if i + 1 < all.size { chain_rises(all, i, all.size - 1) }
+  all[i].entry.moves(before, address, after, address)
+  all[i].moves(before, end - all[i].bytes(), after, end - all[i].bytes())
+}
+
+// What a sweep makes of one entry.
+spec fn Listed.follows(self, was: Listed, is_sharp: Bool) -> Bool {
+  if not was.can_lose(is_sharp) { return self == was }
+  @is_sound()
+    and @block == was.block
+    and @end() == was.end()
+    and @entry.detail_width == was.entry.detail_width - 1
+    and @bytes() <= was.bytes()
+}
+
+// A sweep that began at entry `start` has made `done` of the entries before `from`.
+spec fn is_swept(
+  all: [Listed],
+  start: Int,
+  from: Int,
+  done: [Listed],
+  is_sharp: Bool,
+  freed: Int,
+) -> Bool {
+  opaque
+
+  if not (0 <= start <= from <= all.size) { return false }
+  passed = all[..from]
+  is_chain(done)
+    and (if from == 0 { done.size == 0 } else { ends_at(done, all[from - 1].end()) })
+    and fades(passed, done, is_sharp)
+    and spare_rows(done) == spare_rows(passed) - freed
+    and room(done) <= room(passed) - freed * row_bytes
+    and bit_count(done) <= bit_count(passed)
+    and (bit_count(done) < bit_count(passed)
+      or (freed == 0 and every i in start..from { not all[i].can_lose(is_sharp) }))
+}
+
+proof fn totals_join(a: [Listed], b: [Listed]) {
+  claim detail_size(a + b) == detail_size(a) + detail_size(b)
+  claim spare_rows(a + b) == spare_rows(a) + spare_rows(b)
+  claim bit_count(a + b) == bit_count(a) + bit_count(b)
+  claim room(a + b) == room(a) + room(b)
+  claim every block: Original {
+    width_of(a + b, block) == width_of(a, block) + width_of(b, block)
+      and lists(a + b, block) == (lists(a, block) or lists(b, block))
+  }
+}
+
+proof fn sweep_goes_on(
+  all: [Listed],
+  start: Int,
+  from: Int,
+  done: [Listed],
+  is_sharp: Bool,
+  freed: Int,
+  item: Listed,
+) {
+  require 0 <= from < all.size, is_chain(all), is_swept(all, start, from, done, is_sharp, freed)
+  require item.follows(all[from], is_sharp)
+
+  spec more = all[from].spare_rows() - item.spare_rows()
+  claim is_chain(done)
+    and ends_at(done, item.block.position)
+    and bit_count(done) <= bit_count(all[..from])
+  claim bit_count(all[..from + 1]) == bit_count(all[..from]) + all[from].entry.detail_width
+  claim is_swept(all, start, from + 1, extended(done, item), is_sharp, freed + more)
+
+  unfold is_swept(all, start, from, done, is_sharp, freed)
+  chain_at(all, from)
+  extending_adds(done, item)
+  prove all[..from + 1] == all[..from] + [all[from]]
+  totals_join(all[..from], [all[from]])
+  prove fades(all[..from + 1], extended(done, item), is_sharp)
+}
+
+proof fn sweep_ends(
+  all: [Listed],
+  start: Int,
+  from: Int,
+  done: [Listed],
+  is_sharp: Bool,
+  freed: Int,
+) {
+  require 0 <= from <= all.size,
+    all.size > 0,
+    is_chain(all),
+    is_swept(all, start, from, done, is_sharp, freed)
+
+  spec joined = done + all[from..]
+  claim is_chain(joined)
+    and ends_at(joined, all[all.size - 1].end())
+    and fades(all, joined, is_sharp)
+  claim detail_size(joined) == detail_size(done) + detail_size(all[from..])
+  claim spare_rows(joined) == spare_rows(all) - freed and spare_rows(joined) >= 0
+  claim room(joined) <= room(all) - freed * row_bytes
+  claim bit_count(all) - bit_count(joined) == bit_count(all[..from]) - bit_count(done)
+  claim bit_count(joined) < bit_count(all) or (bit_count(joined) == bit_count(all) and freed == 0)
+  claim if is_sharp and start == 0 and from == all.size and no_calm_detail(all, all.size) {
+    bit_count(joined) < bit_count(all) or spare_rows(all) == 0
+  }
+
+  unfold is_swept(all, start, from, done, is_sharp, freed)
+  prove is_chain(joined) by {
+    unfold is_chain(all)
+    unfold is_chain(done)
+  }
+
+  room_is_enough(joined)
+  prove all == all[..from] + all[from..]
+  totals_join(all[..from], all[from..])
+  totals_join(done, all[from..])
+  prove every i in 0..all.size { all[i].entry.detail_width > 0 or all[i].spare_rows() == 0 } by {
+    chain_at(all, i)
+    all[i].is_paid_for()
+  }
+}
