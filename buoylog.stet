@@ -4,11 +4,13 @@
 pub module
 
 import cpu/simd512
-import ./core/block { Block, row_bytes }
+import ./core/block { Block, Original, row_bytes }
 import ./core/columns { Columns, Timetable }
 import ./core/planes { max_codes }
-import ./core/ring { Position, Ring }
-import ./core/survey { survey }
+import ./core/ring { Position, Ring, blocks_of, counter_is_full }
+import ./core/survey { change_at, survey }
+
+part buoylog_spec, core/proofs/buoylog
 
 // The most readings that a block holds.
 pub const block_size = max_codes
@@ -63,6 +65,8 @@ BadTime is Shown {
 }
 
 pub type BuoyLog { ring: Ring, channels: List<Channel> }
+  // With no sensors, it never uses its ring.
+  claim @channels.size == 0 or (@ring.is_valid() and accounts_for(@channels, @ring))
 
 // What the log keeps for a sensor, apart from its blocks. Blocks are discarded oldest first, so one
 // period covers all that a sensor has lost, and recording a loss never needs more room.
@@ -80,8 +84,13 @@ type Channel {
 // Makes a log that takes at most `space` bytes, bookkeeping included. Other calls name a sensor by
 // its position in `sensors`.
 pub fn BuoyLog.new(space: Size, sensors: [Sensor]) -> BuoyLog fails TooSmall {
+  // A block's header has 32 bits for its sensor.
+  require sensors.size <= 1 << 32
   claim fails == (space < min_space(sensors.size))
   claim if succeeds { space - row_bytes < result.space() <= space }
+  claim if succeeds {
+    result.sensors() == sensors and every id in 0..sensors.size { result.appended(id).size == 0 }
+  }
 
   if space < min_space(sensors.size) { fail TooSmall { min_space: min_space(sensors.size) } }
   BuoyLog {
@@ -110,9 +119,17 @@ pub fn BuoyLog.free_space(self) -> Int { @ring.free_rows() * row_bytes }
 pub fn BuoyLog.append(edit self, sensor: Int, start: Int, readings: [i32])
     fails UnknownSensor | BadTime {
   claim never allocates
+  claim never panics except [counter_is_full]
+  claim terminates
   claim @space() == (old self).space()
   claim fails == not (old self).accepts(sensor, start, readings.size)
   claim if fails { identical(self, old self) }
+  claim if succeeds { @has_gained(old self, sensor, start, readings) }
+
+  // A longer append keeps these rules at each of its blocks, as `add_block` claims.
+  claim if readings.size <= block_size {
+    @spares_sharp_blocks(old self) and @discards_last(old self)
+  }
 
   channel = @channel(sensor)
   if readings.is_empty() { return }
@@ -125,6 +142,11 @@ pub fn BuoyLog.append(edit self, sensor: Int, start: Int, readings: [i32])
   if start.checked_add(duration) is none { fail BadTime.overflow }
 
   for at in 0..readings.size by block_size {
+    invariant @has_gained(old self, sensor, start, readings[..min(at, readings.size)])
+    invariant @space() == (old self).space() and (at > 0 or identical(self, old self))
+    invariant at >= readings.size or @accepts(sensor, start + at * interval, readings.size - at)
+
+    proof timed_joins(start, interval, readings, at, min(at + block_size, readings.size))
     @add_block(sensor, start + at * interval, readings[at..min(at + block_size, readings.size)])
   }
 }
@@ -140,26 +162,79 @@ spec fn BuoyLog.accepts(self, sensor: Int, start: Int, count: Int) -> Bool {
 
 simd fn BuoyLog.add_block(edit self, sensor: Size, start: Int, readings: [i32]) {
   require 1 <= readings.size <= block_size
+  proved require @accepts(sensor, start, readings.size)
+  claim never panics except [counter_is_full]
+  claim terminates
+  claim @space() == (old self).space() and @has_gained(old self, sensor, start, readings)
+  claim @channels[sensor].latest_time
+    == start + (readings.size - 1) * @channels[sensor].sensor.interval
+  claim @spares_sharp_blocks(old self) and @discards_last(old self)
+  claim @ring.kept.last() is some(added)
+    and added.base.is_sharp == (old @channels)[sensor].finds_sharp(readings)
 
   simd512.enable()
   channel = @channels[sensor]
-  summary = survey(readings, if channel.has_readings { channel.latest_value } else { readings[0] })
-  block = Block {
-    sensor: u32(sensor),
+  max_error = channel.sensor.max_error
+  exact = channel.describe(u32(sensor), start, readings)
+  base = Block { ..exact, dropped: exact.droppable_bits(max_error) }
+
+  // A block that pushes others out is stored at its own minimum precision too.
+  block = if @ring.can_hold(base) { exact } else { base }
+  @discard_until_room(base)
+
+  previous = @channels[sensor].latest_position()
+  original: ProofOnly<Original> =
+    proof_only(Original { base, max_error, readings, position: @ring.next_position() })
+  spec before = self
+  proof channel_is_right(@channels, @ring, sensor)
+  position = @ring.add(block, base, readings, previous, original)
+  @channels[sensor].record_latest(base, position, readings[readings.size - 1])
+  proof block_is_recorded(before.channels, before.ring, @channels, @ring, original)
+}
+
+// The header of these readings, if they're the sensor's next.
+inline fn Channel.describe(self, sensor: u32, start: Int, readings: [i32]) -> Block {
+  require 1 <= readings.size <= block_size
+  claim never panics
+  claim result.sensor == sensor and result.start == start and result.dropped == 0
+  claim result.covers(readings) and result.is_sharp == @finds_sharp(readings)
+
+  summary = survey(readings, if @has_readings { @latest_value } else { readings[0] })
+  Block {
+    sensor,
     start,
     count: readings.size,
     lowest: summary.lowest,
     highest: summary.highest,
-    is_sharp: summary.largest_change > channel.sensor.max_calm_change,
+    is_sharp: summary.largest_change > @sensor.max_calm_change,
   }
+}
 
-  max_error = channel.sensor.max_error
-  previous = if channel.has_readings { channel.latest_block } else { none }
-  position = @ring.add(block, max_error, readings, previous, lost => {
+inline fn BuoyLog.discard_until_room(edit self, base: Block) {
+  proved require @channels.size > 0
+  claim never panics except [counter_is_full]
+  claim terminates
+  claim @ring.can_hold(base) and @has_same_history(old self)
+  claim if (old @ring).can_hold(base) { identical(self, old self) } else { @ring.is_faded() }
+
+  while not @ring.can_hold(base) {
+    invariant @ring.is_valid() and accounts_for(@channels, @ring) and @has_same_history(old self)
+    invariant identical(self, old self) or (@ring.is_faded() and not (old @ring).can_hold(base))
+
+    spec left = @ring.kept.size
+
+    decreases left
+
+    spec before = self
+    lost = @ring.discard_oldest(proof_only(base))
+    proof block_is_known(before.channels, before.ring, before.ring.kept[0])
     @channels[lost.sensor].record_discard(lost)
-  })
+    proof loss_is_recorded(before.channels, before.ring, @channels, @ring)
+  }
+}
 
-  @channels[sensor].record_latest(block, position, readings[readings.size - 1])
+fn Channel.latest_position(self) -> Position? {
+  if @has_readings { @latest_block } else { none }
 }
 
 fn Channel.record_latest(edit self, block: Block, position: Position, value: i32) {
@@ -176,7 +251,7 @@ fn Channel.last_time(self, block: Block) -> Int {
 fn Channel.record_discard(edit self, block: Block) {
   if @discarded.count == 0 { @discarded.first = block.start }
   @discarded.last = @last_time(block)
-  @discarded.count += block.count
+  @discarded.count = @discarded.count.checked_add(block.count) else counter_is_full()
 }
 
 // Returns the sensor's surviving readings, oldest first. The list is outside the log's space, and
@@ -229,7 +304,14 @@ inline fn visit_block<E>(
 // Returns the period whose readings were discarded, or none if the sensor has lost nothing. All of
 // its later readings survive.
 pub fn BuoyLog.discarded(self, sensor: Int) -> Period? fails UnknownSensor {
+  claim never panics
+  claim fails == not (0 <= sensor < @sensors().size)
+  claim if succeeds {
+    if result is some(period) { period.spans(@lost(sensor)) } else { @lost(sensor).size == 0 }
+  }
+
   period = @channel(sensor).discarded
+  proof channel_is_right(@channels, @ring, sensor)
   if period.count > 0 { period } else { none }
 }
 

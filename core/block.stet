@@ -5,7 +5,8 @@
 // `dropped` lowest bits. Narrowing cuts off a bit and never rounds, so a code that was narrowed
 // five times is the one that dropping five bits at once would give, and errors don't add up.
 
-import ./planes { Bits, Count, Groups }
+import ./memory { differs_only, moved }
+import ./planes { Bits, Count, Groups, codes_move, holds }
 
 part proofs/block
 
@@ -62,7 +63,7 @@ spec fn Block.error_at(self, dropped: Bits) -> Int {
   (min((1 << dropped) - 1, Int(@span())) + 1) / 2
 }
 
-spec fn Block.can_narrow(self, max_error: u32) -> Bool {
+pub spec fn Block.can_narrow(self, max_error: u32) -> Bool {
   @width() > 0 and @error_at(@dropped + 1) <= max_error
 }
 
@@ -124,6 +125,19 @@ pub spec fn Block.estimate_of(self, reading: i32) -> Estimate {
 // precision, and `position` is its place in the ring.
 pub data Original { base: Block, max_error: u32, readings: List<i32>, position: Int }
 
+pub spec fn Original.is_sound(self) -> Bool {
+  @base.covers(@readings) and @base.dropped == @base.droppable_bits(@max_error)
+}
+
+// The position after its base.
+pub spec fn Original.end(self) -> Int { @position + @base.stored_bytes() }
+
+// Whether its base, apart from the link, is at this address.
+pub spec fn Original.is_at(self, memory: [u8], at: Int) -> Bool {
+  @base.is_at(memory, at)
+    and holds(memory, at + header_bytes, @readings, @base.lowest, @base.dropped, @base.width())
+}
+
 // Its header while it has this many bits of detail.
 pub spec fn Original.with_detail(self, width: Int) -> Block {
   Block { ..@base, dropped: (@base.dropped - width).clamp(0, 32) }
@@ -131,17 +145,33 @@ pub spec fn Original.with_detail(self, width: Int) -> Block {
 
 // A header ends with a link, which is the distance to the sensor's next block. It's 0 if there's
 // none, or if it's too far away.
-const link_at = 22
+pub const link_at = 22
 
 pub inline fn store_link(edit memory: [u8], at: Size, distance: Size) {
+  require at + header_bytes <= memory.size
+  claim differs_only(old memory, memory, at + link_at, at + header_bytes)
+  claim load_link(memory, at) == if distance <= u16.max_value() { distance } else { 0 }
+
   memory.store_le16(at + link_at, u16.of(distance) else 0)
 }
 
 pub inline fn load_link(memory: [u8], at: Size) -> Size { memory.load_le16(at + link_at) }
 
+pub spec fn Block.is_at(self, memory: [u8], at: Int) -> Bool {
+  0 <= at <= memory.size - header_bytes
+    and @start == Int.wrap(memory.load_le64(at))
+    and @lowest == i32.wrap(memory.load_le32(at + 8))
+    and @highest == i32.wrap(memory.load_le32(at + 12))
+    and @sensor == memory.load_le32(at + 16)
+    and @count - 1 == memory[at + 20]
+    and @dropped * 2 + Int(@is_sharp) == memory[at + 21]
+}
+
 pub inline fn Block.store_header(self, edit memory: [u8], at: Size) {
   require at + header_bytes <= memory.size
   claim Block.load_header(memory, at) == self
+  claim @is_at(memory, at) and load_link(memory, at) == 0
+  claim differs_only(old memory, memory, at, at + header_bytes)
 
   memory.store_le64(at, u64.wrap(@start))
   memory.store_le32(at + 8, u32.wrap(@lowest))
@@ -154,6 +184,9 @@ pub inline fn Block.store_header(self, edit memory: [u8], at: Size) {
 
 pub inline fn Block.load_header(memory: [u8], at: Size) -> Block {
   require at + header_bytes <= memory.size
+  claim every block: Block {
+    if block.is_at(memory, at) { result == block }
+  }
 
   Block {
     sensor: memory.load_le32(at + 16),

@@ -15,7 +15,7 @@
 
 import cpu/simd512
 import ./block { Block, Original, entry_bytes, row_bytes, rows_for }
-import ./memory { differs_only, moved }
+import ./memory { differs_only, is_intact, moved }
 import ./planes { Bits, Groups, codes_move, holds }
 
 part detail_spec, proofs/detail
@@ -274,7 +274,7 @@ pub simd fn Detail.sweep(
 
   // It gets somewhere, unless it has nothing to take.
   claim @work_left(listed) <= (old self).work_left(old listed)
-  claim if (old self).may_have_calm() or (is_sharp and old @rows > 0) {
+  claim if result > 0 or (old self).may_have_calm() or (is_sharp and old @rows > 0) {
     @work_left(listed) < (old self).work_left(old listed)
   }
 
@@ -298,7 +298,7 @@ pub simd fn Detail.sweep(
     invariant source == top - detail_size(all[..from]) and target == top - detail_size(listed)
     invariant bottom <= source <= target <= top
     invariant has_entries(memory, @entries_at, listed) and has_detail(memory, top, listed)
-    invariant moved(old memory, @address(from), memory, @address(from), source - @address(from))
+    invariant is_intact(old memory, memory, @entries_at + from * entry_bytes, source)
     invariant differs_only(old memory, memory, @entries_at, top)
     invariant is_swept(all, start, from, listed, is_sharp, freed)
     invariant 0 <= freed <= from and newer_rows >= -65_535 * from
@@ -334,6 +334,7 @@ pub simd fn Detail.sweep(
     }
 
     spec repacked = memory
+    prove is_intact(old memory, memory, @entries_at + from * entry_bytes, source)
     if @put(edit memory, to, entry, edit listed, block) {
       if first == to and (entry.is_sharp or entry.detail_width == 0) { first += 1 }
       to += 1

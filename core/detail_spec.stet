@@ -32,6 +32,8 @@ pub spec fn Detail.work_left(self, listed: [Listed]) -> Int {
 
 // How many bits of detail a block has.
 pub spec fn width_of(listed: [Listed], block: Original) -> Int {
+  claim result >= 0
+
   listed.sum(item => if item.block == block { item.entry.detail_width } else { 0 })
 }
 

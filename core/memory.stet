@@ -12,3 +12,11 @@ pub spec fn moved(before: [u8], from: Int, after: [u8], to: Int, size: Int) -> B
     and 0 <= to <= after.size - size
     and every at in to..to + size { after[at] == before[at - to + from] }
 }
+
+// The bytes from address `from` up to `to` are as they were.
+pub spec fn is_intact(before: [u8], after: [u8], from: Int, to: Int) -> Bool {
+  0 <= from
+    and to <= before.size
+    and after.size == before.size
+    and every at in from..to { after[at] == before[at] }
+}

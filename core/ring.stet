@@ -9,10 +9,13 @@
 // bytes than its rows have, so whatever fits by that count also fits in the gap.
 
 import cpu/simd512
-import ./block { Block, Original, header_bytes, load_link, row_bytes, store_link }
+import ./block { Block, Original, header_bytes, link_at, load_link, row_bytes, store_link }
 import ./columns { Columns }
-import ./detail { Detail, Listed, Place }
+import ./detail { Detail, Listed, Place, ends_at, lists, room, width_of }
+import ./memory { differs_only, moved }
 import ./planes { Bits }
+
+part ring_spec, proofs/ring
 
 // A header and 256 codes of 32 bits. A ring of this size has room for any block.
 pub const min_rows = 33
@@ -35,17 +38,22 @@ pub type Ring {
 
   newest_rows: u8 = 0,  // What the newest block takes with no detail.
 
-  // A proof-only field takes a byte, and here it fits in the padding.
+  // The blocks that were discarded, those that are stored, and the detail's entries, each oldest
+  // first. A proof-only field takes a byte, and here they fit in the padding.
+  pub readonly lost: ProofOnly<List<Original>> = proof_only([]),
+  pub readonly kept: ProofOnly<List<Original>> = proof_only([]),
   listed: ProofOnly<List<Listed>> = proof_only([]),
 
   detail: Detail = Detail.new(),
 } where min_rows <= size and free_rows <= size
   claim @memory.size <= @size * row_bytes
+  claim @used <= @memory.size and (@head < @memory.size or @head == 0)
 
 // A ring that no block will be added to needs no memory.
 pub fn Ring.new(size: Size, will_be_used: Bool) -> Ring {
   require size >= min_rows
-  claim result.size() == size
+  claim result.size() == size and result.lost.size == 0 and result.kept.size == 0
+  claim if will_be_used { result.is_valid() }
 
   Ring {
     memory: List.filled(if will_be_used { size * row_bytes } else { 0 }, u8(0)),
@@ -58,60 +66,167 @@ pub fn Ring.size(self) -> Size { @size }
 
 pub fn Ring.free_rows(self) -> Size { @free_rows }
 
-// Stores the readings that `exact` describes, and tells `on_discard` of each block that had to go.
-// The new block is the last in its sweep, so it may be narrowed before it's stored. `previous` is
-// the position of the sensor's latest block, and the new one's is returned.
+// Whether a block with this base would fit if every other were at its minimum precision too.
+pub inline fn Ring.can_hold(self, base: Block) -> Bool { base.rows() <= @free_rows + @detail.rows }
+
+// Discards the oldest block to make room for a base that the ring can't hold, and returns it. The
+// sweeps would take every bit that they can and still not make room, so none has to run.
+pub inline fn Ring.discard_oldest(edit self, incoming: ProofOnly<Block>) -> Block {
+  proved require @is_valid() and not @can_hold(incoming)
+  claim never panics
+  claim @is_valid() and @size() == (old self).size()
+  claim (old @kept).size > 0 and result == (old @kept)[0].base
+  claim @kept == (old @kept)[1..] and @lost == old @lost + [(old @kept)[0]]
+  claim @is_faded() and @first_position() > (old @kept)[0].position >= (old self).first_position()
+
+  proof @detail.is_paid_for(@memory, @top(), @listed)
+  proof incoming.sizes_are_bounded()
+  proof oldest_goes(@memory, @layout(), @kept, @origin + @used)
+  @free_rows += @detail.rows
+  @detail = Detail.new()
+  @listed = proof_only([])
+
+  oldest = Block.load_header(@memory, @head)
+  prefetch(@memory, @head + 32 * cache_line, 8)
+  @head = @address(oldest.stored_bytes())
+  if @head == 0 { @skipped = 0 }
+  @used -= oldest.stored_bytes()
+  @origin += oldest.stored_bytes()
+  @free_rows += oldest.rows()
+  @lost = proof_only(@lost + [@kept[0]])
+  @kept = proof_only(@kept[1..])
+
+  @join_free_bytes()
+  oldest
+}
+
+// Stores `readings`, at the precision of `block` if it can, and at worst at that of `base`. The new
+// block is the last in its sweep, so it may be narrowed before it's stored. `previous` is the
+// position of the sensor's latest block, and the new one's is returned.
 pub inline fn Ring.add(
   edit self,
-  exact: Block,
-  max_error: u32,
+  block: Block,
+  base: Block,
   readings: [i32],
   previous: Position?,
-  on_discard: fn(Block),
+  original: ProofOnly<Original>,
 ) -> Position {
-  require readings.size == exact.count
-  claim @size() == (old self).size()
+  proved require @is_valid() and @can_hold(base) and @is_latest(base.sensor, previous)
+  proved require @is_next(original, block, base, readings)
+  claim never panics except [counter_is_full]
+  claim terminates
+  claim @is_valid() and @size() == (old self).size() and result == original.position
+  claim @kept == old @kept + [original]
+    and @lost == old @lost
+    and @first_position() == (old self).first_position()
+  claim if (old self).is_faded() and block == base { @is_faded() }
 
-  base = Block { ..exact, dropped: exact.droppable_bits(max_error) }
-  var block = exact
-  if base.rows() > @free_rows + @detail.rows {
-    // The sweeps would take every bit that they can and still not make room, so none has to run.
-    block.dropped = base.dropped
-    @free_rows += @detail.rows
-    @detail = Detail.new()
-    while base.rows() > @free_rows {
-      decreases @size - @free_rows
+  // While a calm block has any detail, no sharp one loses a bit, and nor does a sharp new one.
+  claim @is_calm_faded() or every other in old @kept {
+    not other.base.is_sharp or @detail_of(other) == (old self).detail_of(other)
+  }
 
-      on_discard(@discard_oldest())
-    }
+  claim @is_calm_faded()
+    or not base.is_sharp
+    or @detail_of(original) == base.dropped - block.dropped
 
-    @join_free_bytes()
-  } else if exact.rows() > @free_rows {
-    @narrow_until_room(edit block, base.dropped)
+  proof @blocks_are_sound()
+  var narrowed = block
+  if block.rows() > @free_rows { @narrow_until_room(edit narrowed, base.dropped) }
+  proof @detail.has_no_calm(@memory, @top(), @listed)
+
+  position = @origin + @used
+  @store(narrowed, base, readings, original)
+  if previous is some(earlier) and earlier >= @origin {
+    @link(earlier, position, proof_only(base.sensor))
+  }
+
+  position
+}
+
+// It takes 2^63 bytes or readings to get here.
+pub fn counter_is_full() -> never { panic("the log has run out of numbers") }
+
+// Stores a block that there's room for.
+inline fn Ring.store(
+  edit self,
+  block: Block,
+  base: Block,
+  readings: [i32],
+  original: ProofOnly<Original>,
+) {
+  proved require @is_valid()
+    and block.rows() <= @free_rows
+    and @is_next(original, block, base, readings)
+  claim never panics except [counter_is_full]
+  claim @is_valid() and @size == old @size and @origin == old @origin
+  claim @kept == old @kept + [original] and @lost == old @lost
+  claim every other in old @kept { @detail_of(other) == (old self).detail_of(other) }
+  claim @detail_of(original) == base.dropped - block.dropped
+
+  if (@origin + @used).checked_add(base.stored_bytes()) is none { counter_is_full() }
+  proof {
+    @blocks_are_sound()
+    @detail.is_paid_for(@memory, @top(), @listed)
+    base.sizes_are_bounded()
+    prove block.width() == base.width() + base.dropped - block.dropped
+    prove base.rows() <= block.rows()
+    prove not lists(@listed, original)
+    prove width_of(@listed, original) == 0
   }
 
   at = @address(@used)
-  @detail.add(
-    edit @memory,
-    at + base.stored_bytes(),
-    @top(),
-    block,
-    base,
-    readings,
-    edit @listed,
-    proof_only(Original { base, max_error, readings, position: @origin +% @used }),
-  )
-  base.store_header(edit @memory, at)
-  planes.pack(readings, base.lowest, base.dropped, base.width(), edit @memory, at + header_bytes)
-  position = @origin + @used
-  if previous is some(earlier) and earlier >= @origin {
-    store_link(edit @memory, @address(earlier - @origin), position - earlier)
+  base_end = at + base.stored_bytes()
+  @detail.add(edit @memory, base_end, @top(), block, base, readings, edit @listed, original)
+  spec with_detail = @memory
+  store_base(base, readings, edit @memory, at, original)
+  proof {
+    @detail.stays(with_detail, @memory, base_end, @top(), @listed)
+    newest_comes(old @memory, @memory, @layout(), @kept, original, @top())
   }
 
   @used += base.stored_bytes()
   @free_rows -= block.rows()
   @newest_rows = u8(base.rows())
-  position
+  @kept = proof_only(@kept + [original])
+}
+
+inline fn store_base(
+  base: Block,
+  readings: [i32],
+  edit memory: [u8],
+  at: Size,
+  original: ProofOnly<Original>,
+) {
+  proved require original.is_sound() and original.base == base and original.readings == readings
+  proved require at + base.stored_bytes() <= memory.size
+  claim never panics
+  claim original.is_at(memory, at) and link_of(memory, at) == 0
+  claim differs_only(old memory, memory, at, at + base.stored_bytes())
+
+  base.store_header(edit memory, at)
+  planes.pack(readings, base.lowest, base.dropped, base.width(), edit memory, at + header_bytes)
+}
+
+// Links one of a sensor's blocks to its next.
+inline fn Ring.link(edit self, from: Position, to: Position, sensor: ProofOnly<u32>) {
+  proved require @is_valid() and from < to and @kept.any(block => block.position == to)
+  proved require @kept.any(block => block.position == from and block.base.sensor == sensor)
+  proved require every block in @kept {
+    block.base.sensor != sensor or not (from < block.position < to)
+  }
+
+  claim never panics
+  claim @is_valid() and identical(self, Ring { ..old self, memory: @memory })
+
+  spec linked =
+    @kept.first_where(block => block.position == from and block.base.sensor == sensor) else never
+  proof block_is_stored(@memory, @layout(), @kept, @origin + @used, linked)
+  store_link(edit @memory, @address(from - @origin), to - from)
+  proof {
+    link_changes(old @memory, @memory, @layout(), @kept, @origin + @used, linked)
+    @detail.stays(old @memory, @memory, @address(@used), @top(), @listed)
+  }
 }
 
 // Visits a sensor's blocks, oldest first, each with its readings. `latest` is the position of its
@@ -218,11 +333,26 @@ inline fn prefetch(memory: [u8], at: Int, lines: Size) {
 // Narrows blocks until `incoming` fits, which it has to once none has any detail. It may drop up to
 // `droppable` of its own bits.
 fn Ring.narrow_until_room(edit self, edit incoming: Block, droppable: Bits) {
+  proved require @is_valid() and incoming.dropped <= droppable
+  proved require @can_hold(Block { ..incoming, dropped: droppable })
+  claim never panics
+  claim terminates
+
+  // It stops only when there's room.
+  claim incoming.rows() <= @free_rows
+  claim @is_valid() and @has_narrowed(old self, old incoming, incoming, droppable)
+
   while incoming.rows() > @free_rows {
+    invariant @is_valid() and @has_narrowed(old self, old incoming, incoming, droppable)
+    decreases @detail.work_left(@listed) + droppable - incoming.dropped
+
+    spec before = @memory
     has_detail = incoming.dropped < droppable
     is_sharp = not (@detail.may_have_calm() or (has_detail and not incoming.is_sharp))
     needed = incoming.rows() - @free_rows
     freed = @detail.sweep(edit @memory, @top(), is_sharp, needed, @newest_rows, edit @listed)
+    proof gap_changes(before, @memory, @layout(), @kept, @origin + @used, @top())
+    proof run_is_paid_for(@kept, @origin, @origin + @used)
     @free_rows += freed
 
     // If there's still no room, the sweep went past every stored block.
@@ -230,19 +360,16 @@ fn Ring.narrow_until_room(edit self, edit incoming: Block, droppable: Bits) {
   }
 }
 
-inline fn Ring.discard_oldest(edit self) -> Block {
-  oldest = Block.load_header(@memory, @head)
-  prefetch(@memory, @head + 32 * cache_line, 8)
-  @head = @address(oldest.stored_bytes())
-  if @head == 0 { @skipped = 0 }
-  @used -= oldest.stored_bytes()
-  @origin += oldest.stored_bytes()
-  @free_rows += oldest.rows()
-  oldest
-}
-
 // Makes the gap as large as the free rows, so that it lasts until the next discard.
 inline fn Ring.join_free_bytes(edit self) {
+  proved require @has_valid_bases()
+    and @free_rows + base_rows(@kept) == @size
+    and @free_rows < 2 * min_rows
+  claim never panics
+  claim @has_valid_bases() and @top() - @address(@used) >= @free_rows * row_bytes
+  claim identical(self, Ring { ..old self, memory: @memory, head: @head, skipped: @skipped })
+
+  proof run_is_paid_for(@kept, @origin, @origin + @used)
   needed = @free_rows * row_bytes
   if @top() - @address(@used) >= needed { return }
   if @used == 0 {
@@ -251,6 +378,8 @@ inline fn Ring.join_free_bytes(edit self) {
   }
 
   if not @has_turned() { @skipped = u16(@memory.size - @head - @used) }
+  spec turned = @layout()
+  proof ring_turns(@memory, (old self).layout(), @memory, turned, @kept, @origin + @used)
 
   // Each base takes eight bytes less than its rows. That makes up for the skipped bytes unless the
   // blocks are few, so only a small ring is ever moved.
@@ -258,6 +387,7 @@ inline fn Ring.join_free_bytes(edit self) {
     @memory.copy_items(@head, @head + @skipped, @end() - @head)
     @head += @skipped
     @skipped = 0
+    proof ring_turns(old @memory, turned, @memory, @layout(), @kept, @origin + @used)
   }
 }
 

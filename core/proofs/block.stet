@@ -29,3 +29,37 @@ proof fn bits_decide(code: u32, distance: u32, dropped: Bits, width: Bits) {
 
   claim code == u64(distance) >> dropped by bits
 }
+
+// A base can be moved, and its link can change.
+pub proof fn Original.moves(self, before: [u8], from: Int, after: [u8], to: Int) {
+  require @is_sound(), @is_at(before, from), moved(before, from, after, to, link_at)
+  require moved(
+    before,
+    from + header_bytes,
+    after,
+    to + header_bytes,
+    @base.stored_bytes() - header_bytes,
+  )
+  claim @is_at(after, to)
+
+  prove after.load_le64(to) == before.load_le64(from)
+  prove after.load_le32(to + 8) == before.load_le32(from + 8)
+  prove after.load_le32(to + 12) == before.load_le32(from + 12)
+  prove after.load_le32(to + 16) == before.load_le32(from + 16)
+
+  codes_move(
+    before,
+    from + header_bytes,
+    after,
+    to + header_bytes,
+    @readings,
+    @base.lowest,
+    @base.dropped,
+    @base.width(),
+  )
+}
+
+pub proof fn Block.sizes_are_bounded(self) {
+  claim 1 <= @rows() <= 33
+  claim header_bytes <= @stored_bytes() <= @rows() * row_bytes - entry_bytes
+}

@@ -299,7 +299,7 @@ proof fn next_is_intact(before: [u8], after: [u8], at: Int, top: Int, all: [List
   spec end = top - detail_size(all[..i])
 
   require at + all.size * entry_bytes + detail_size(all) <= top
-  require moved(before, address, after, address, end - address)
+  require is_intact(before, after, address, end)
 
   claim all[i].is_sound()
     and all[i].entry.is_at(after, address)
@@ -427,4 +427,29 @@ proof fn sweep_ends(
     chain_at(all, i)
     all[i].is_paid_for()
   }
+}
+
+pub proof fn Detail.is_paid_for(self, memory: [u8], top: Int, listed: [Listed]) {
+  require @is_valid(memory, top, listed)
+  claim room(listed) >= @rows * row_bytes
+
+  room_is_enough(listed)
+}
+
+// Nothing outside the gap can change the detail.
+pub proof fn Detail.stays(self, before: [u8], after: [u8], floor: Int, top: Int, listed: [Listed]) {
+  require @is_valid(before, top, listed), @lies_above(floor), after.size == before.size
+  require moved(before, floor, after, floor, top - floor)
+  claim @is_valid(after, top, listed)
+
+  entries_move(before, @entries_at, after, @entries_at, listed)
+  detail_stays(before, after, top, listed)
+}
+
+pub proof fn Detail.has_no_calm(self, memory: [u8], top: Int, listed: [Listed]) {
+  require @is_valid(memory, top, listed)
+  claim @may_have_calm()
+    or every block: Original { block.base.is_sharp or width_of(listed, block) == 0 }
+
+  unfold is_chain(listed)
 }

@@ -1,0 +1,169 @@
+// The terms that buoylog.stet's claims use. They rest on the original readings of every block that
+// was ever added, which only proofs keep.
+
+part of buoylog
+
+// What a sensor really read, and when.
+pub spec data Sample { time: Int, value: i32 }
+
+pub spec fn BuoyLog.sensors(self) -> [Sensor] { @channels.map(channel => channel.sensor) }
+
+// All that was ever appended for a sensor: first what's been discarded, and then what survives.
+pub spec fn BuoyLog.appended(self, sensor: Int) -> [Sample] { @lost(sensor) + @surviving(sensor) }
+
+pub spec fn BuoyLog.lost(self, sensor: Int) -> [Sample] {
+  samples_of(@channels, @ring.lost, sensor)
+}
+
+pub spec fn BuoyLog.surviving(self, sensor: Int) -> [Sample] {
+  samples_of(@channels, @ring.kept, sensor)
+}
+
+// Since `before`, these readings have been appended for this sensor, and none for any other.
+pub spec fn BuoyLog.has_gained(
+  self,
+  before: BuoyLog,
+  sensor: Int,
+  start: Int,
+  readings: [i32],
+) -> Bool {
+  has_same_sensors(before.channels, @channels) and every id, channel in @channels {
+    @appended(id)
+      == before.appended(id)
+        + if id == sensor { timed(start, channel.sensor.interval, readings) } else { [] }
+  }
+}
+
+// Rules 2 and 3 of NOTES.md: it has the sample's time, its bounds hold the sample's value, and it's
+// as precise as its sensor asks.
+pub spec fn Reading.is_true_to(self, sample: Sample, max_error: Int) -> Bool {
+  @time == sample.time
+    and @low <= sample.value <= @high
+    and (Int(sample.value) - @value).abs() <= @error <= max_error
+}
+
+// Rule 4: if a sharp block has lost a bit since `before`, then no calm one can be narrowed.
+pub spec fn BuoyLog.spares_sharp_blocks(self, before: BuoyLog) -> Bool {
+  (every block in @ring.kept {
+    not block.base.is_sharp or @dropped(block) == before.dropped(block)
+  }) or (every block in @ring.kept { block.base.is_sharp or not @can_narrow(block) })
+}
+
+// Rule 5: if a block has been discarded since `before`, then none can be narrowed.
+pub spec fn BuoyLog.discards_last(self, before: BuoyLog) -> Bool {
+  @ring.lost == before.ring.lost or every block in @ring.kept { not @can_narrow(block) }
+}
+
+// Rule 6: the period counts the samples, runs from their first to their last, and has them all.
+pub spec fn Period.spans(self, samples: [Sample]) -> Bool {
+  @count == samples.size
+    and samples.size > 0
+    and @first == samples[0].time
+    and @last == samples[samples.size - 1].time
+    and every sample in samples { @first <= sample.time <= @last }
+}
+
+// How many bits a block has lost, or 0 if it hasn't been added yet.
+spec fn BuoyLog.dropped(self, block: Original) -> Int {
+  if @ring.kept.has(block) { block.base.dropped - @ring.detail_of(block) } else { 0 }
+}
+
+spec fn BuoyLog.can_narrow(self, block: Original) -> Bool {
+  @ring.header_of(block).can_narrow(block.max_error)
+}
+
+// Whether these readings have a sharp change, if they're the sensor's next.
+spec fn Channel.finds_sharp(self, readings: [i32]) -> Bool {
+  any i in 0..readings.size {
+    change_at(readings, if @has_readings { @latest_value } else { readings[0] }, i)
+      > @sensor.max_calm_change
+  }
+}
+
+spec fn timed(start: Int, interval: Int, readings: [i32]) -> [Sample] {
+  opaque
+
+  claim result.size == readings.size
+  claim every i in 0..readings.size {
+    result[i] == Sample { time: start + i * interval, value: readings[i] }
+  }
+
+  range_list(0, readings.size)
+    .map(i => Sample { time: start + i * interval, value: readings.get(i) else 0 })
+}
+
+spec fn samples_in(blocks: [Original], interval: Int) -> [Sample] {
+  last = blocks.last() else return []
+  samples_in(blocks[..blocks.size - 1], interval) + timed(last.base.start, interval, last.readings)
+}
+
+spec fn samples_of(channels: [Channel], blocks: [Original], sensor: Int) -> [Sample] {
+  if not (0 <= sensor < channels.size) { return [] }
+  samples_in(blocks_of(blocks, sensor), channels[sensor].sensor.interval)
+}
+
+spec fn history_of(channels: [Channel], ring: Ring, sensor: Int) -> [Sample] {
+  samples_of(channels, ring.lost, sensor) + samples_of(channels, ring.kept, sensor)
+}
+
+spec fn has_same_sensors(before: [Channel], after: [Channel]) -> Bool {
+  after.size == before.size and every id in 0..after.size { after[id].sensor == before[id].sensor }
+}
+
+// All that has happened since `before` is that blocks were discarded or narrowed.
+spec fn BuoyLog.has_same_history(self, before: BuoyLog) -> Bool {
+  @ring.size() == before.ring.size()
+    and @channels.size == before.channels.size
+    and every id in 0..@channels.size {
+      @channels[id] == Channel { ..before.channels[id], discarded: @channels[id].discarded }
+        and @appended(id) == before.appended(id)
+    }
+}
+
+// The channels agree with the ring's blocks, both kept and lost.
+spec fn accounts_for(channels: [Channel], ring: Ring) -> Bool {
+  opaque
+
+  channels.size <= 1 << 32
+    and (every block in ring.kept { is_known(channels, block) })
+    and (every id in 0..channels.size { is_right(channels, ring, id) })
+}
+
+// The block has a sensor and that sensor's limit, and its times fit in an Int.
+spec fn is_known(channels: [Channel], block: Original) -> Bool {
+  if block.base.sensor >= channels.size { return false }
+  sensor = channels[block.base.sensor].sensor
+  duration = (block.base.count - 1) * sensor.interval
+  block.max_error == sensor.max_error
+    and duration <= Int.max_value()
+    and block.base.start + duration <= Int.max_value()
+}
+
+spec fn is_right(channels: [Channel], ring: Ring, id: Int) -> Bool {
+  require 0 <= id < channels.size
+
+  channel = channels[id]
+  ring.is_latest(id, if channel.has_readings { channel.latest_block } else { none })
+    and channel.has_seen(history_of(channels, ring, id))
+    and channel.discarded.has_ends_of(samples_of(channels, ring.lost, id))
+}
+
+spec fn Channel.has_seen(self, samples: [Sample]) -> Bool {
+  is_in_order(samples)
+    and @has_readings == (samples.size > 0)
+    and (samples.size == 0
+      or samples[samples.size - 1] == Sample { time: @latest_time, value: @latest_value })
+}
+
+spec fn Period.has_ends_of(self, samples: [Sample]) -> Bool {
+  @count == samples.size
+    and (@count == 0 or (@first == samples[0].time and @last == samples[samples.size - 1].time))
+}
+
+spec fn is_in_order(samples: [Sample]) -> Bool {
+  opaque
+
+  every j in 0..samples.size {
+    every i in 0..j { samples[i].time < samples[j].time }
+  }
+}

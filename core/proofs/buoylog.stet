@@ -1,0 +1,185 @@
+// Lemmas for buoylog.stet.
+
+part of buoylog
+
+proof fn timed_joins(start: Int, interval: Int, readings: [i32], at: Int, end: Int) {
+  require 0 <= at <= end <= readings.size
+  claim timed(start, interval, readings[..end])
+    == timed(start, interval, readings[..at])
+      + timed(start + at * interval, interval, readings[at..end])
+}
+
+proof fn samples_join(a: [Original], b: [Original], interval: Int) {
+  claim samples_in(a + b, interval) == samples_in(a, interval) + samples_in(b, interval)
+
+  if b.size > 0 {
+    samples_join(a, b[..b.size - 1], interval)
+    prove (a + b)[..a.size + b.size - 1] == a + b[..b.size - 1]
+  }
+}
+
+// What a block adds to a sensor's samples, at either end of a list.
+proof fn samples_grow(channels: [Channel], blocks: [Original], block: Original, id: Int) {
+  require 0 <= id < channels.size
+
+  spec interval = channels[id].sensor.interval
+  spec more = if block.base.sensor == id {
+    timed(block.base.start, interval, block.readings)
+  } else {
+    []
+  }
+
+  claim samples_of(channels, blocks + [block], id) == samples_of(channels, blocks, id) + more
+  claim samples_of(channels, [block] + blocks, id) == more + samples_of(channels, blocks, id)
+
+  prove samples_in(blocks_of([block], id), interval) == more
+  prove blocks_of(blocks + [block], id) == blocks_of(blocks, id) + blocks_of([block], id)
+  prove blocks_of([block] + blocks, id) == blocks_of([block], id) + blocks_of(blocks, id)
+  samples_join(blocks_of(blocks, id), blocks_of([block], id), interval)
+  samples_join(blocks_of([block], id), blocks_of(blocks, id), interval)
+}
+
+proof fn order_is_kept(samples: [Sample], start: Int, interval: Int, readings: [i32]) {
+  require is_in_order(samples),
+    interval >= 1,
+    samples.size == 0 or samples[samples.size - 1].time < start
+  claim is_in_order(samples + timed(start, interval, readings))
+
+  unfold is_in_order(samples)
+  more = timed(start, interval, readings)
+  prove every j in 0..more.size {
+    start <= more[j].time and every i in 0..j { more[i].time < more[j].time }
+  }
+
+  prove every sample in samples { sample.time < start }
+}
+
+proof fn channel_is_right(channels: [Channel], ring: Ring, id: Int) {
+  require accounts_for(channels, ring), 0 <= id < channels.size
+
+  spec lost = samples_of(channels, ring.lost, id)
+  claim is_right(channels, ring, id) and id < 1 << 32
+  claim lost.size == 0 or channels[id].discarded.spans(lost)
+
+  unfold accounts_for(channels, ring)
+  unfold is_in_order(history_of(channels, ring, id))
+  prove every i in 0..lost.size { lost[i] == history_of(channels, ring, id)[i] }
+}
+
+proof fn block_is_known(channels: [Channel], ring: Ring, block: Original) {
+  require accounts_for(channels, ring), ring.is_valid(), ring.kept.has(block)
+  claim is_known(channels, block) and block.is_sound()
+
+  unfold accounts_for(channels, ring)
+  ring.blocks_are_sound()
+}
+
+proof fn loss_is_recorded(was: [Channel], before: Ring, channels: [Channel], ring: Ring) {
+  require accounts_for(was, before), before.is_valid(), before.kept.size > 0
+
+  spec block = before.kept[0]
+
+  require ring.kept == before.kept[1..], ring.lost == before.lost + [block]
+  require ring.first_position() > block.position >= before.first_position()
+  require channels.size == was.size
+  require every id in 0..channels.size {
+    if id == block.base.sensor {
+      channels[id].has_lost(was[id], block.base)
+    } else {
+      channels[id] == was[id]
+    }
+  }
+
+  claim accounts_for(channels, ring)
+  claim every id in 0..channels.size {
+    history_of(channels, ring, id) == history_of(was, before, id)
+  }
+
+  block_is_known(was, before, block)
+  channel_is_right(was, before, channels.size - 1)
+  prove before.kept == [block] + ring.kept
+  prove every other in ring.kept { is_known(channels, other) } by {
+    block_is_known(was, before, other)
+  }
+
+  prove every id in 0..channels.size {
+    history_of(channels, ring, id) == history_of(was, before, id) and is_right(channels, ring, id)
+  } by {
+    channel_is_right(was, before, id)
+    samples_grow(was, before.lost, block, id)
+    samples_grow(was, ring.kept, block, id)
+    prove history_of(channels, ring, id) == history_of(was, before, id)
+  }
+}
+
+// What `record_discard` does.
+spec fn Channel.has_lost(self, before: Channel, block: Block) -> Bool {
+  self == Channel { ..before, discarded: @discarded }
+    and @discarded.first
+      == (if before.discarded.count == 0 { block.start } else { before.discarded.first })
+    and @discarded.last == block.start + (block.count - 1) * @sensor.interval
+    and @discarded.count == before.discarded.count + block.count
+}
+
+// What `record_latest` does, for a block that starts after the one before.
+spec fn Channel.has_added(self, before: Channel, block: Original) -> Bool {
+  @sensor == before.sensor
+    and @discarded == before.discarded
+    and @has_readings
+    and @latest_block == block.position
+    and @latest_value == block.readings.last()
+    and @latest_time == block.base.start + (block.base.count - 1) * @sensor.interval
+    and (not before.has_readings or before.latest_time < block.base.start)
+}
+
+proof fn block_is_recorded(
+  was: [Channel],
+  before: Ring,
+  channels: [Channel],
+  ring: Ring,
+  block: Original,
+) {
+  require accounts_for(was, before), is_known(was, block), block.is_sound()
+  require before.is_valid(), block.position == before.next_position()
+  require ring.kept == before.kept + [block], ring.lost == before.lost
+  require ring.first_position() == before.first_position(), channels.size == was.size
+  require every id in 0..channels.size {
+    if id == block.base.sensor {
+      channels[id].has_added(was[id], block)
+    } else {
+      channels[id] == was[id]
+    }
+  }
+
+  spec more = timed(block.base.start, was[block.base.sensor].sensor.interval, block.readings)
+  claim accounts_for(channels, ring)
+  claim every id in 0..channels.size {
+    history_of(channels, ring, id)
+      == history_of(was, before, id) + if id == block.base.sensor { more } else { [] }
+  }
+
+  before.blocks_are_sound()
+  channel_is_right(was, before, channels.size - 1)
+  prove every other in before.kept { is_known(channels, other) } by {
+    block_is_known(was, before, other)
+  }
+
+  prove every id in 0..channels.size {
+    history_of(channels, ring, id)
+      == history_of(was, before, id) + if id == block.base.sensor { more } else { [] }
+  } by {
+    samples_grow(was, before.kept, block, id)
+  }
+
+  prove every id in 0..channels.size { is_right(channels, ring, id) } by {
+    channel_is_right(was, before, id)
+    if id == block.base.sensor {
+      order_is_kept(
+        history_of(was, before, id),
+        block.base.start,
+        was[id].sensor.interval,
+        block.readings,
+      )
+    }
+  }
+}

@@ -1,0 +1,137 @@
+// The terms that ring.stet's claims use.
+
+part of ring
+
+// The memory has both parts of every kept block, and the gap has room for the free rows.
+pub spec fn Ring.is_valid(self) -> Bool {
+  @has_valid_bases()
+    and @free_rows + @detail.rows + base_rows(@kept) == @size
+    and @detail.is_valid(@memory, @top(), @listed)
+    and @detail.lies_above(@address(@used))
+    and ends_at(@listed, @origin + @used)
+    and (every block: Original { not lists(@listed, block) or @kept.has(block) })
+    and @address(@used) + @free_rows * row_bytes + room(@listed) <= @top()
+}
+
+spec fn Ring.has_valid_bases(self) -> Bool {
+  end = @memory.size - @skipped
+  @memory.size == @size * row_bytes
+    and @head < end
+    and @used <= end
+    and (@skipped == 0 or @head + @used >= end)
+    and @origin + @used <= Int.max_value()
+    and is_run(@kept, @origin, @origin + @used)
+    and has_bases(@memory, @layout(), @kept)
+}
+
+pub spec fn blocks_of(blocks: [Original], sensor: Int) -> [Original] {
+  blocks.filter(block => block.base.sensor == sensor)
+}
+
+// A kept block's header, at the precision that it has now.
+pub spec fn Ring.header_of(self, block: Original) -> Block { block.with_detail(@detail_of(block)) }
+
+// How many bits of detail a kept block has.
+pub spec fn Ring.detail_of(self, block: Original) -> Int { width_of(@listed, block) }
+
+pub spec fn Ring.is_faded(self) -> Bool {
+  every block in @kept { @detail_of(block) == 0 }
+}
+
+pub spec fn Ring.is_calm_faded(self) -> Bool {
+  every block in @kept { block.base.is_sharp or @detail_of(block) == 0 }
+}
+
+pub spec fn Ring.first_position(self) -> Int { @origin }
+
+pub spec fn Ring.next_position(self) -> Int { @origin + @used }
+
+// Whether this is the position of the sensor's latest block, which may have been discarded.
+pub spec fn Ring.is_latest(self, sensor: Int, latest: Int?) -> Bool {
+  position = latest else -1
+  (every block in @kept { block.base.sensor != sensor or block.position <= position })
+    and (position < @origin
+      or @kept.any(block => block.position == position and block.base.sensor == sensor))
+}
+
+// Whether `original` records these readings as the next block, and `block` is one of its headers.
+pub spec fn Ring.is_next(
+  self,
+  original: Original,
+  block: Block,
+  base: Block,
+  readings: [i32],
+) -> Bool {
+  original.is_sound()
+    and original.base == base
+    and original.readings == readings
+    and original.position == @next_position()
+    and block == Block { ..base, dropped: block.dropped }
+    and block.dropped <= base.dropped
+}
+
+// All that has happened since `before` is that blocks were narrowed, including the one that `was`
+// coming in. No sharp one was, unless no calm one has any detail left.
+spec fn Ring.has_narrowed(self, before: Ring, was: Block, incoming: Block, droppable: Int) -> Bool {
+  has_calm = @detail.may_have_calm() or (not incoming.is_sharp and incoming.dropped < droppable)
+  @size == before.size
+    and @origin == before.origin
+    and @used == before.used
+    and @kept == before.kept
+    and @lost == before.lost
+    and @free_rows + @detail.rows == before.free_rows + before.detail.rows
+    and incoming == Block { ..was, dropped: incoming.dropped }
+    and was.dropped <= incoming.dropped <= droppable
+    and (not (has_calm and was.is_sharp) or incoming == was)
+    and every block: Original {
+      @detail_of(block) <= before.detail_of(block)
+        and (not (has_calm and block.base.is_sharp) or @detail_of(block) == before.detail_of(block))
+    }
+}
+
+spec fn base_rows(blocks: [Original]) -> Int { blocks.sum(block => block.base.rows()) }
+
+// The blocks follow one another from position `from` to `to`.
+spec fn is_run(blocks: [Original], from: Int, to: Int) -> Bool {
+  opaque
+
+  if blocks.size == 0 { return from == to }
+  blocks[0].is_sound() and blocks[0].position == from and is_run(blocks[1..], blocks[0].end(), to)
+}
+
+// Position `origin` is at the address `head`, and the ring turns at `end`.
+spec data Layout { origin: Int, head: Int, end: Int }
+
+spec fn Ring.layout(self) -> Layout {
+  Layout { origin: @origin, head: @head, end: @memory.size - @skipped }
+}
+
+spec fn Layout.address(self, position: Int) -> Int {
+  at = @head + position - @origin
+  if at < @end { at } else { at - @end }
+}
+
+spec fn has_bases(memory: [u8], layout: Layout, blocks: [Original]) -> Bool {
+  opaque
+
+  every block in blocks { has_base(memory, layout, blocks, block) }
+}
+
+// The block's base is in its place and in one piece, and its link is right.
+spec fn has_base(memory: [u8], layout: Layout, blocks: [Original], block: Original) -> Bool {
+  at = layout.address(block.position)
+  at + block.base.stored_bytes() <= layout.end
+    and block.is_at(memory, at)
+    and may_lead(blocks, block, block.position + link_of(memory, at))
+}
+
+spec fn link_of(memory: [u8], at: Int) -> Int {
+  if 0 <= at <= memory.size - header_bytes { memory.load_le16(at + link_at) } else { 0 }
+}
+
+// A link has to lead to a block, and mustn't skip any of its own sensor's.
+spec fn may_lead(blocks: [Original], from: Original, to: Int) -> Bool {
+  blocks.any(block => block.position == to) and every block in blocks {
+    block.base.sensor != from.base.sensor or not (from.position < block.position < to)
+  }
+}
