@@ -258,6 +258,7 @@ fn Channel.record_discard(edit self, block: Block) {
 // can be many times its size.
 pub fn BuoyLog.readings(self, sensor: Int) -> List<Reading> fails UnknownSensor {
   channel = @channel(sensor)
+  proof channel_is_right(@channels, @ring, sensor)
   var readings = List<Reading>()
   if channel.has_readings {
     readings.reserve_exact(@ring.count_readings(sensor, channel.latest_block))
@@ -269,14 +270,20 @@ pub fn BuoyLog.readings(self, sensor: Int) -> List<Reading> fails UnknownSensor 
 
 // Visits the sensor's surviving readings, oldest first, without allocating. It stops if `visit`
 // fails.
-pub fn BuoyLog.each_reading<E>(self, sensor: Int, visit: fn(Reading) fails E)
+pub simd fn BuoyLog.each_reading<E>(self, sensor: Int, visit: fn(Reading) fails E)
     fails UnknownSensor | E {
+  simd512.enable()
   channel = @channel(sensor)
+  proof channel_is_right(@channels, @ring, sensor)
   if not channel.has_readings { return }
   timetable = Timetable.new(channel.sensor.interval)
-  @ring.each_block(sensor, channel.latest_block, (block, columns) => {
+  var reader = @ring.reader(sensor, channel.latest_block), columns = Columns.new()
+  while @ring.read_block(edit reader, edit columns, proof_only(sensor)) is some(block) {
+    invariant reader.reads(@ring, sensor)
+    decreases @ring.size() * row_bytes - reader.visited
+
     visit_block(block, columns, timetable, visit)
-  })
+  }
 }
 
 // `visit` is compiled into this loop, so a simple one is vectorized along with it.

@@ -135,3 +135,39 @@ spec fn may_lead(blocks: [Original], from: Original, to: Int) -> Bool {
     block.base.sensor != from.base.sensor or not (from.position < block.position < to)
   }
 }
+
+// The reader has found the sensor's first blocks, and its queue has those that it hasn't visited.
+pub spec fn Reader.reads(self, ring: Ring, sensor: Int) -> Bool {
+  blocks = blocks_of(ring.kept, sensor)
+  @trail.sensor == sensor
+    and @trail.has_passed(ring, @found)
+    and @finder.can_find(ring.listed, ring.top(), ring.origin, ring.used, @trail.next)
+    and @visited <= @found <= @visited + queue_size
+    and every n in @visited..@found { @queue[n % queue_size].locates(blocks[n], ring) }
+}
+
+spec fn Stored.locates(self, block: Original, ring: Ring) -> Bool {
+  opaque
+
+  block.is_sound()
+    and block.is_at(ring.memory, @at)
+    and @at + block.base.stored_bytes() <= ring.memory.size
+    and @detail.width == ring.detail_of(block)
+    and @detail.has_detail_of(block, ring.memory)
+}
+
+// Just this many of the sensor's blocks are behind the trail.
+spec fn Trail.has_passed(self, ring: Ring, count: Int) -> Bool {
+  0 <= count <= blocks_of(ring.kept, @sensor).size
+    and count <= @next <= ring.used
+    and 0 <= @stride <= u16.max_value()
+    and ring.is_on_trail(@sensor, ring.origin + @last, ring.origin + @next, count)
+}
+
+spec fn Ring.is_on_trail(self, sensor: Int, latest: Int, position: Int, count: Int) -> Bool {
+  opaque
+
+  @is_latest(sensor, latest)
+    and (position == @next_position() or @kept.any(block => block.position == position))
+    and every i, block in blocks_of(@kept, sensor) { (i < count) == (block.position < position) }
+}

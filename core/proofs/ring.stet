@@ -247,3 +247,86 @@ proof fn ring_turns(
     base_moves(before, was, after, layout, blocks, block)
   }
 }
+
+proof fn Ring.blocks_are_apart(self, block: Original) {
+  require @is_valid(), @kept.has(block)
+  claim every other in @kept {
+    other == block
+      or other.position < block.position
+      or block.position < block.end() <= other.position
+  }
+
+  claim block.end() == @next_position() or @kept.any(other => other.position == block.end())
+
+  run_is_in_order(@kept, @origin, @origin + @used)
+}
+
+spec fn is_rising(blocks: [Original]) -> Bool {
+  every j in 0..blocks.size {
+    every i in 0..j { blocks[i].position < blocks[j].position }
+  }
+}
+
+proof fn each_sensor_rises(blocks: [Original], sensor: Int) {
+  require is_rising(blocks)
+  claim is_rising(blocks_of(blocks, sensor))
+}
+
+proof fn Ring.trail_starts(self, sensor: Int, latest: Int) {
+  require @is_valid(), @is_latest(sensor, latest)
+  claim @is_on_trail(sensor, latest, @origin, 0)
+  claim every block in @kept { block.position >= @origin }
+
+  run_is_in_order(@kept, @origin, @origin + @used)
+}
+
+spec fn Ring.block_at(self, offset: Int) -> Original? {
+  @kept.first_where(block => block.position == @origin + offset)
+}
+
+proof fn Ring.trail_is_at(self, trail: Trail, count: Int) {
+  require @is_valid(), trail.has_passed(self, count), trail.next <= trail.last
+  claim @block_at(trail.next) is not none
+
+  unfold @is_on_trail(trail.sensor, @origin + trail.last, @origin + trail.next, count)
+  @blocks_are_sound()
+}
+
+// A trail may step over a block, or follow the link of one of its own.
+proof fn Ring.trail_goes_on(self, was: Trail, trail: Trail, count: Int, block: Original) {
+  spec is_own = block.base.sensor == was.sensor
+  spec next = @origin + trail.next
+
+  require @is_valid(),
+    was.has_passed(self, count),
+    @kept.has(block),
+    block.position == @origin + was.next
+  require trail.sensor == was.sensor, trail.last == was.last, 0 <= trail.stride <= u16.max_value()
+  require next == block.end() or (is_own and next > block.end() and may_lead(@kept, block, next))
+
+  claim trail.has_passed(self, count + Int(is_own))
+  claim if is_own { blocks_of(@kept, was.sensor)[count] == block }
+
+  blocks = blocks_of(@kept, was.sensor)
+  unfold @is_on_trail(was.sensor, @origin + was.last, block.position, count)
+  @blocks_are_sound()
+  @blocks_are_apart(block)
+  prove is_rising(@kept) by { run_is_in_order(@kept, @origin, @origin + @used) }
+  each_sensor_rises(@kept, was.sensor)
+  prove every other in blocks {
+    other == block or other.position < block.position or next <= other.position
+  }
+
+  prove blocks.has(block) == is_own
+  prove if is_own { count < blocks.size and blocks[count] == block }
+}
+
+proof fn Ring.trail_ends(self, trail: Trail, count: Int) {
+  require trail.has_passed(self, count), trail.next > trail.last
+  claim count == blocks_of(@kept, trail.sensor).size
+
+  unfold @is_on_trail(trail.sensor, @origin + trail.last, @origin + trail.next, count)
+  blocks = blocks_of(@kept, trail.sensor)
+  prove count == blocks.size
+    or (@kept.has(blocks[count]) and blocks[count].base.sensor == trail.sensor)
+}
