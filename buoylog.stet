@@ -4,10 +4,10 @@
 pub module
 
 import cpu/simd512
-import ./core/block { Block, Original, row_bytes }
+import ./core/block { Block, Original, estimate_is_true, row_bytes }
 import ./core/columns { Columns, Timetable }
 import ./core/planes { max_codes }
-import ./core/ring { Position, Ring, blocks_of, counter_is_full }
+import ./core/ring { Position, Reader, Ring, blocks_of, counter_is_full }
 import ./core/survey { change_at, survey }
 
 part buoylog_spec, core/proofs/buoylog
@@ -256,57 +256,115 @@ fn Channel.record_discard(edit self, block: Block) {
 
 // Returns the sensor's surviving readings, oldest first. The list is outside the log's space, and
 // can be many times its size.
-pub fn BuoyLog.readings(self, sensor: Int) -> List<Reading> fails UnknownSensor {
+pub simd fn BuoyLog.readings(self, sensor: Int) -> List<Reading> fails UnknownSensor {
+  claim never panics
+  claim terminates
+  claim fails == not (0 <= sensor < @sensors().size)
+  claim if succeeds { result == @told(sensor) }
+
+  // This doesn't use `each_reading`, since a proof can't follow a list through its callback.
+  simd512.enable()
   channel = @channel(sensor)
-  proof channel_is_right(@channels, @ring, sensor)
+  proof @can_be_read(sensor)
   var readings = List<Reading>()
-  if channel.has_readings {
-    readings.reserve_exact(@ring.count_readings(sensor, channel.latest_block))
+  if not channel.has_readings { return readings }
+  readings.reserve_exact(@ring.count_readings(sensor, channel.latest_block))
+
+  timetable = Timetable.new(channel.sensor.interval)
+  var reader = @ring.reader(sensor, channel.latest_block), columns = Columns.new()
+  while @read_block(edit reader, edit columns, timetable, proof_only(sensor)) is some(block) {
+    invariant reader.reads(@ring, sensor) and readings.size == @count_in(sensor, reader.visited)
+    invariant readings.is_prefix_of(@told(sensor))
+    decreases @ring.size() * row_bytes - reader.visited
+
+    spec first = readings.size
+    for i in 0..block.count {
+      invariant readings.size == first + i and readings.is_prefix_of(@told(sensor))
+
+      readings.push(reading_at(block, columns, timetable, i))
+    }
   }
 
-  @each_reading(sensor, reading => readings.push(reading))
   readings
 }
 
 // Visits the sensor's surviving readings, oldest first, without allocating. It stops if `visit`
-// fails.
+// fails. proved.stet has the claims that depend on what `visit` does.
 pub simd fn BuoyLog.each_reading<E>(self, sensor: Int, visit: fn(Reading) fails E)
     fails UnknownSensor | E {
+  claim before tell(reading, _) { @told(sensor).get(tell.calls.size) == reading } except [visit]
+  claim if succeeds { tell.calls.size == @told(sensor).size } except [visit]
+
   simd512.enable()
   channel = @channel(sensor)
-  proof channel_is_right(@channels, @ring, sensor)
+  proof @can_be_read(sensor)
   if not channel.has_readings { return }
+
   timetable = Timetable.new(channel.sensor.interval)
   var reader = @ring.reader(sensor, channel.latest_block), columns = Columns.new()
-  while @ring.read_block(edit reader, edit columns, proof_only(sensor)) is some(block) {
-    invariant reader.reads(@ring, sensor)
+  while @read_block(edit reader, edit columns, timetable, proof_only(sensor)) is some(block) {
+    invariant reader.reads(@ring, sensor) and tell.calls.size == @count_in(sensor, reader.visited)
     decreases @ring.size() * row_bytes - reader.visited
 
-    visit_block(block, columns, timetable, visit)
+    // `visit` is compiled into this loop, so a simple one is vectorized along with it.
+    spec first = tell.calls.size
+    for i in 0..block.count {
+      invariant tell.calls.size == first + i
+
+      tell(reading_at(block, columns, timetable, i), visit)
+    }
   }
 }
 
-// `visit` is compiled into this loop, so a simple one is vectorized along with it.
-inline fn visit_block<E>(
-  block: Block,
-  columns: Columns,
+// Unpacks a sensor's next block, if it has one.
+inline fn BuoyLog.read_block(
+  self,
+  edit reader: Reader,
+  edit columns: Columns,
   timetable: Timetable,
-  visit: fn(Reading) fails E,
-) fails E {
-  // `append` has checked this. Testing it once here saves a test for each reading.
-  require timetable.fits(block)
+  sensor: ProofOnly<Int>,
+) -> Block? {
+  spec first = @count_in(sensor, old reader.visited)
+  proved require 0 <= sensor < @channels.size and reader.reads(@ring, sensor)
+  proved require timetable.is_for(@channels[sensor].sensor.interval)
+  claim never panics
+  claim terminates
+  claim reader.reads(@ring, sensor)
+  claim if result is some(block) { timetable.fits(block) }
+  claim if result is some(block) {
+    reader.visited == old reader.visited + 1
+      and @count_in(sensor, reader.visited) == first + block.count
+      and every i in 0..block.count {
+        @told(sensor).get(first + i) == reading_at(block, columns, timetable, i)
+      }
+  } else {
+    first == @told(sensor).size
+  }
 
-  for i in 0..block.count {
-    visit(Reading {
-      time: timetable.time(block, i),
-      value: columns.values[i],
-      error: columns.errors[i],
-      low: columns.lows[i],
-      high: columns.highs[i],
-      in_sharp_block: block.is_sharp,
-    })
+  block = try @ring.read_block(edit reader, edit columns, sensor)
+  proof @block_is_told(sensor, reader.visited - 1)
+  proof timetable.fits_any_valid_block(@channels[sensor].sensor.interval, block)
+
+  // `append` has checked this. Testing it once here saves a test for each reading.
+  if not timetable.fits(block) { never }
+  block
+}
+
+inline fn reading_at(block: Block, columns: Columns, timetable: Timetable, i: Size) -> Reading {
+  require timetable.fits(block) and i < block.count
+
+  Reading {
+    time: timetable.time(block, i),
+    value: columns.values[i],
+    error: columns.errors[i],
+    low: columns.lows[i],
+    high: columns.highs[i],
+    in_sharp_block: block.is_sharp,
   }
 }
+
+// A claim can't name a callback's calls, so they all go through here.
+inline fn tell<E>(reading: Reading, visit: fn(Reading) fails E) fails E { visit(reading) }
 
 // Returns the period whose readings were discarded, or none if the sensor has lost nothing. All of
 // its later readings survive.
@@ -324,4 +382,16 @@ pub fn BuoyLog.discarded(self, sensor: Int) -> Period? fails UnknownSensor {
 
 fn BuoyLog.channel(self, sensor: Int) -> Channel fails UnknownSensor {
   @channels.get(sensor) else fail UnknownSensor { sensor }
+}
+
+// A reader is told of every surviving reading, in order, and each is true to what was appended.
+pub proof fn readers_are_told_the_truth(log: BuoyLog, sensor: Int) {
+  require 0 <= sensor < log.sensors().size
+  claim log.told(sensor).size == log.surviving(sensor).size
+  claim every i, reading in log.told(sensor) {
+    log.surviving(sensor).get(i) is some(sample)
+      and reading.is_true_to(sample, log.sensors()[sensor].max_error)
+  }
+
+  log.blocks_are_true(sensor, blocks_of(log.ring.kept, sensor))
 }

@@ -19,6 +19,12 @@ pub spec fn BuoyLog.surviving(self, sensor: Int) -> [Sample] {
   samples_of(@channels, @ring.kept, sensor)
 }
 
+// What a reader is told of the surviving readings, at the precision that each block has now.
+pub spec fn BuoyLog.told(self, sensor: Int) -> [Reading] {
+  channel = @channels.get(sensor) else return []
+  @told_of(blocks_of(@ring.kept, sensor), channel.sensor.interval)
+}
+
 // Since `before`, these readings have been appended for this sensor, and none for any other.
 pub spec fn BuoyLog.has_gained(
   self,
@@ -95,6 +101,42 @@ spec fn timed(start: Int, interval: Int, readings: [i32]) -> [Sample] {
 spec fn samples_in(blocks: [Original], interval: Int) -> [Sample] {
   last = blocks.last() else return []
   samples_in(blocks[..blocks.size - 1], interval) + timed(last.base.start, interval, last.readings)
+}
+
+spec fn BuoyLog.told_of(self, blocks: [Original], interval: Int) -> [Reading] {
+  last = blocks.last() else return []
+  @told_of(blocks[..blocks.size - 1], interval)
+    + estimates(@ring.header_of(last), interval, last.readings)
+}
+
+// How many readings are in a sensor's first few surviving blocks.
+spec fn BuoyLog.count_in(self, sensor: Int, block_count: Int) -> Int {
+  channel = @channels.get(sensor) else return 0
+  blocks = blocks_of(@ring.kept, sensor)
+  @told_of(blocks[..max(min(block_count, blocks.size), 0)], channel.sensor.interval).size
+}
+
+spec fn estimates(block: Block, interval: Int, readings: [i32]) -> [Reading] {
+  opaque
+
+  claim result.size == readings.size
+  claim every i in 0..readings.size {
+    result[i] == reading_of(block, block.start + i * interval, readings[i])
+  }
+
+  timed(block.start, interval, readings).map(sample => reading_of(block, sample.time, sample.value))
+}
+
+spec fn reading_of(block: Block, time: Int, value: i32) -> Reading {
+  estimate = block.estimate_of(value)
+  Reading {
+    time: if Int.min_value() <= time <= Int.max_value() { time } else { 0 },
+    value: estimate.value,
+    error: estimate.error,
+    low: estimate.low,
+    high: estimate.high,
+    in_sharp_block: block.is_sharp,
+  }
 }
 
 spec fn samples_of(channels: [Channel], blocks: [Original], sensor: Int) -> [Sample] {

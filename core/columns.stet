@@ -91,8 +91,15 @@ pub simd fn Columns.fill(edit self, block: Block, memory: [u8], base_at: Size, d
 pub type Timetable { interval: Int, count: Size, delays: [Int; max_codes] }
   where interval >= 1 and count <= max_codes and every i in 0..count { delays[i] == i * interval }
 
+// It has all of this interval's delays that fit.
+pub spec fn Timetable.is_for(self, interval: Int) -> Bool {
+  @interval == interval and @count == min(Int.max_value() / @interval + 1, max_codes)
+}
+
 pub fn Timetable.new(interval: Int) -> Timetable {
   require interval >= 1
+  claim never panics
+  claim result.is_for(interval)
 
   count = min(Int.max_value() / interval, max_codes - 1) + 1
   var delays = [0; max_codes]
@@ -109,4 +116,15 @@ pub inline fn Timetable.time(self, block: Block, i: Size) -> Int {
   claim result == block.start + i * @interval
 
   block.start + @delays[i]
+}
+
+pub proof fn Timetable.fits_any_valid_block(self, interval: Int, block: Block) {
+  spec duration = (block.count - 1) * interval
+
+  require @is_for(interval), duration <= Int.max_value(), block.start + duration <= Int.max_value()
+
+  claim @fits(block)
+
+  prove block.count - 1 <= Int.max_value() / interval
+  prove @delays[block.count - 1] == duration
 }

@@ -183,3 +183,75 @@ proof fn block_is_recorded(
     }
   }
 }
+
+proof fn BuoyLog.can_be_read(self, sensor: Int) {
+  require 0 <= sensor < @channels.size
+
+  spec channel = @channels[sensor]
+  claim if channel.has_readings {
+    @ring.is_latest(sensor, channel.latest_block)
+  } else {
+    @told(sensor).size == 0
+  }
+
+  channel_is_right(@channels, @ring, sensor)
+  @ring.blocks_are_sound()
+  prove channel.has_readings or blocks_of(@ring.kept, sensor).size == 0
+}
+
+proof fn BuoyLog.told_grows(self, blocks: [Original], count: Int, interval: Int) {
+  require 0 <= count <= blocks.size
+  claim @told_of(blocks[..count], interval).is_prefix_of(@told_of(blocks, interval))
+
+  if count < blocks.size { @told_grows(blocks[..blocks.size - 1], count, interval) }
+}
+
+// The readings of a sensor's block `n` come right after those of the blocks before it.
+proof fn BuoyLog.block_is_told(self, sensor: Int, n: Int) {
+  spec blocks = blocks_of(@ring.kept, sensor)
+
+  require 0 <= sensor < @channels.size, 0 <= n < blocks.size
+
+  spec block = blocks[n]
+  spec interval = @channels[sensor].sensor.interval
+  spec first = @told_of(blocks[..n], interval).size
+  claim block.base.sensor == sensor
+    and is_known(@channels, block)
+    and block.readings.size == block.base.count
+  claim first + block.base.count == @told_of(blocks[..n + 1], interval).size
+  claim first + block.base.count <= @told(sensor).size
+  claim every i in 0..block.readings.size {
+    @told(sensor).get(first + i)
+      == reading_of(@ring.header_of(block), block.base.start + i * interval, block.readings[i])
+  }
+
+  block_is_known(@channels, @ring, block)
+  @told_grows(blocks, n + 1, interval)
+  more = estimates(@ring.header_of(block), interval, block.readings)
+  prove @told_of(blocks[..n + 1], interval) == @told_of(blocks[..n], interval) + more
+  prove every i in 0..more.size { @told(sensor).get(first + i) == more[i] }
+}
+
+proof fn BuoyLog.blocks_are_true(self, sensor: Int, blocks: [Original]) {
+  require 0 <= sensor < @channels.size
+  require every block in blocks { @ring.kept.has(block) and block.base.sensor == sensor }
+
+  spec limits = @channels[sensor].sensor
+  spec told = @told_of(blocks, limits.interval)
+  spec samples = samples_in(blocks, limits.interval)
+  claim told.size == samples.size
+    and every i in 0..told.size { told[i].is_true_to(samples[i], limits.max_error) }
+
+  if blocks.last() is some(last) {
+    @blocks_are_true(sensor, blocks[..blocks.size - 1])
+    block_is_known(@channels, @ring, last)
+    header = @ring.header_of(last)
+    more = timed(last.base.start, limits.interval, last.readings)
+    prove every i in 0..more.size {
+      estimates(header, limits.interval, last.readings)[i].is_true_to(more[i], limits.max_error)
+    } by {
+      estimate_is_true(header, last.readings[i], limits.max_error)
+      prove 0 <= i * limits.interval <= (last.base.count - 1) * limits.interval
+    }
+  }
+}
