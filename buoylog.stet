@@ -3,6 +3,9 @@
 
 pub module
 
+// A panic under the ice would lose the whole log, so every index and sum has to be proved.
+must only panic explicitly
+
 import cpu/simd512
 import ./core/block { Block, Original, estimate_is_true, row_bytes }
 import ./core/columns { Columns, Timetable }

@@ -155,7 +155,11 @@ pub inline fn store_link(edit memory: [u8], at: Size, distance: Size) {
   memory.store_le16(at + link_at, u16.of(distance) else 0)
 }
 
-pub inline fn load_link(memory: [u8], at: Size) -> Size { memory.load_le16(at + link_at) }
+pub inline fn load_link(memory: [u8], at: Size) -> Size {
+  require at + header_bytes <= memory.size
+
+  memory.load_le16(at + link_at)
+}
 
 pub spec fn Block.is_at(self, memory: [u8], at: Int) -> Bool {
   0 <= at <= memory.size - header_bytes
@@ -169,8 +173,8 @@ pub spec fn Block.is_at(self, memory: [u8], at: Int) -> Bool {
 
 pub inline fn Block.store_header(self, edit memory: [u8], at: Size) {
   require at + header_bytes <= memory.size
-  claim Block.load_header(memory, at) == self
-  claim @is_at(memory, at) and load_link(memory, at) == 0
+  claim @is_at(memory, at) and Block.load_header(memory, at) == self
+  claim load_link(memory, at) == 0
   claim differs_only(old memory, memory, at, at + header_bytes)
 
   memory.store_le64(at, u64.wrap(@start))
@@ -184,6 +188,8 @@ pub inline fn Block.store_header(self, edit memory: [u8], at: Size) {
 
 pub inline fn Block.load_header(memory: [u8], at: Size) -> Block {
   require at + header_bytes <= memory.size
+  proved require any block: Block { block.is_at(memory, at) }
+  claim never panics
   claim every block: Block {
     if block.is_at(memory, at) { result == block }
   }

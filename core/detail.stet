@@ -38,6 +38,8 @@ type Entry {
 }
 
 inline fn Entry.load(memory: [u8], at: Size) -> Entry {
+  proved require any entry: Entry { entry.is_at(memory, at) }
+  claim never panics
   claim every entry: Entry {
     if entry.is_at(memory, at) { result == entry }
   }
@@ -97,7 +99,7 @@ pub type Detail {
 
 pub fn Detail.new() -> Detail { Detail {} }
 
-inline fn Detail.address(self, index: Size) -> Size { @entries_at + index * entry_bytes }
+inline fn Detail.address(self, index: Size) -> Int { @entries_at + index * entry_bytes }
 
 pub fn Detail.may_have_calm(self) -> Bool { @calm_first < @count }
 

@@ -46,7 +46,7 @@ pub type Ring {
   detail: Detail = Detail.new(),
 } where min_rows <= size and free_rows <= size
   claim @memory.size <= @size * row_bytes
-  claim @used <= @memory.size and (@head < @memory.size or @head == 0)
+  claim @used <= @memory.size - @skipped and (@head < @memory.size or @head == 0)
 
 // A ring that no block will be added to needs no memory.
 pub fn Ring.new(size: Size, will_be_used: Bool) -> Ring {
@@ -501,7 +501,7 @@ inline fn Ring.join_free_bytes(edit self) {
 }
 
 // The address where the ring turns.
-inline fn Ring.end(self) -> Size { @memory.size - @skipped }
+inline fn Ring.end(self) -> Int { @memory.size - @skipped }
 
 inline fn Ring.has_turned(self) -> Bool { @head + @used >= @end() }
 
@@ -511,5 +511,8 @@ inline fn Ring.top(self) -> Size {
 }
 
 inline fn Ring.address(self, offset: Size) -> Size {
+  proved require offset <= @used
+  claim result <= @memory.size
+
   if @head + offset < @end() { @head + offset } else { @head + offset - @end() }
 }

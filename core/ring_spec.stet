@@ -6,11 +6,17 @@ part of ring
 pub spec fn Ring.is_valid(self) -> Bool {
   @has_valid_bases()
     and @free_rows + @detail.rows + base_rows(@kept) == @size
-    and @detail.is_valid(@memory, @top(), @listed)
-    and @detail.lies_above(@address(@used))
+    and @detail.is_valid(@memory, @gap_end(), @listed)
+    and @detail.lies_above(@gap_start())
     and ends_at(@listed, @origin + @used)
     and (every block: Original { not lists(@listed, block) or @kept.has(block) })
-    and @address(@used) + @free_rows * row_bytes + room(@listed) <= @top()
+    and @gap_start() + @free_rows * row_bytes + room(@listed) <= @gap_end()
+}
+
+spec fn Ring.gap_start(self) -> Int { @layout().address(@origin + @used) }
+
+spec fn Ring.gap_end(self) -> Int {
+  if @head + @used >= @layout().end { @head } else { @memory.size }
 }
 
 spec fn Ring.has_valid_bases(self) -> Bool {
@@ -141,7 +147,7 @@ pub spec fn Reader.reads(self, ring: Ring, sensor: Int) -> Bool {
   blocks = blocks_of(ring.kept, sensor)
   @trail.sensor == sensor
     and @trail.has_passed(ring, @found)
-    and @finder.can_find(ring.listed, ring.top(), ring.origin, ring.used, @trail.next)
+    and @finder.can_find(ring.listed, ring.gap_end(), ring.origin, ring.used, @trail.next)
     and @visited <= @found <= @visited + queue_size
     and every n in @visited..@found { @queue[n % queue_size].locates(blocks[n], ring) }
 }
