@@ -100,6 +100,14 @@ test "times reach both ends of an Int, and no further" {
   expect log.readings(0).map(reading => reading.time) == [first, last - 10, last]
 }
 
+test "an append can't span more time than an Int holds, even if each of its times fits" {
+  var log = log_of(33, [Sensor { ..exact, interval: Int.max_value() }])
+  expect log.append(0, Int.min_value(), [1, 2, 3]) fails BadTime.overflow
+
+  log.append(0, Int.min_value(), [1, 2])
+  expect log.readings(0).map(reading => reading.time) == [Int.min_value(), -1]
+}
+
 type Found { time: Int }
 
 test "a reader can stop early" {

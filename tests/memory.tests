@@ -1,5 +1,6 @@
 import buoylog { BuoyLog, Sensor }
 import bytes
+import ./voyages { Oddity, odd_voyage }
 
 // The estimate includes the allocator's rounding, so the ring is given a size that it doesn't
 // round.
@@ -12,4 +13,30 @@ test "the bookkeeping fits in its share of the space" {
 
   for id in 0..count { log.append(id, 0, List.filled_by(600, i => i32(i))) }
   expect (bytes.memory_size(log) else panic("a log holds only numbers and lists")) <= space
+}
+
+fn measure<T: Owned>(value: T) -> Int {
+  bytes.memory_size(value) else panic("a log holds only numbers and lists")
+}
+
+// What the allocator adds to a request for this many bytes.
+fn rounding(size: Size) -> Int {
+  measure(List.filled(size, u8(0))) - measure(List<u8>()) - size
+}
+
+test "a log of any size takes only its space, and the allocator's rounding of its ring" (
+  extra: u16,
+  count: u8,
+) {
+  sensor = Sensor { interval: 1, max_error: 2, max_calm_change: 9 }
+  log = BuoyLog.new(1184 + 96 * Int(count) + extra, List.filled(count, sensor))
+  expect measure(log) <= log.space() + rounding(log.free_space())
+}
+
+test "a voyage doesn't change the memory that a log takes" {
+  trip = odd_voyage(1, each(Oddity.all))
+  var log = trip.empty_log()
+  before = measure(log)
+  for batch in trip.batches { log.append(batch.sensor, batch.start, batch.readings) }
+  expect measure(log) == before
 }

@@ -96,6 +96,12 @@ fn Model.readings(self, sensor: Size) -> List<Reading> {
   })
 }
 
+fn visited(log: BuoyLog, sensor: Size) -> List<Reading> {
+  var readings = List<Reading>()
+  log.each_reading(sensor, reading => readings.push(reading))
+  readings
+}
+
 // What first differed, and after which batch.
 pub data Difference { subject: Text, position: Int }
 
@@ -118,8 +124,9 @@ pub fn compare(trip: Voyage, stride: Size) {
         fail Difference { subject: "losses of sensor {sensor}", position }
       }
 
-      is_due = (trip.batches.size - 1 - position) % stride == 0
-      if is_due and log.readings(sensor) != model.readings(sensor) {
+      if (trip.batches.size - 1 - position) % stride != 0 { continue }
+      expected = model.readings(sensor)
+      if log.readings(sensor) != expected or visited(log, sensor) != expected {
         fail Difference { subject: "readings of sensor {sensor}", position }
       }
     }
