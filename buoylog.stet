@@ -159,8 +159,7 @@ spec fn BuoyLog.accepts(self, sensor: Int, start: Int, count: Int) -> Bool {
   channel = @channels.get(sensor) else return false
   if count == 0 { return true }
   if channel.has_readings and start <= channel.latest_time { return false }
-  duration = (count - 1) * channel.sensor.interval
-  duration <= Int.max_value() and start + duration <= Int.max_value()
+  times_fit(start, count, channel.sensor.interval)
 }
 
 simd fn BuoyLog.add_block(edit self, sensor: Size, start: Int, readings: [i32]) {
@@ -241,6 +240,8 @@ fn Channel.latest_position(self) -> Position? {
 }
 
 fn Channel.record_latest(edit self, block: Block, position: Position, value: i32) {
+  proved require times_fit(block.start, block.count, @sensor.interval)
+
   @has_readings = true
   @latest_value = value
   @latest_time = @last_time(block)
@@ -248,10 +249,15 @@ fn Channel.record_latest(edit self, block: Block, position: Position, value: i32
 }
 
 fn Channel.last_time(self, block: Block) -> Int {
+  proved require times_fit(block.start, block.count, @sensor.interval)
+  claim never panics
+
   block.start + (block.count - 1) * @sensor.interval
 }
 
 fn Channel.record_discard(edit self, block: Block) {
+  proved require times_fit(block.start, block.count, @sensor.interval)
+
   if @discarded.count == 0 { @discarded.first = block.start }
   @discarded.last = @last_time(block)
   @discarded.count = @discarded.count.checked_add(block.count) else counter_is_full()

@@ -175,10 +175,13 @@ spec fn accounts_for(channels: [Channel], ring: Ring) -> Bool {
 spec fn is_known(channels: [Channel], block: Original) -> Bool {
   if block.base.sensor >= channels.size { return false }
   sensor = channels[block.base.sensor].sensor
-  duration = (block.base.count - 1) * sensor.interval
   block.max_error == sensor.max_error
-    and duration <= Int.max_value()
-    and block.base.start + duration <= Int.max_value()
+    and times_fit(block.base.start, block.base.count, sensor.interval)
+}
+
+spec fn times_fit(start: Int, count: Int, interval: Int) -> Bool {
+  duration = (count - 1) * interval
+  duration <= Int.max_value() and start + duration <= Int.max_value()
 }
 
 spec fn is_right(channels: [Channel], ring: Ring, id: Int) -> Bool {

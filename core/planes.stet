@@ -380,7 +380,19 @@ inline fn unpack_plane(bytes: [u8], groups: Groups, width: PlaneWidth, edit plan
     }
   }
 
-  specialize(width, fixed => put_in_order(load(bytes, groups, fixed), groups, edit plane))
+  specialize(width, fixed => {
+    steps = load(bytes, groups, fixed)
+
+    // Without this step, the proof takes a long search.
+    prove every i in 0..group_size * groups {
+      every b in 0..8 {
+        has_bit32(steps[i / groups][i % groups], b)
+          == (b < fixed and plane_bit(bytes, 0, groups, fixed, i, b))
+      }
+    }
+
+    put_in_order(steps, groups, edit plane)
+  })
 }
 
 inline fn put_in_order(steps: Steps, groups: Groups, edit plane: Plane) {
