@@ -130,9 +130,7 @@ pub fn BuoyLog.append(edit self, sensor: Int, start: Int, readings: [i32])
   claim if succeeds { @has_gained(old self, sensor, start, readings) }
 
   // A longer append keeps these rules at each of its blocks, as `add_block` claims.
-  claim if readings.size <= block_size {
-    @spares_sharp_blocks(old self) and @discards_last(old self)
-  }
+  claim if succeeds and 1 <= readings.size <= block_size { @has_made_room_fairly(old self) }
 
   channel = @channel(sensor)
   if readings.is_empty() { return }
@@ -170,7 +168,7 @@ simd fn BuoyLog.add_block(edit self, sensor: Size, start: Int, readings: [i32]) 
   claim @space() == (old self).space() and @has_gained(old self, sensor, start, readings)
   claim @channels[sensor].latest_time
     == start + (readings.size - 1) * @channels[sensor].sensor.interval
-  claim @spares_sharp_blocks(old self) and @discards_last(old self)
+  claim @has_made_room_fairly(old self)
   claim @ring.kept.last() is some(added)
     and added.base.is_sharp == (old @channels)[sensor].finds_sharp(readings)
 
@@ -192,6 +190,18 @@ simd fn BuoyLog.add_block(edit self, sensor: Size, start: Int, readings: [i32]) 
   position = @ring.add(block, base, readings, previous, original)
   @channels[sensor].record_latest(base, position, readings[readings.size - 1])
   proof block_is_recorded(before.channels, before.ring, @channels, @ring, original)
+
+  // The rules are much quicker to prove one at a time.
+  proof {
+    before.ring.blocks_are_sound()
+    prove Block { ..base, dropped: 0 } == exact and base.rows() <= exact.rows()
+    prove not before.ring.kept.has(original)
+    @only_detail_can_be_narrowed()
+    prove @spares_sharp_blocks(old self)
+    prove @discards_last(old self)
+    prove @loses_nothing_if_it_fits(old self)
+    prove @discards_no_more_than_needed(old self)
+  }
 }
 
 // The header of these readings, if they're the sensor's next.
@@ -217,11 +227,16 @@ inline fn BuoyLog.discard_until_room(edit self, base: Block) {
   claim never panics except [counter_is_full]
   claim terminates
   claim @ring.can_hold(base) and @has_same_history(old self)
-  claim if (old @ring).can_hold(base) { identical(self, old self) } else { @ring.is_faded() }
+  claim if (old @ring).can_hold(base) {
+    identical(self, old self)
+  } else {
+    @ring.is_faded() and @ring.barely_holds(base)
+  }
 
   while not @ring.can_hold(base) {
     invariant @ring.is_valid() and accounts_for(@channels, @ring) and @has_same_history(old self)
-    invariant identical(self, old self) or (@ring.is_faded() and not (old @ring).can_hold(base))
+    invariant identical(self, old self)
+      or (@ring.is_faded() and @ring.barely_holds(base) and not (old @ring).can_hold(base))
 
     spec left = @ring.kept.size
 

@@ -48,6 +48,14 @@ pub spec fn Reading.is_true_to(self, sample: Sample, max_error: Int) -> Bool {
     and (Int(sample.value) - @value).abs() <= @error <= max_error
 }
 
+// The rules for adding one block to the log `before`.
+pub spec fn BuoyLog.has_made_room_fairly(self, before: BuoyLog) -> Bool {
+  @spares_sharp_blocks(before)
+    and @discards_last(before)
+    and @loses_nothing_if_it_fits(before)
+    and @discards_no_more_than_needed(before)
+}
+
 // Rule 4: if a sharp block has lost a bit since `before`, then no calm one can be narrowed.
 pub spec fn BuoyLog.spares_sharp_blocks(self, before: BuoyLog) -> Bool {
   (every block in @ring.kept {
@@ -58,6 +66,19 @@ pub spec fn BuoyLog.spares_sharp_blocks(self, before: BuoyLog) -> Bool {
 // Rule 5: if a block has been discarded since `before`, then none can be narrowed.
 pub spec fn BuoyLog.discards_last(self, before: BuoyLog) -> Bool {
   @ring.lost == before.ring.lost or every block in @ring.kept { not @can_narrow(block) }
+}
+
+// A log that narrowed and discarded all that it could would keep those two rules, but not these.
+pub spec fn BuoyLog.loses_nothing_if_it_fits(self, before: BuoyLog) -> Bool {
+  added = @ring.kept.last() else return false
+  Block { ..added.base, dropped: 0 }.rows() > before.ring.free_rows()
+    or (@ring.lost == before.ring.lost
+      and every block in @ring.kept { @dropped(block) == before.dropped(block) })
+}
+
+pub spec fn BuoyLog.discards_no_more_than_needed(self, before: BuoyLog) -> Bool {
+  @ring.lost == before.ring.lost
+    or (@ring.lost.last() is some(last) and last.base.rows() > @ring.free_rows())
 }
 
 // Rule 6: the period counts the samples, runs from their first to their last, and has them all.

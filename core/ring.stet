@@ -76,6 +76,7 @@ pub inline fn Ring.discard_oldest(edit self, incoming: ProofOnly<Block>) -> Bloc
   claim @is_valid() and @size() == (old self).size()
   claim (old @kept).size > 0 and result == (old @kept)[0].base
   claim @kept == (old @kept)[1..] and @lost == old @lost + [(old @kept)[0]]
+  claim @barely_holds(incoming)
   claim @is_faded() and @first_position() > (old @kept)[0].position >= (old self).first_position()
 
   proof @detail.is_paid_for(@memory, @top(), @listed)
@@ -119,6 +120,13 @@ pub inline fn Ring.add(
     and @lost == old @lost
     and @first_position() == (old self).first_position()
   claim if (old self).is_faded() and block == base { @is_faded() }
+
+  // If it fits, nothing is narrowed.
+  claim if block.rows() <= (old self).free_rows() {
+    @free_rows() == (old self).free_rows() - block.rows()
+      and @detail_of(original) == base.dropped - block.dropped
+      and every other in old @kept { @detail_of(other) == (old self).detail_of(other) }
+  }
 
   // While a calm block has any detail, no sharp one loses a bit, and nor does a sharp new one.
   claim @is_calm_faded() or every other in old @kept {

@@ -48,6 +48,11 @@ pub spec fn Ring.is_calm_faded(self) -> Bool {
   every block in @kept { block.base.is_sharp or @detail_of(block) == 0 }
 }
 
+// There wouldn't be room for `base` if the last block that was discarded had been kept.
+pub spec fn Ring.barely_holds(self, base: Block) -> Bool {
+  @detail.rows == 0 and @lost.last() is some(last) and @free_rows - last.base.rows() < base.rows()
+}
+
 pub spec fn Ring.first_position(self) -> Int { @origin }
 
 pub spec fn Ring.next_position(self) -> Int { @origin + @used }

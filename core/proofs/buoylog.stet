@@ -184,6 +184,13 @@ proof fn block_is_recorded(
   }
 }
 
+proof fn BuoyLog.only_detail_can_be_narrowed(self) {
+  require @channels.size > 0
+  claim every block in @ring.kept { @ring.detail_of(block) > 0 or not @can_narrow(block) }
+
+  @ring.blocks_are_sound()
+}
+
 proof fn BuoyLog.can_be_read(self, sensor: Int) {
   require 0 <= sensor < @channels.size
 
