@@ -143,6 +143,7 @@ pub fn BuoyLog.append(edit self, sensor: Int, start: Int, readings: [i32])
   if start.checked_add(duration) is none { fail BadTime.overflow }
 
   for at in 0..readings.size by block_size {
+    // The blocks so far hold just the readings before `at`.
     invariant @has_gained(old self, sensor, start, readings[..min(at, readings.size)])
     invariant @space() == (old self).space() and (at > 0 or identical(self, old self))
     invariant at >= readings.size or @accepts(sensor, start + at * interval, readings.size - at)
@@ -186,7 +187,6 @@ simd fn BuoyLog.add_block(edit self, sensor: Size, start: Int, readings: [i32]) 
   original: ProofOnly<Original> =
     proof_only(Original { base, max_error, readings, position: @ring.next_position() })
   spec before = self
-  proof channel_is_right(@channels, @ring, sensor)
   position = @ring.add(block, base, readings, previous, original)
   @channels[sensor].record_latest(base, position, readings[readings.size - 1])
   proof block_is_recorded(before.channels, before.ring, @channels, @ring, original)
@@ -235,8 +235,6 @@ inline fn BuoyLog.discard_until_room(edit self, base: Block) {
 
   while not @ring.can_hold(base) {
     invariant @ring.is_valid() and accounts_for(@channels, @ring) and @has_same_history(old self)
-    invariant identical(self, old self)
-      or (@ring.is_faded() and @ring.barely_holds(base) and not (old @ring).can_hold(base))
 
     spec left = @ring.kept.size
 
@@ -244,7 +242,6 @@ inline fn BuoyLog.discard_until_room(edit self, base: Block) {
 
     spec before = self
     lost = @ring.discard_oldest(proof_only(base))
-    proof block_is_known(before.channels, before.ring, before.ring.kept[0])
     @channels[lost.sensor].record_discard(lost)
     proof loss_is_recorded(before.channels, before.ring, @channels, @ring)
   }

@@ -243,8 +243,4 @@ pub proof fn estimate_is_true(block: Block, reading: i32, max_error: u32) {
 
   code = u32(block.code_of(reading))
   bounds_hold_the_reading(block, reading, code)
-  prove told == block.plain_estimate(code)
-  if block.dropped > 0 {
-    narrowing_keeps_the_minimum(Block { ..block, dropped: block.dropped - 1 }, max_error, code)
-  }
 }

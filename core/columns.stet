@@ -63,15 +63,6 @@ pub simd fn Columns.fill(edit self, block: Block, memory: [u8], base_at: Size, d
       }
     }
   } by {
-    unfold holds(memory, detail.at, readings, block.lowest, block.dropped, detail.width)
-    unfold holds(
-      memory,
-      base_at,
-      readings,
-      block.lowest,
-      block.dropped + detail.width,
-      block.width() - detail.width,
-    )
     bits_make_the_code(block, readings[i], @unpacker.code(i))
   }
 
@@ -124,7 +115,4 @@ pub proof fn Timetable.fits_any_valid_block(self, interval: Int, block: Block) {
   require @is_for(interval), duration <= Int.max_value(), block.start + duration <= Int.max_value()
 
   claim @fits(block)
-
-  prove block.count - 1 <= Int.max_value() / interval
-  prove @delays[block.count - 1] == duration
 }

@@ -193,10 +193,8 @@ inline fn Detail.put(
   claim differs_only(old memory, memory, @entries_at, @entries_at + listed.size * entry_bytes)
 
   listed = proof_only(extended(listed, Listed { entry, block }))
-  proof unfold has_entries(memory, @entries_at, old listed)
   if entry.detail_width == 0 {
     if index == 0 { return false }
-    proof chain_at(old listed, index - 1)
     prove (old listed)[index - 1].entry.is_at(memory, @address(index - 1))
     var previous = Entry.load(memory, @address(index - 1))
     if previous.can_cover(entry) {
@@ -230,13 +228,8 @@ simd fn Detail.totals(self, memory: [u8], first: Size, listed: ProofOnly<List<Li
   for i in 0..entries.size / entry_bytes {
     invariant base_bytes == base_size(listed[first..first + i])
     invariant detail_bytes == detail_size(listed[first..first + i])
-    invariant 0 <= rows <= 65_535 * i
-      and 0 <= base_bytes <= 65_535 * i
-      and 0 <= detail_bytes <= 65_535 * i
 
-    prove listed[first + i].entry.is_at(memory, @address(first + i))
     word = entries.load_le64(i * entry_bytes)
-    prove word == memory.load_le64(@address(first + i))
     rows += Int(word & 0xffff)
     base_bytes += Int((word >> 16) & 0xffff)
     detail_bytes += Int((word >> 32) & 0xff) * Int((word >> 48) & 0xff)

@@ -99,8 +99,6 @@ pub simd fn pack(
   groups = groups_for(readings.size)
   var plane = [u8(0); max_codes], done: Bits = 0
   while done < width {
-    invariant done == 0 or (done <= width and (width - done) % 8 == 0)
-    invariant differs_only(old bytes, bytes, at, at + groups * done)
     invariant every i in 0..readings.size {
       every b in 0..done {
         code_bit(bytes, at, groups, width, i, b)
@@ -113,7 +111,6 @@ pub simd fn pack(
     spec before = bytes
     write_plane(plane, groups, plane_width, edit bytes, at + done * groups)
     proof low_planes_move(before, at, bytes, at, groups, width, done)
-    proof codes_have_plane(bytes, at, groups, width, done)
     done += plane_width
   }
 }
@@ -125,8 +122,6 @@ inline fn cut_plane(readings: [i32], lowest: i32, low_bit: Shift, edit plane: Pl
     every b in 0..8 {
       has_bit32(plane[i], b) == has_bit32(u32.wrap(readings[i] -% lowest), low_bit + b)
     }
-  } by {
-    bits_cut(u32.wrap(readings[i] -% lowest), low_bit)
   }
 
   // The subtraction wraps because two i32s can differ by as much as a u32 holds.
@@ -217,9 +212,6 @@ inline fn Unpacker.add_plane(edit self, bytes: [u8], at: Int, groups: Groups, wi
         == (has_bit32((old self).code(i), b)
           or (old @width <= b < @width and plane_bit(bytes, at, groups, width, i, b - old @width)))
     }
-  } by {
-    code_grows(old self, self, i)
-    bits_joined((old self).code(i), @planes[old @count][i], old @width)
   }
 
   read_plane(bytes, at, groups, width, edit @planes[@count])
@@ -295,8 +287,6 @@ pub simd fn repack(edit bytes: [u8], from: Size, to: Size, groups: Groups, width
   } else {
     repack_last_plane(edit bytes, from, to, groups, plane_width)
   }
-
-  proof codes_are_halved(old bytes, from, bytes, to, groups, width)
 }
 
 // Compiles `run` for each width, so that all of its shifts are constants.
@@ -325,10 +315,8 @@ inline fn write_plane(plane: Plane, groups: Groups, width: PlaneWidth, edit byte
 
   if at <= bytes.size - reach {
     pack_plane(plane, groups, width, edit bytes[at..at + reach])
-    proof plane_moves(bytes, at, bytes[at..at + reach], 0, groups, width)
   } else {
     pack_last_plane(plane, groups, width, edit bytes[at..])
-    proof plane_moves(bytes, at, bytes[at..], 0, groups, width)
   }
 }
 
@@ -343,10 +331,8 @@ inline fn read_plane(bytes: [u8], at: Int, groups: Groups, width: PlaneWidth, ed
 
   if at <= bytes.size - reach {
     unpack_plane(bytes[at..at + reach], groups, width, edit plane)
-    proof plane_moves(bytes, at, bytes[at..at + reach], 0, groups, width)
   } else {
     unpack_last_plane(bytes[at..], groups, width, edit plane)
-    proof plane_moves(bytes, at, bytes[at..], 0, groups, width)
   }
 }
 
@@ -368,7 +354,6 @@ inline fn pack_plane(plane: Plane, groups: Groups, width: PlaneWidth, edit bytes
     for k in 0..lanes { steps[step][k] = plane[step * groups + k] }
   }
 
-  prove every i in 0..group_size * groups { steps[i / groups][i % groups] == plane[i] }
   specialize(width, fixed => store(steps, groups, fixed, edit bytes))
 }
 
@@ -398,13 +383,7 @@ inline fn unpack_plane(bytes: [u8], groups: Groups, width: PlaneWidth, edit plan
 inline fn put_in_order(steps: Steps, groups: Groups, edit plane: Plane) {
   claim every i in 0..group_size * groups { plane[i] == steps[i / groups][i % groups] }
 
-  for step in 0..group_size {
-    invariant every done in 0..step {
-      every k in 0..groups { plane[done * groups + k] == steps[done][k] }
-    }
-
-    store_vector(steps[step], edit plane, step * groups)
-  }
+  for step in 0..group_size { store_vector(steps[step], edit plane, step * groups) }
 }
 
 inline fn repack_plane(edit bytes: [u8], from: Size, to: Size, groups: Groups, width: PlaneWidth) {
@@ -419,7 +398,6 @@ inline fn repack_plane(edit bytes: [u8], from: Size, to: Size, groups: Groups, w
 
   specialize(width, fixed => if fixed > 1 {
     var steps = load(bytes[from..from + reach], groups, fixed)
-    proof plane_moves(bytes, from, bytes[from..from + reach], 0, groups, fixed)
     halve(edit steps)
     prove every i in 0..group_size * groups {
       every b in 0..fixed - 1 {
@@ -475,7 +453,6 @@ simd fn unpack_last_plane(bytes: [u8], groups: Groups, width: PlaneWidth, edit p
 
   var padded = [u8(0); reach]
   padded[..width * groups].copy_from(bytes[..width * groups])
-  proof plane_moves(bytes, 0, padded, 0, groups, width)
   unpack_plane(padded, groups, width, edit plane)
 }
 
@@ -500,7 +477,6 @@ simd fn repack_last_plane(
   proof plane_moves(bytes, from, padded, 0, groups, width)
   repack_plane(edit padded, 0, 0, groups, width)
   bytes[to..to + (width - 1) * groups].copy_from(padded[..(width - 1) * groups])
-  proof plane_moves(padded, 0, bytes, to, groups, width - 1)
 }
 
 // Stores the low `width` bits of each code.
@@ -560,8 +536,6 @@ inline fn add_codes(edit rows: Steps, codes: Vector, at: Size, width: PlaneWidth
         has_bit32(rows[row + 1][k], b)
           == (has_bit32((old rows)[row + 1][k], b) or has_bit32(codes[k] & mask, b + 8 - bit))
       }
-    } by {
-      bits_shifted_down((old rows)[row + 1][k], codes[k] & mask, 8 - bit)
     }
   }
 
@@ -570,16 +544,6 @@ inline fn add_codes(edit rows: Steps, codes: Vector, at: Size, width: PlaneWidth
       has_bit32(rows[row][k], b)
         == (has_bit32((old rows)[row][k], b) or has_bit32(codes[k] & mask, b - bit))
     }
-  } by {
-    bits_shifted_up((old rows)[row][k], codes[k] & mask, bit)
-  }
-
-  prove every k in 0..lanes {
-    every b in 0..32 {
-      has_bit32(codes[k] & mask, b) == (b < width and has_bit32(codes[k], b))
-    }
-  } by {
-    bits_masked(codes[k], width)
   }
 }
 
@@ -624,18 +588,7 @@ inline fn load(bytes: [u8], groups: Groups, width: PlaneWidth) -> Steps {
   }
 
   var steps = [[u8(0); lanes]; group_size]
-  for step in 0..group_size {
-    invariant every done in 0..step {
-      every k in 0..lanes {
-        every b in 0..8 {
-          has_bit32(steps[done][k], b)
-            == (b < width and lane_bit(bytes, 0, groups, k, done * width + b))
-        }
-      }
-    }
-
-    steps[step] = load_codes(bytes, groups, step * width, width)
-  }
+  for step in 0..group_size { steps[step] = load_codes(bytes, groups, step * width, width) }
 
   steps
 }

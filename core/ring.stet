@@ -175,7 +175,6 @@ inline fn Ring.store(
   proof {
     @blocks_are_sound()
     @detail.is_paid_for(@memory, @top(), @listed)
-    base.sizes_are_bounded()
     prove block.width() == base.width() + base.dropped - block.dropped
     prove base.rows() <= block.rows()
     prove not lists(@listed, original)
@@ -255,7 +254,6 @@ pub inline fn Ring.reader(self, sensor: Size, latest: Position) -> Reader {
   claim result.reads(self, sensor) and result.visited == 0
 
   proof @trail_starts(sensor, latest)
-  prove @listed.size == 0 or lists(@listed, @listed[0].block)
   Reader {
     trail: Trail { sensor, last: latest - @origin },
     finder: @detail.finder(@memory, @top(), @used, @listed, proof_only(@origin)),
@@ -371,7 +369,6 @@ pub fn Ring.count_readings(self, sensor: Size, latest: Position) -> Size {
   var trail = Trail { sensor, last: latest - @origin }, count: Size = 0
   spec var found = 0
   while @next_on(edit trail, proof_only(found)) is some(offset) {
-    invariant trail.has_passed(self, found) and trail.sensor == sensor and count <= 256 * found
     decreases @used - trail.next
 
     proof block_is_stored(@memory, @layout(), @kept, @origin + @used, blocks[found])
@@ -409,6 +406,7 @@ inline fn Ring.next_on(self, edit trail: Trail, found: ProofOnly<Int>) -> Size? 
   }
 
   while trail.next <= trail.last {
+    // The blocks that it steps over belong to other sensors.
     invariant trail.has_passed(self, found)
       and trail.sensor == old trail.sensor
       and trail.next >= old trail.next

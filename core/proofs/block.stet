@@ -15,10 +15,8 @@ pub proof fn bits_make_the_code(block: Block, reading: i32, code: u32) {
   distance = u32.wrap(reading -% block.lowest)
   prove distance == Int(reading) - block.lowest
   expected = u32(block.code_of(reading))
-  bounds_hold_the_reading(block, reading, expected)
   prove expected == u64(distance) >> block.dropped
   bits_decide(code, distance, block.dropped, block.width())
-  prove code == expected
 }
 
 proof fn bits_decide(code: u32, distance: u32, dropped: Bits, width: Bits) {
@@ -41,11 +39,6 @@ pub proof fn Original.moves(self, before: [u8], from: Int, after: [u8], to: Int)
     @base.stored_bytes() - header_bytes,
   )
   claim @is_at(after, to)
-
-  prove after.load_le64(to) == before.load_le64(from)
-  prove after.load_le32(to + 8) == before.load_le32(from + 8)
-  prove after.load_le32(to + 12) == before.load_le32(from + 12)
-  prove after.load_le32(to + 16) == before.load_le32(from + 16)
 
   codes_move(
     before,

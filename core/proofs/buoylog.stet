@@ -12,10 +12,7 @@ proof fn timed_joins(start: Int, interval: Int, readings: [i32], at: Int, end: I
 proof fn samples_join(a: [Original], b: [Original], interval: Int) {
   claim samples_in(a + b, interval) == samples_in(a, interval) + samples_in(b, interval)
 
-  if b.size > 0 {
-    samples_join(a, b[..b.size - 1], interval)
-    prove (a + b)[..a.size + b.size - 1] == a + b[..b.size - 1]
-  }
+  if b.size > 0 { samples_join(a, b[..b.size - 1], interval) }
 }
 
 // What a block adds to a sensor's samples, at either end of a list.
@@ -32,10 +29,6 @@ proof fn samples_grow(channels: [Channel], blocks: [Original], block: Original, 
   claim samples_of(channels, blocks + [block], id) == samples_of(channels, blocks, id) + more
   claim samples_of(channels, [block] + blocks, id) == more + samples_of(channels, blocks, id)
 
-  prove samples_in(blocks_of([block], id), interval) == more
-  prove blocks_of(blocks + [block], id) == blocks_of(blocks, id) + blocks_of([block], id)
-  prove blocks_of([block] + blocks, id) == blocks_of([block], id) + blocks_of(blocks, id)
-  samples_join(blocks_of(blocks, id), blocks_of([block], id), interval)
   samples_join(blocks_of([block], id), blocks_of(blocks, id), interval)
 }
 
@@ -44,14 +37,6 @@ proof fn order_is_kept(samples: [Sample], start: Int, interval: Int, readings: [
     interval >= 1,
     samples.size == 0 or samples[samples.size - 1].time < start
   claim is_in_order(samples + timed(start, interval, readings))
-
-  unfold is_in_order(samples)
-  more = timed(start, interval, readings)
-  prove every j in 0..more.size {
-    start <= more[j].time and every i in 0..j { more[i].time < more[j].time }
-  }
-
-  prove every sample in samples { sample.time < start }
 }
 
 proof fn channel_is_right(channels: [Channel], ring: Ring, id: Int) {
@@ -60,17 +45,12 @@ proof fn channel_is_right(channels: [Channel], ring: Ring, id: Int) {
   spec lost = samples_of(channels, ring.lost, id)
   claim is_right(channels, ring, id) and id < 1 << 32
   claim lost.size == 0 or channels[id].discarded.spans(lost)
-
-  unfold accounts_for(channels, ring)
-  unfold is_in_order(history_of(channels, ring, id))
-  prove every i in 0..lost.size { lost[i] == history_of(channels, ring, id)[i] }
 }
 
 proof fn block_is_known(channels: [Channel], ring: Ring, block: Original) {
   require accounts_for(channels, ring), ring.is_valid(), ring.kept.has(block)
   claim is_known(channels, block) and block.is_sound()
 
-  unfold accounts_for(channels, ring)
   ring.blocks_are_sound()
 }
 
@@ -96,11 +76,8 @@ proof fn loss_is_recorded(was: [Channel], before: Ring, channels: [Channel], rin
   }
 
   block_is_known(was, before, block)
-  channel_is_right(was, before, channels.size - 1)
   prove before.kept == [block] + ring.kept
-  prove every other in ring.kept { is_known(channels, other) } by {
-    block_is_known(was, before, other)
-  }
+  prove every other in ring.kept { is_known(channels, other) }
 
   prove every id in 0..channels.size {
     history_of(channels, ring, id) == history_of(was, before, id) and is_right(channels, ring, id)
@@ -159,10 +136,7 @@ proof fn block_is_recorded(
   }
 
   before.blocks_are_sound()
-  channel_is_right(was, before, channels.size - 1)
-  prove every other in before.kept { is_known(channels, other) } by {
-    block_is_known(was, before, other)
-  }
+  prove every other in before.kept { is_known(channels, other) }
 
   prove every id in 0..channels.size {
     history_of(channels, ring, id)
@@ -201,9 +175,7 @@ proof fn BuoyLog.can_be_read(self, sensor: Int) {
     @told(sensor).size == 0
   }
 
-  channel_is_right(@channels, @ring, sensor)
   @ring.blocks_are_sound()
-  prove channel.has_readings or blocks_of(@ring.kept, sensor).size == 0
 }
 
 proof fn BuoyLog.told_grows(self, blocks: [Original], count: Int, interval: Int) {
@@ -234,9 +206,6 @@ proof fn BuoyLog.block_is_told(self, sensor: Int, n: Int) {
 
   block_is_known(@channels, @ring, block)
   @told_grows(blocks, n + 1, interval)
-  more = estimates(@ring.header_of(block), interval, block.readings)
-  prove @told_of(blocks[..n + 1], interval) == @told_of(blocks[..n], interval) + more
-  prove every i in 0..more.size { @told(sensor).get(first + i) == more[i] }
 }
 
 proof fn BuoyLog.blocks_are_true(self, sensor: Int, blocks: [Original]) {

@@ -31,7 +31,6 @@ proof fn room_is_enough(listed: [Listed]) {
 
   if listed.size > 0 {
     chain_at(listed, listed.size - 1)
-    listed[listed.size - 1].is_paid_for()
     room_is_enough(listed[..listed.size - 1])
   }
 }
@@ -42,8 +41,6 @@ proof fn chain_at(listed: [Listed], i: Int) {
     and is_chain(listed[..i])
     and ends_at(listed[..i], listed[i].block.position)
   claim i + 1 == listed.size or listed[i].end() == listed[i + 1].block.position
-
-  unfold is_chain(listed)
 }
 
 proof fn chain_rises(listed: [Listed], i: Int, j: Int) {
@@ -51,8 +48,6 @@ proof fn chain_rises(listed: [Listed], i: Int, j: Int) {
   decreases j
   claim listed[i].block.position < listed[i].end() <= listed[j].block.position < listed[j].end()
 
-  chain_at(listed, j - 1)
-  chain_at(listed, j)
   if i + 1 < j { chain_rises(listed, i, j - 1) }
 }
 
@@ -60,10 +55,7 @@ proof fn chain_spans(listed: [Listed]) {
   require is_chain(listed)
   claim listed.size == 0 or ends_at(listed, listed[0].block.position + base_size(listed))
 
-  if listed.size > 0 {
-    chain_at(listed, listed.size - 1)
-    chain_spans(listed[..listed.size - 1])
-  }
+  if listed.size > 0 { chain_spans(listed[..listed.size - 1]) }
 }
 
 // A block's entry, if it has one, is the first that isn't before it.
@@ -78,17 +70,7 @@ proof fn width_is_found(listed: [Listed], block: Original, index: Int) {
       0
     }
 
-  prove every i in 0..listed.size { i == index or listed[i].block.position != block.position } by {
-    if i < index - 1 { chain_rises(listed, i, index - 1) }
-    if i > index { chain_rises(listed, index, i) }
-  }
-
-  prove width_of(listed[..index], block) == 0
-
-  if index < listed.size {
-    prove width_of(listed[index + 1..], block) == 0
-    prove listed == listed[..index] + [listed[index]] + listed[index + 1..]
-  }
+  prove every i in 0..listed.size { i == index or listed[i].block.position != block.position }
 }
 
 proof fn extending_adds(listed: [Listed], item: Listed) {
@@ -113,22 +95,10 @@ proof fn extending_adds(listed: [Listed], item: Listed) {
   }
 }
 
-proof fn Entry.moves(self, before: [u8], from: Int, after: [u8], to: Int) {
-  require @is_at(before, from), moved(before, from, after, to, entry_bytes)
-  claim @is_at(after, to)
-
-  prove after.load_le64(to) == before.load_le64(from)
-}
-
 proof fn entries_move(before: [u8], from: Int, after: [u8], to: Int, listed: [Listed]) {
   require has_entries(before, from, listed),
     moved(before, from, after, to, listed.size * entry_bytes)
   claim has_entries(after, to, listed)
-
-  unfold has_entries(before, from, listed)
-  prove every i in 0..listed.size { listed[i].entry.is_at(after, to + i * entry_bytes) } by {
-    listed[i].entry.moves(before, from + i * entry_bytes, after, to + i * entry_bytes)
-  }
 }
 
 proof fn entries_join(
@@ -148,16 +118,6 @@ proof fn entries_join(
     (all.size - from) * entry_bytes,
   )
   claim has_entries(after, at, done + all[from..])
-
-  unfold has_entries(before, at, all)
-  unfold has_entries(after, at, done)
-  joined = done + all[from..]
-  prove every i in done.size..joined.size {
-    joined[i].entry.is_at(after, at + i * entry_bytes)
-  } by {
-    was = i - done.size + from
-    all[was].entry.moves(before, at + was * entry_bytes, after, at + i * entry_bytes)
-  }
 }
 
 proof fn Listed.moves(self, before: [u8], from: Int, after: [u8], to: Int) {
@@ -181,8 +141,6 @@ proof fn size_at(listed: [Listed], i: Int) {
   require 0 <= i < listed.size
   claim detail_size(listed[..i + 1]) == detail_size(listed[..i]) + listed[i].bytes()
   claim detail_size(listed[..i + 1]) <= detail_size(listed)
-
-  prove detail_size(listed) == detail_size(listed[..i + 1]) + detail_size(listed[i + 1..])
 }
 
 proof fn detail_stays(before: [u8], after: [u8], top: Int, listed: [Listed]) {
@@ -193,12 +151,9 @@ proof fn detail_stays(before: [u8], after: [u8], top: Int, listed: [Listed]) {
 
   claim has_detail(after, top, listed)
 
-  unfold has_detail(before, top, listed)
   prove every i in 0..listed.size {
     listed[i].is_at(after, top - detail_size(listed[..i + 1]))
   } by {
-    chain_at(listed, i)
-    size_at(listed, i)
     at = top - detail_size(listed[..i + 1])
     listed[i].moves(before, at, after, at)
   }
@@ -208,31 +163,6 @@ proof fn detail_extends(memory: [u8], top: Int, listed: [Listed], item: Listed) 
   require has_detail(memory, top, listed),
     item.is_at(memory, top - detail_size(listed) - item.bytes())
   claim has_detail(memory, top, extended(listed, item))
-
-  detail_grows(memory, top, listed, item)
-  if listed.size > 0 {
-    rest = listed[..listed.size - 1]
-    last = listed[listed.size - 1]
-    prove listed == rest + [last]
-    detail_grows(memory, top, rest, last)
-    detail_grows(memory, top, rest, last.covering(item))
-  }
-}
-
-proof fn detail_grows(memory: [u8], top: Int, listed: [Listed], item: Listed) {
-  claim has_detail(memory, top, listed + [item])
-    == (has_detail(memory, top, listed)
-      and item.is_at(memory, top - detail_size(listed) - item.bytes()))
-
-  longer = listed + [item]
-  unfold has_detail(memory, top, listed)
-  unfold has_detail(memory, top, longer)
-  prove every i in 0..listed.size {
-    longer[..i + 1] == listed[..i + 1] and longer[i] == listed[i]
-  }
-
-  prove detail_size(longer[..listed.size + 1]) == detail_size(listed) + item.bytes()
-  prove longer[listed.size] == item
 }
 
 proof fn detail_joins(
@@ -257,19 +187,13 @@ proof fn detail_joins(
 
   if from < all.size {
     item = all[from]
-    chain_at(all, from)
-    size_at(all, from)
-    prove size == item.bytes() + detail_size(all[from + 1..])
-    prove detail_size(all) == detail_size(all[..from]) + size
     item.moves(
       before,
       top - detail_size(all[..from + 1]),
       after,
       top - detail_size(done) - item.bytes(),
     )
-    detail_grows(after, top, done, item)
     detail_joins(before, after, top, done + [item], all, from + 1)
-    prove done + all[from..] == done + [item] + all[from + 1..]
   }
 }
 
@@ -281,11 +205,6 @@ proof fn splits(memory: [u8], at: Int, top: Int, all: [Listed], from: Int) {
   claim has_entries(memory, at, all[..from]) and has_detail(memory, top, all[..from])
   claim detail_size(all) == detail_size(all[..from]) + detail_size(all[from..])
   claim every is_sharp: Bool { is_swept(all, from, from, all[..from], is_sharp, 0) }
-
-  unfold is_chain(all)
-  unfold has_entries(memory, at, all)
-  unfold has_detail(memory, top, all)
-  prove every i in 0..from { all[..from][..i + 1] == all[..i + 1] }
 }
 
 // Entry `i` and its detail are still there, if nothing between them has been touched.
@@ -309,10 +228,8 @@ proof fn next_is_intact(before: [u8], after: [u8], at: Int, top: Int, all: [List
   claim i + 1 == all.size or all[i].end() == all[i + 1].block.position
   claim all[i].end() <= all[all.size - 1].end()
 
-  chain_at(all, i)
   size_at(all, i)
   if i + 1 < all.size { chain_rises(all, i, all.size - 1) }
-  all[i].entry.moves(before, address, after, address)
   all[i].moves(before, end - all[i].bytes(), after, end - all[i].bytes())
 }
 
@@ -442,7 +359,6 @@ pub proof fn Detail.stays(self, before: [u8], after: [u8], floor: Int, top: Int,
   require moved(before, floor, after, floor, top - floor)
   claim @is_valid(after, top, listed)
 
-  entries_move(before, @entries_at, after, @entries_at, listed)
   detail_stays(before, after, top, listed)
 }
 

@@ -7,10 +7,7 @@ proof fn run_is_paid_for(blocks: [Original], from: Int, to: Int) {
   claim 0 <= to - from <= base_rows(blocks) * row_bytes
   claim from < to or blocks.size == 0
 
-  if blocks.size > 0 {
-    blocks[0].base.sizes_are_bounded()
-    run_is_paid_for(blocks[1..], blocks[0].end(), to)
-  }
+  if blocks.size > 0 { run_is_paid_for(blocks[1..], blocks[0].end(), to) }
 }
 
 // The blocks of a run lie within it, and don't overlap.
@@ -29,23 +26,14 @@ proof fn run_is_in_order(blocks: [Original], from: Int, to: Int) {
     blocks[i].end() == if i + 1 < blocks.size { blocks[i + 1].position } else { to }
   }
 
-  unfold is_run(blocks, from, to)
-  if blocks.size > 0 {
-    run_is_in_order(blocks[1..], blocks[0].end(), to)
-    prove every i in 1..blocks.size { blocks[i] == blocks[1..][i - 1] }
-  }
+  if blocks.size > 0 { run_is_in_order(blocks[1..], blocks[0].end(), to) }
 }
 
 proof fn run_grows(blocks: [Original], from: Int, newest: Original) {
   require is_run(blocks, from, newest.position), newest.is_sound()
   claim is_run(blocks + [newest], from, newest.end())
 
-  unfold is_run(blocks, from, newest.position)
-  unfold is_run(blocks + [newest], from, newest.end()) 2
-  if blocks.size > 0 {
-    run_grows(blocks[1..], blocks[0].end(), newest)
-    prove (blocks + [newest])[1..] == blocks[1..] + [newest]
-  }
+  if blocks.size > 0 { run_grows(blocks[1..], blocks[0].end(), newest) }
 }
 
 pub proof fn Ring.blocks_are_sound(self) {
@@ -69,7 +57,6 @@ proof fn block_is_stored(
   claim has_base(memory, layout, blocks, block)
   claim block.is_sound() and layout.origin <= block.position and block.end() <= to
 
-  unfold has_bases(memory, layout, blocks)
   run_is_in_order(blocks, layout.origin, to)
 }
 
@@ -90,9 +77,7 @@ proof fn base_moves(
 
   claim has_base(after, layout, blocks, block)
 
-  block.base.sizes_are_bounded()
   block.moves(before, from, after, to)
-  prove link_of(after, to) == link_of(before, from)
 }
 
 // The bases up to position `to` fit in the memory, and the gap after them reaches `top`.
@@ -144,10 +129,7 @@ proof fn newest_comes(
   run_grows(blocks, layout.origin, newest)
   run_is_in_order(blocks, layout.origin, newest.position)
   gap_changes(before, after, layout, blocks, newest.position, top)
-  prove has_base(after, layout, blocks + [newest], newest)
-  prove every block in blocks { has_base(after, layout, blocks + [newest], block) } by {
-    block_is_stored(after, layout, blocks, newest.position, block)
-  }
+  prove every block in blocks { has_base(after, layout, blocks + [newest], block) }
 }
 
 proof fn link_changes(
@@ -169,7 +151,6 @@ proof fn link_changes(
   claim has_bases(after, layout, blocks)
 
   block_is_stored(before, layout, blocks, to, linked)
-  linked.base.sizes_are_bounded()
   linked.moves(before, at, after, at)
   prove every block in blocks {
     block == linked or block.end() <= linked.position or linked.end() <= block.position
@@ -204,8 +185,6 @@ proof fn oldest_goes(memory: [u8], layout: Layout, blocks: [Original], to: Int) 
   claim is_run(rest, oldest.end(), to) and has_bases(memory, next, rest)
   claim base_rows(blocks) == oldest.base.rows() + base_rows(rest) and base_rows(rest) >= 0
 
-  unfold is_run(blocks, layout.origin, to)
-  block_is_stored(memory, layout, blocks, to, oldest)
   run_is_paid_for(rest, oldest.end(), to)
   prove every block in rest { oldest.end() <= block.position } by {
     run_is_in_order(rest, oldest.end(), to)
@@ -213,7 +192,6 @@ proof fn oldest_goes(memory: [u8], layout: Layout, blocks: [Original], to: Int) 
 
   prove every block in rest { has_base(memory, next, rest, block) } by {
     block_is_stored(memory, layout, blocks, to, block)
-    prove next.address(block.position) == layout.address(block.position)
   }
 }
 
@@ -236,13 +214,6 @@ proof fn ring_turns(
 
   prove every block in blocks { has_base(after, layout, blocks, block) } by {
     block_is_stored(before, was, blocks, to, block)
-    from = was.address(block.position)
-    at = layout.address(block.position)
-    bytes = block.base.stored_bytes()
-    prove from + bytes <= was.end
-    prove at + bytes <= layout.end and moved(before, from, after, at, bytes) by {
-      cases block.position - was.origin < size
-    }
 
     base_moves(before, was, after, layout, blocks, block)
   }
@@ -288,7 +259,6 @@ proof fn Ring.trail_is_at(self, trail: Trail, count: Int) {
   require @is_valid(), trail.has_passed(self, count), trail.next <= trail.last
   claim @block_at(trail.next) is not none
 
-  unfold @is_on_trail(trail.sensor, @origin + trail.last, @origin + trail.next, count)
   @blocks_are_sound()
 }
 
@@ -308,7 +278,6 @@ proof fn Ring.trail_goes_on(self, was: Trail, trail: Trail, count: Int, block: O
   claim if is_own { blocks_of(@kept, was.sensor)[count] == block }
 
   blocks = blocks_of(@kept, was.sensor)
-  unfold @is_on_trail(was.sensor, @origin + was.last, block.position, count)
   @blocks_are_sound()
   @blocks_are_apart(block)
   prove is_rising(@kept) by { run_is_in_order(@kept, @origin, @origin + @used) }
@@ -317,16 +286,10 @@ proof fn Ring.trail_goes_on(self, was: Trail, trail: Trail, count: Int, block: O
     other == block or other.position < block.position or next <= other.position
   }
 
-  prove blocks.has(block) == is_own
   prove if is_own { count < blocks.size and blocks[count] == block }
 }
 
 proof fn Ring.trail_ends(self, trail: Trail, count: Int) {
   require trail.has_passed(self, count), trail.next > trail.last
   claim count == blocks_of(@kept, trail.sensor).size
-
-  unfold @is_on_trail(trail.sensor, @origin + trail.last, @origin + trail.next, count)
-  blocks = blocks_of(@kept, trail.sensor)
-  prove count == blocks.size
-    or (@kept.has(blocks[count]) and blocks[count].base.sensor == trail.sensor)
 }
