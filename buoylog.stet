@@ -1,10 +1,11 @@
 // A log of sensor readings that stays within a fixed space. When it's full, it repacks older blocks
 // at fewer bits, and only discards one when none can be narrowed any more.
+//
+// A panic under the ice would lose the whole log, so give every public call `claim never panics`.
+// `must only panic explicitly` would have importers prove the same for their own closures, which
+// can fail their release (test/importer.sh).
 
 pub module
-
-// A panic under the ice would lose the whole log, so every index and sum has to be proved.
-must only panic explicitly
 
 import cpu/simd512
 import ./core/block { Block, Original, estimate_is_true, row_bytes }
@@ -89,6 +90,7 @@ type Channel {
 pub fn BuoyLog.new(space: Size, sensors: [Sensor]) -> BuoyLog fails TooSmall {
   // A block's header has 32 bits for its sensor.
   require sensors.size <= 1 << 32
+  claim never panics
   claim fails == (space < min_space(sensors.size))
   claim if succeeds { space - row_bytes < result.space() <= space }
   claim if succeeds {
@@ -109,10 +111,18 @@ fn min_space(sensor_count: Size) -> Int {
 }
 
 // The bytes that the log takes, which never change.
-pub fn BuoyLog.space(self) -> Int { bookkeeping_bytes(@channels.size) + @ring.size() * row_bytes }
+pub fn BuoyLog.space(self) -> Int {
+  claim never panics
+
+  bookkeeping_bytes(@channels.size) + @ring.size() * row_bytes
+}
 
 // The bytes that no block is using.
-pub fn BuoyLog.free_space(self) -> Int { @ring.free_rows() * row_bytes }
+pub fn BuoyLog.free_space(self) -> Int {
+  claim never panics
+
+  @ring.free_rows() * row_bytes
+}
 
 // Adds readings that were taken at `start`, and then once in each of the sensor's intervals. It
 // never fails for lack of room.
