@@ -9,6 +9,9 @@
   So once it has begun to discard, even a new event is usually stored at its minimum precision.
 - **What is a minimum precision?** It's taken to be the largest error that a sensor's users accept,
   in the sensor's own units, and not a number of bits.
+- **Does the fixed space include the allocator's rounding?** It's taken not to, nor the stack. The
+  log asks for no more than its space, but is given up to about 4 KiB more: by Stet's estimate, a log
+  of 4,352 bytes takes 5,344. Counting that would make its capacity depend on the allocator.
 
 ## Rules that must always hold
 1. The log never takes more memory than I gave it, even while it repacks.
@@ -28,3 +31,5 @@
 - A short block loses a bit in each sweep like any other, even if that frees nothing.
 - A sensor's discarded periods are merged into one, which includes any pauses between them.
 - Appending no readings to a known sensor does nothing, whatever the time.
+- An append of over 256 readings acts like one append for each 256, so rules 4 and 5 hold at each of
+  its blocks. A later block may be stored exactly in room that an earlier one's discard left.

@@ -81,15 +81,19 @@ While the log is fading, an occasional `append` has to move most of the bits tha
 A reader jumps from each of a sensor's blocks to the next if they're within 64 KiB of each other. Otherwise it has to pass every block between them, which is slower.
 
 ## What's proved
-These hold for calls that return.
-- `append` never allocates, and never changes the log's size.
-- `append` refuses exactly the readings that have an unknown sensor, start too early, or have times that overflow. A refusal changes nothing, and a full log is never a reason for one.
-- The arithmetic of narrowing: at any width, a reading's code has bounds that hold the reading, and halving a code gives the code for the next width. A block may be narrowed exactly when it has a bit left and its errors would stay within its `max_error`. `error` is the farthest that `value` is from either bound. The faster arithmetic that readers use gives the same bounds, `value` and `error`.
-- A block's header reads back as it was written, and its lowest and highest readings are found correctly.
+These hold for any sensors and any series of appends. They're about the code that runs, down to the packed bits. The claims are in buoylog.stet and proved.stet, and buoylog_spec.stet defines their terms.
+- **Readings are true.** `readings` returns every reading that hasn't been discarded, in order. Each has its own time, bounds that hold the original, and a `value` that's within `error` of it. No `error` is over the sensor's `max_error`. `each_reading` visits the same ones, unless its visitor fails.
+- **Every loss is recorded.** What a sensor has lost is always its earliest readings. `discarded` has their count, their first time and their last, and is none only if there are none.
+- **Sharp blocks go last.** A block is sharp exactly when it has a change over its sensor's limit. If adding a block takes a bit from a sharp one, then no calm one can be narrowed any more.
+- **Discarding is the last resort.** If adding a block discards any, then none that's left can be narrowed, including the new one, and there's no room for the last that went. A block that fits in the free space is stored exactly, and costs the others nothing.
+- **A full log never refuses.** `append` refuses exactly the readings that have an unknown sensor, start too early, or whose last time or whole duration doesn't fit in an Int. A refusal changes nothing.
+- **It works in place.** `append` never allocates, and never changes `space()`. A block's two parts and its entry always fit in the memory that the log has, and damage no other block.
+- **Nothing panics or hangs.** No call panics, except that `new` takes at most 2^32 sensors, and `append` stops at 2^63 bytes ever stored or 2^63 readings lost by one sensor. `append` and `readings` always finish. `each_reading` is proved not to allocate, panic or hang with one simple visitor, since yours might.
+
+An append of over 256 readings adds its blocks one after another, and the rules for adding a block hold at each. The proofs don't cover running out of memory in `new` or `readings`, or of stack. `stet add` still counts about 70 guards and 3 loops as unproved, since it doesn't use these claims. The guards stay in the build.
 
 ## What's only tested
-- That the vector code stores and halves those codes, and that a block's two parts always fit in the ring, are moved intact and are found again. The vector code is compared with a bit-by-bit version at every width.
-- That sharp blocks are recognized and narrowed last, that nothing is discarded while a block can be narrowed, and that every loss is recorded. These, and each reading's time and bounds, are checked after every append of generated voyages, which are also compared with a plain version of the log. Voyages of up to 64 MiB are compared by checksum with the package as it was before it was tuned.
-- That the bookkeeping fits in its share of the space, and that `append` always finishes.
-
-Some indexes and sums are checked at run time, where only a bug in this package should make one panic.
+- **That `space()` is what the log really takes.** It's a formula, which is proved to be within what you gave `new`. Tests compare it with Stet's estimate of the log's memory, for many sizes and numbers of sensors. The allocator's rounding adds up to about 4 KiB.
+- **The order of fading:** that older blocks lose bits first, and that a sweep stops when it should. Generated voyages are compared with a plain version of the log. They include hundreds of sensors, long appends, thousands of tiny blocks, a silent sensor, and the ends of an i32 and an Int. Voyages of up to 64 MiB are compared by checksum with the package as it was before it was tuned.
+- **That `each_reading`'s last step calls your visitor.** The proof stops at `tell`, a one-line function that does so.
+- **The machine code.** test/vectors.sh compares optimized builds with the plain version, with AVX2, and with AVX-512 if the machine has it.
