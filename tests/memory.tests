@@ -1,5 +1,6 @@
 import buoylog { BuoyLog, Sensor }
 import bytes
+import sim
 import ./voyages { Oddity, odd_voyage }
 
 // The estimate includes the allocator's rounding, so the ring is given a size that it doesn't
@@ -31,6 +32,23 @@ test "a log of any size takes only its space, and the allocator's rounding of it
   sensor = Sensor { interval: 1, max_error: 2, max_calm_change: 9 }
   log = BuoyLog.new(1184 + 96 * Int(count) + extra, List.filled(count, sensor))
   expect measure(log) <= log.space() + rounding(log.free_space())
+}
+
+// Unlike the estimate, this counts a list's spare capacity, and what's freed again.
+test "making a log asks for no more than its space" (extra: u16, count: u8) {
+  space = 1184 + 96 * Int(count) + extra
+  sensors = List.filled(count, Sensor { interval: 1, max_error: 2, max_calm_change: 9 })
+  own_fields = measure(BuoyLog.new(1184, []))
+  asked = sim.bytes_allocated(() => { _ = BuoyLog.new(space, sensors) })
+  expect own_fields + asked <= space
+}
+
+// A ring is rounded the most when it's one row over a power of two.
+test "the allocator's rounding takes a log at most 4 KiB over its space" {
+  count = each(1, 2, 65, 1025)
+  space = (1 << each(10..=22)) + 32 + 128 + 96 * count
+  sensor = Sensor { interval: 1, max_error: 2, max_calm_change: 9 }
+  expect measure(BuoyLog.new(space, List.filled(count, sensor))) <= space + 4096
 }
 
 test "a voyage doesn't change the memory that a log takes" {
