@@ -91,8 +91,12 @@ pub fn BuoyLog.new(space: Size, sensors: [Sensor]) -> BuoyLog fails TooSmall {
   // A block's header has 32 bits for its sensor.
   require sensors.size <= 1 << 32
   claim never panics
-  claim fails == (space < min_space(sensors.size))
-  claim if succeeds { space - row_bytes < result.space() <= space }
+
+  // These are README.md's numbers, written out so that a slip in the constants can't change them.
+  spec for_blocks = space - 128 - 96 * sensors.size
+  claim fails == (for_blocks < 32 + 4 * 256)
+  claim if succeeds { space - 32 < result.space() <= space }
+  claim if succeeds { for_blocks - 32 < result.free_space() <= for_blocks }
   claim if succeeds {
     result.sensors() == sensors and every id in 0..sensors.size { result.appended(id).size == 0 }
   }
@@ -140,7 +144,9 @@ pub fn BuoyLog.append(edit self, sensor: Int, start: Int, readings: [i32])
   claim if succeeds { @has_gained(old self, sensor, start, readings) }
 
   // A longer append keeps these rules at each of its blocks, as `add_block` claims.
-  claim if succeeds and 1 <= readings.size <= block_size { @has_made_room_fairly(old self) }
+  claim if succeeds and 1 <= readings.size <= block_size {
+    @has_made_room_fairly(old self) and @is_exact_if_it_fits(old self, readings)
+  }
 
   channel = @channel(sensor)
   if readings.is_empty() { return }
@@ -179,7 +185,7 @@ simd fn BuoyLog.add_block(edit self, sensor: Size, start: Int, readings: [i32]) 
   claim @space() == (old self).space() and @has_gained(old self, sensor, start, readings)
   claim @channels[sensor].latest_time
     == start + (readings.size - 1) * @channels[sensor].sensor.interval
-  claim @has_made_room_fairly(old self)
+  claim @has_made_room_fairly(old self) and @is_exact_if_it_fits(old self, readings)
   claim @ring.kept.last() is some(added)
     and added.base.is_sharp == (old @channels)[sensor].finds_sharp(readings)
 
@@ -211,6 +217,9 @@ simd fn BuoyLog.add_block(edit self, sensor: Size, start: Int, readings: [i32]) 
     prove @discards_last(old self)
     prove @loses_nothing_if_it_fits(old self)
     prove @discards_no_more_than_needed(old self)
+    prove @is_exact_if_it_fits(old self, readings) by {
+      if exact.rows() <= (old self).ring.free_rows() { @tells_more(old self, original) }
+    }
   }
 }
 
@@ -220,6 +229,7 @@ inline fn Channel.describe(self, sensor: u32, start: Int, readings: [i32]) -> Bl
   claim never panics
   claim result.sensor == sensor and result.start == start and result.dropped == 0
   claim result.covers(readings) and result.is_sharp == @finds_sharp(readings)
+  claim result.rows() * row_bytes == exact_bytes(readings)
 
   summary = survey(readings, if @has_readings { @latest_value } else { readings[0] })
   Block {

@@ -81,6 +81,26 @@ pub spec fn BuoyLog.discards_no_more_than_needed(self, before: BuoyLog) -> Bool 
     or (@ring.lost.last() is some(last) and last.base.rows() > @ring.free_rows())
 }
 
+// What a caller sees when a block fits: it takes only its own bytes, every earlier reading is told
+// as it was, and the new ones are told exactly.
+pub spec fn BuoyLog.is_exact_if_it_fits(self, before: BuoyLog, readings: [i32]) -> Bool {
+  exact_bytes(readings) > before.free_space()
+    or (@free_space() == before.free_space() - exact_bytes(readings)
+      and every id in 0..@channels.size { adds_exact_readings(before.told(id), @told(id)) })
+}
+
+// A header, and the bits that the readings' range needs for each reading, counted in eights.
+pub spec fn exact_bytes(readings: [i32]) -> Int {
+  opaque
+
+  range = Int(readings.max() else 0) - (readings.min() else 0)
+  32 + 32 * (readings.size.ceil_div(8) * range.bit_width()).ceil_div(32)
+}
+
+spec fn adds_exact_readings(before: [Reading], after: [Reading]) -> Bool {
+  before.is_prefix_of(after) and every i in before.size..after.size { after[i].error == 0 }
+}
+
 // Rule 6: the period counts the samples, runs from their first to their last, and has them all.
 pub spec fn Period.spans(self, samples: [Sample]) -> Bool {
   @count == samples.size

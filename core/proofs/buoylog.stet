@@ -231,3 +231,27 @@ proof fn BuoyLog.blocks_are_true(self, sensor: Int, blocks: [Original]) {
     }
   }
 }
+
+proof fn BuoyLog.tells_the_same(self, before: BuoyLog, blocks: [Original], interval: Int) {
+  require every block in blocks { @ring.detail_of(block) == before.ring.detail_of(block) }
+  claim @told_of(blocks, interval) == before.told_of(blocks, interval)
+
+  if blocks.size > 0 { @tells_the_same(before, blocks[..blocks.size - 1], interval) }
+}
+
+// A block has been added with all of its bits, and no other has changed.
+proof fn BuoyLog.tells_more(self, before: BuoyLog, added: Original) {
+  require has_same_sensors(before.channels, @channels), @ring.kept == before.ring.kept + [added]
+  require every block in before.ring.kept { @ring.detail_of(block) == before.ring.detail_of(block) }
+  require added.is_sound(), @ring.detail_of(added) == added.base.dropped
+  claim every id in 0..@channels.size { adds_exact_readings(before.told(id), @told(id)) }
+
+  header = @ring.header_of(added)
+  prove every i in 0..added.readings.size { header.estimate_of(added.readings[i]).error == 0 } by {
+    estimate_is_true(header, added.readings[i], 0)
+  }
+
+  prove every id in 0..@channels.size { adds_exact_readings(before.told(id), @told(id)) } by {
+    @tells_the_same(before, blocks_of(before.ring.kept, id), @channels[id].sensor.interval)
+  }
+}
