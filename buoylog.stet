@@ -142,6 +142,7 @@ pub fn BuoyLog.append(edit self, sensor: Int, start: Int, readings: [i32])
   claim fails == not (old self).accepts(sensor, start, readings.size)
   claim if fails { identical(self, old self) }
   claim if succeeds { @has_gained(old self, sensor, start, readings) }
+  claim if succeeds { @has_spared_earlier_blocks(old self) }
 
   // A longer append keeps these rules at each of its blocks, as `add_block` claims.
   claim if succeeds and 1 <= readings.size <= block_size {
@@ -163,9 +164,12 @@ pub fn BuoyLog.append(edit self, sensor: Int, start: Int, readings: [i32])
     invariant @has_gained(old self, sensor, start, readings[..min(at, readings.size)])
     invariant @space() == (old self).space() and (at > 0 or identical(self, old self))
     invariant at >= readings.size or @accepts(sensor, start + at * interval, readings.size - at)
+    invariant @has_spared_earlier_blocks(old self) and @ring.follows(old @ring)
 
     proof timed_joins(start, interval, readings, at, min(at + block_size, readings.size))
+    spec before = self
     @add_block(sensor, start + at * interval, readings[at..min(at + block_size, readings.size)])
+    proof @goes_on_sparing(old self, before)
   }
 }
 
@@ -186,6 +190,8 @@ simd fn BuoyLog.add_block(edit self, sensor: Size, start: Int, readings: [i32]) 
   claim @channels[sensor].latest_time
     == start + (readings.size - 1) * @channels[sensor].sensor.interval
   claim @has_made_room_fairly(old self) and @is_exact_if_it_fits(old self, readings)
+  claim @ring.follows(old @ring)
+  claim @ring.lost == (old @ring).lost or @ring.has_no_room_for_lost()
   claim @ring.kept.last() is some(added)
     and added.base.is_sharp == (old @channels)[sensor].finds_sharp(readings)
 
@@ -246,7 +252,7 @@ inline fn BuoyLog.discard_until_room(edit self, base: Block) {
   proved require @channels.size > 0
   claim never panics except [counter_is_full]
   claim terminates
-  claim @ring.can_hold(base) and @has_same_history(old self)
+  claim @ring.can_hold(base) and @has_same_history(old self) and @ring.follows(old @ring)
   claim if (old @ring).can_hold(base) {
     identical(self, old self)
   } else {
@@ -255,6 +261,7 @@ inline fn BuoyLog.discard_until_room(edit self, base: Block) {
 
   while not @ring.can_hold(base) {
     invariant @ring.is_valid() and accounts_for(@channels, @ring) and @has_same_history(old self)
+    invariant @ring.follows(old @ring)
 
     spec left = @ring.kept.size
 

@@ -158,6 +158,13 @@ test "nothing is discarded until every block is at its minimum, even the new one
   expect log.discarded(0) == Period { first: 10, last: 2560, count: 256 }
 }
 
+test "a long append's later block stays exact in the room that its first one's discard left" {
+  var log = log_of(33, [coarse])
+  log.add(0, List.filled_by(256, i => i32(i << 23)))
+  log.append(0, 9000, ramp() + ramp().reversed())
+  expect log.errors(0) == [4, 0] and log.discarded(0)?.count == 256
+}
+
 test "each sensor keeps its own minimum precision" {
   var log = log_of(33, [exact, coarse, Sensor { ..exact, max_error: 100 }])
   for _ in 0..5 {

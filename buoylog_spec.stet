@@ -81,6 +81,26 @@ pub spec fn BuoyLog.discards_no_more_than_needed(self, before: BuoyLog) -> Bool 
     or (@ring.lost.last() is some(last) and last.base.rows() > @ring.free_rows())
 }
 
+// Rules 4 and 5 for an append of any length, among the blocks that were there `before`. And nothing
+// was discarded that any amount of narrowing could have saved.
+pub spec fn BuoyLog.has_spared_earlier_blocks(self, before: BuoyLog) -> Bool {
+  is_sharp_intact = every block in @ring.kept {
+    not (before.ring.kept.has(block) and block.base.is_sharp)
+      or @dropped(block) == before.dropped(block)
+  }
+
+  (is_sharp_intact or @has_faded(before, false))
+    and (@ring.lost == before.ring.lost
+      or (@has_faded(before, false) and @has_faded(before, true) and @ring.has_no_room_for_lost()))
+}
+
+// No block of this kind that was there `before` can be narrowed any more.
+spec fn BuoyLog.has_faded(self, before: BuoyLog, is_sharp: Bool) -> Bool {
+  every block in @ring.kept {
+    not (before.ring.kept.has(block) and block.base.is_sharp == is_sharp and @can_narrow(block))
+  }
+}
+
 // What a caller sees when a block fits: it takes only its own bytes, every earlier reading is told
 // as it was, and the new ones are told exactly.
 pub spec fn BuoyLog.is_exact_if_it_fits(self, before: BuoyLog, readings: [i32]) -> Bool {

@@ -76,7 +76,7 @@ pub inline fn Ring.discard_oldest(edit self, incoming: ProofOnly<Block>) -> Bloc
   claim @is_valid() and @size() == (old self).size()
   claim (old @kept).size > 0 and result == (old @kept)[0].base
   claim @kept == (old @kept)[1..] and @lost == old @lost + [(old @kept)[0]]
-  claim @barely_holds(incoming)
+  claim @barely_holds(incoming) and @follows(old self)
   claim @is_faded() and @first_position() > (old @kept)[0].position >= (old self).first_position()
 
   proof @detail.is_paid_for(@memory, @top(), @listed)
@@ -119,7 +119,9 @@ pub inline fn Ring.add(
   claim @kept == old @kept + [original]
     and @lost == old @lost
     and @first_position() == (old self).first_position()
+  claim @follows(old self)
   claim if (old self).is_faded() and block == base { @is_faded() }
+  claim if (old self).barely_holds(base) { @has_no_room_for_lost() }
 
   // If it fits, nothing is narrowed.
   claim if block.rows() <= (old self).free_rows() {

@@ -53,6 +53,25 @@ pub spec fn Ring.barely_holds(self, base: Block) -> Bool {
   @detail.rows == 0 and @lost.last() is some(last) and @free_rows - last.base.rows() < base.rows()
 }
 
+// The last block that was discarded wouldn't fit, even if every block were at its minimum
+// precision.
+pub spec fn Ring.has_no_room_for_lost(self) -> Bool {
+  @lost.last() is some(last) and base_rows(@kept) + last.base.rows() > @size
+}
+
+// Since `before`, blocks have only been added, narrowed or discarded.
+pub spec fn Ring.follows(self, before: Ring) -> Bool {
+  @size == before.size
+    and @next_position() >= before.next_position()
+    and @lost.size >= before.lost.size
+    and (@lost.size > before.lost.size
+      or (@lost == before.lost and base_rows(@kept) >= base_rows(before.kept)))
+    and every block in @kept {
+      block.position >= before.next_position()
+        or (before.kept.has(block) and @detail_of(block) <= before.detail_of(block))
+    }
+}
+
 pub spec fn Ring.first_position(self) -> Int { @origin }
 
 pub spec fn Ring.next_position(self) -> Int { @origin + @used }

@@ -255,3 +255,18 @@ proof fn BuoyLog.tells_more(self, before: BuoyLog, added: Original) {
     @tells_the_same(before, blocks_of(before.ring.kept, id), @channels[id].sensor.interval)
   }
 }
+
+// An append that has got from `first` to `before` adds one more block.
+proof fn BuoyLog.goes_on_sparing(self, first: BuoyLog, before: BuoyLog) {
+  require first.channels.size > 0, before.channels.size > 0, @channels.size > 0
+  require before.has_spared_earlier_blocks(first), before.ring.follows(first.ring)
+  require @spares_sharp_blocks(before), @discards_last(before), @ring.follows(before.ring)
+  require @ring.lost == before.ring.lost or @ring.has_no_room_for_lost()
+  claim @has_spared_earlier_blocks(first) and @ring.follows(first.ring)
+
+  first.ring.blocks_are_sound()
+  prove every block in @ring.kept {
+    not first.ring.kept.has(block)
+      or (before.ring.kept.has(block) and (before.can_narrow(block) or not @can_narrow(block)))
+  }
+}
