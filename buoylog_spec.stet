@@ -40,12 +40,14 @@ pub spec fn BuoyLog.has_gained(
   }
 }
 
-// Rules 2 and 3 of NOTES.md: it has the sample's time, its bounds hold the sample's value, and it's
-// as precise as its sensor asks.
+// Rules 2 and 3 of NOTES.md: it has the sample's time, its bounds hold the sample's value, and both
+// they and its value are as precise as its sensor asks.
 pub spec fn Reading.is_true_to(self, sample: Sample, max_error: Int) -> Bool {
   @time == sample.time
     and @low <= sample.value <= @high
     and (Int(sample.value) - @value).abs() <= @error <= max_error
+    and @low <= @value <= @high
+    and @error == max(Int(@high) - @value, Int(@value) - @low)
 }
 
 // The rules for adding one block to the log `before`.

@@ -240,6 +240,8 @@ pub proof fn estimate_is_true(block: Block, reading: i32, max_error: u32) {
   spec told = block.estimate_of(reading)
   claim told.low <= reading <= told.high
   claim (Int(reading) - told.value).abs() <= told.error <= max_error
+  claim told.low <= told.value <= told.high
+  claim told.error == max(Int(told.high) - told.value, Int(told.value) - told.low)
 
   code = u32(block.code_of(reading))
   bounds_hold_the_reading(block, reading, code)
