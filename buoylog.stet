@@ -162,8 +162,9 @@ pub fn BuoyLog.append(edit self, sensor: Int, start: Int, readings: [i32])
   for at in 0..readings.size by block_size {
     // The blocks so far hold just the readings before `at`.
     invariant @has_gained(old self, sensor, start, readings[..min(at, readings.size)])
-    invariant @space() == (old self).space() and (at > 0 or identical(self, old self))
     invariant at >= readings.size or @accepts(sensor, start + at * interval, readings.size - at)
+
+    // A later block can't undo the rules, since the earlier ones never get a bit back.
     invariant @has_spared_earlier_blocks(old self) and @ring.follows(old @ring)
 
     proof timed_joins(start, interval, readings, at, min(at + block_size, readings.size))
@@ -261,7 +262,6 @@ inline fn BuoyLog.discard_until_room(edit self, base: Block) {
 
   while not @ring.can_hold(base) {
     invariant @ring.is_valid() and accounts_for(@channels, @ring) and @has_same_history(old self)
-    invariant @ring.follows(old @ring)
 
     spec left = @ring.kept.size
 

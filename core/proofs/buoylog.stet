@@ -77,7 +77,6 @@ proof fn loss_is_recorded(was: [Channel], before: Ring, channels: [Channel], rin
 
   block_is_known(was, before, block)
   prove before.kept == [block] + ring.kept
-  prove every other in ring.kept { is_known(channels, other) }
 
   prove every id in 0..channels.size {
     history_of(channels, ring, id) == history_of(was, before, id) and is_right(channels, ring, id)
@@ -136,7 +135,6 @@ proof fn block_is_recorded(
   }
 
   before.blocks_are_sound()
-  prove every other in before.kept { is_known(channels, other) }
 
   prove every id in 0..channels.size {
     history_of(channels, ring, id)
@@ -146,7 +144,6 @@ proof fn block_is_recorded(
   }
 
   prove every id in 0..channels.size { is_right(channels, ring, id) } by {
-    channel_is_right(was, before, id)
     if id == block.base.sensor {
       order_is_kept(
         history_of(was, before, id),

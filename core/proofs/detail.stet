@@ -43,14 +43,6 @@ proof fn chain_at(listed: [Listed], i: Int) {
   claim i + 1 == listed.size or listed[i].end() == listed[i + 1].block.position
 }
 
-proof fn chain_rises(listed: [Listed], i: Int, j: Int) {
-  require is_chain(listed), 0 <= i < j < listed.size
-  decreases j
-  claim listed[i].block.position < listed[i].end() <= listed[j].block.position < listed[j].end()
-
-  if i + 1 < j { chain_rises(listed, i, j - 1) }
-}
-
 proof fn chain_spans(listed: [Listed]) {
   require is_chain(listed)
   claim listed.size == 0 or ends_at(listed, listed[0].block.position + base_size(listed))
@@ -229,7 +221,6 @@ proof fn next_is_intact(before: [u8], after: [u8], at: Int, top: Int, all: [List
   claim all[i].end() <= all[all.size - 1].end()
 
   size_at(all, i)
-  if i + 1 < all.size { chain_rises(all, i, all.size - 1) }
   all[i].moves(before, end - all[i].bytes(), after, end - all[i].bytes())
 }
 

@@ -185,7 +185,6 @@ proof fn oldest_goes(memory: [u8], layout: Layout, blocks: [Original], to: Int) 
   claim is_run(rest, oldest.end(), to) and has_bases(memory, next, rest)
   claim base_rows(blocks) == oldest.base.rows() + base_rows(rest) and base_rows(rest) >= 0
 
-  run_is_paid_for(rest, oldest.end(), to)
   prove every block in rest { oldest.end() <= block.position } by {
     run_is_in_order(rest, oldest.end(), to)
   }
