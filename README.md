@@ -39,7 +39,7 @@ at 245760: -1793 ± 8
 | `discarded(sensor)` | Returns the period that the sensor has lost, if any, and how many readings were in it. |
 | `space()`, `free_space()` | The bytes that the log takes, and those that blocks aren't using. |
 
-Each `append` begins a new block, which has a 32-byte header and grows in steps of 32 bytes, so pass 256 readings at a time where you can. Of `space`, 128 bytes and 96 for each sensor go to bookkeeping. It doesn't count the stack, or the allocator's rounding. The log lives in memory, and isn't saved anywhere.
+Each `append` begins a new block, which has a 32-byte header and grows in steps of 32 bytes, so pass 256 readings at a time where you can. Of `space`, 128 bytes and 96 for each sensor go to bookkeeping, and at least 1,056 have to be left for blocks. It doesn't count the stack, where a reader keeps over 7 KiB, or the allocator's rounding, so pass 4 KiB less than a hard limit. The log lives in memory, and isn't saved anywhere.
 
 ## How it fades
 A sweep goes from the oldest block to the newest, takes one bit from each, and repeats as room is needed. demo/main.stet draws it (`stet build demo/main.stet -o tmp/demo && tmp/demo`):
@@ -76,24 +76,25 @@ bench/main.stet appends 12-bit readings from eight sensors, lets them fade to 5 
 | 64 MiB | 0.5 ns | 2.0 ns | 0.3 ns | 1.5 ns | 2 ms |
 | 1 GiB | 0.9 ns | 3.4 ns | 0.3 ns | 1.5 ns | 50 ms |
 
-While the log is fading, an occasional `append` has to move most of the bits that can still be lost, which is the pause.
+While the log is fading, an occasional `append` has to move most of the bits that can still be lost, which is the pause. It's much longer if blocks have only a few readings, since many sweeps then run before one frees anything.
 
-A reader jumps from each of a sensor's blocks to the next if they're within 64 KiB of each other. Otherwise it has to pass every block between them, which is slower.
+A reader jumps from each of a sensor's blocks to the next if they're within 64 KiB of each other. Otherwise it has to pass every block between them, so with many sensors each one's reader passes the whole log. Reading all of a 16 MiB log takes about 7 ms with 300 sensors, and 1 s with 1,000.
 
 ## What's proved
 These hold for any sensors and any series of appends. They're about the code that runs, down to the packed bits. The claims are in buoylog.stet and proved.stet, and buoylog_spec.stet defines their terms.
-- **Readings are true.** `readings` returns every reading that hasn't been discarded, in order. Each has its own time, bounds that hold the original, and a `value` that's within `error` of it. No `error` is over the sensor's `max_error`. `each_reading` visits the same ones, unless its visitor fails.
+- **Readings are true.** `readings` returns every reading that hasn't been discarded, in order. Each has its own time, bounds that hold the original, and a `value` that's within `error` of it and of both bounds. No `error` is over the sensor's `max_error`. `each_reading` visits the same ones, unless its visitor fails.
 - **Every loss is recorded.** What a sensor has lost is always its earliest readings. `discarded` has their count, their first time and their last, and is none only if there are none.
 - **Sharp blocks go last.** A block is sharp exactly when it has a change over its sensor's limit. If adding a block takes a bit from a sharp one, then no calm one can be narrowed any more.
-- **Discarding is the last resort.** If adding a block discards any, then none that's left can be narrowed, including the new one, and there's no room for the last that went. A block that fits in the free space is stored exactly, and costs the others nothing.
+- **Discarding is the last resort.** If adding a block discards any, then none that's left can be narrowed, including the new one, and there's no room for the last that went.
+- **A block that fits costs only its own bytes.** Those are 32, and the bits that its readings' range needs for each, rounded up to eight readings and 32 bytes. If `free_space()` has that many, it falls by just that, the block reads back exactly, and every other reading comes back as before.
 - **A full log never refuses.** `append` refuses exactly the readings that have an unknown sensor, start too early, or whose last time or whole duration doesn't fit in an Int. A refusal changes nothing.
 - **It works in place.** `append` never allocates, and never changes `space()`. A block's two parts and its entry always fit in the memory that the log has, and damage no other block.
-- **Nothing panics or hangs.** No call panics, except that `new` takes at most 2^32 sensors, and `append` stops at 2^63 bytes ever stored or 2^63 readings lost by one sensor. `append` and `readings` always finish. `each_reading` is proved not to allocate, panic or hang with one simple visitor, since yours might.
+- **Nothing panics or hangs.** No call panics, except that `new` takes at most 2^32 sensors, and `append` stops at 2^63 bytes ever stored or 2^63 readings lost by one sensor. `append` and `readings` always finish. `each_reading` is proved not to allocate, panic or hang with two simple visitors, one of which stops early, since yours might.
 
-An append of over 256 readings adds its blocks one after another, and the rules for adding a block hold at each. The proofs don't cover running out of memory in `new` or `readings`, or of stack. `stet add` still counts about 70 guards and 3 loops as unproved, since it doesn't use these claims. The guards stay in the build.
+An append of over 256 readings adds its blocks one after another, and the rules for adding a block hold at each. Of the append as a whole, it's proved that sharp blocks go last and discarding is the last resort among the blocks that were already there, and that no narrowing could have saved what it discards. The proofs don't cover running out of memory in `new` or `readings`, or of stack. `stet add` still counts about 70 guards and 3 loops as unproved, since it doesn't use these claims. The guards stay in the build.
 
 ## What's only tested
-- **That `space()` is what the log really takes.** It's a formula, which is proved to be within what you gave `new`. Tests compare it with Stet's estimate of the log's memory, for many sizes and numbers of sensors. The allocator's rounding adds up to about 4 KiB.
-- **The order of fading:** that older blocks lose bits first, and that a sweep stops when it should. Generated voyages are compared with a plain version of the log. They include hundreds of sensors, long appends, thousands of tiny blocks, a silent sensor, and the ends of an i32 and an Int. Voyages of up to 64 MiB are compared by checksum with the package as it was before it was tuned.
+- **That `space()` is what the log really takes.** It's a formula, which is proved to be within what you gave `new`. Tests compare it with the bytes that `new` asks for and with Stet's estimate of the log's memory, for many sizes and numbers of sensors. By that estimate, the allocator's rounding adds at most 4 KiB.
+- **The order of fading:** that older blocks lose bits first, and that narrowing stops when it should. The claims alone would let a block that doesn't fit take every other to its minimum, events included, and let a long append do that even if it fits. Generated voyages are compared with a plain version of the log. They include hundreds of sensors, long appends, thousands of tiny blocks, a silent sensor, and the ends of an i32 and an Int. Voyages of up to 64 MiB are compared by checksum with the package as it was before it was tuned.
 - **That `each_reading`'s last step calls your visitor.** The proof stops at `tell`, a one-line function that does so.
 - **The machine code.** test/vectors.sh compares optimized builds with the plain version, with AVX2, and with AVX-512 if the machine has it.
