@@ -41,6 +41,8 @@ at 245760: -1793 ± 8
 
 Each `append` begins a new block, which has a 32-byte header and grows in steps of 32 bytes, so pass 256 readings at a time where you can. Of `space`, 128 bytes and 96 for each sensor go to bookkeeping, and at least 1,056 have to be left for blocks. It doesn't count the stack, where a reader keeps over 7 KiB, or the allocator's rounding, so pass 4 KiB less than a hard limit. The log lives in memory, and isn't saved anywhere.
 
+**Check your clock before you append.** A sensor's time never goes back, so one append that's dated far ahead shuts that sensor out until then, even after that block has been discarded.
+
 ## How it fades
 A sweep goes from the oldest block to the newest, takes one bit from each, and repeats as room is needed. demo/main.stet draws it (`stet build demo/main.stet -o tmp/demo && tmp/demo`):
 

@@ -88,6 +88,15 @@ test "a sensor's time only moves forward" {
   expect log.readings(0).map(reading => reading.time) == [0, 10, 11]
 }
 
+test "an append that's dated far ahead shuts its sensor out, even once it's discarded" {
+  var log = log_of(33, [exact, exact])
+  log.append(0, 1_000_000, [1])
+  log.append(1, 0, ramp().repeat(3))
+  expect log.readings(0).is_empty()
+  expect log.append(0, 10, [2]) fails BadTime.not_after(1_000_000)
+  expect log.append(0, 1_000_001, [2]) succeeds
+}
+
 test "times reach both ends of an Int, and no further" {
   var log = log_of(33, [exact, Sensor { ..exact, interval: Int.max_value() }])
   first = Int.min_value()
