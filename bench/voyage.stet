@@ -1,6 +1,7 @@
 // Times whole voyages of 16 sensors that measure tides. Each goes on until the log has filled,
 // faded and discarded its own size again, and every history is read back after each of those
-// stages. The answers go to standard output as a checksum, and the times to standard error.
+// stages. The answers go to standard output as checksums, and the times to standard error. One
+// block in ten is short, unless the last argument is `full`.
 
 import buoylog { BuoyLog, Reading, Sensor, block_size }
 import math { tau }
@@ -13,7 +14,7 @@ const largest_block_bytes = 32 + 4 * block_size
 data Usage {}
 
 Usage is Shown {
-  fn text(self) -> Text { "usage: voyage KIB VOYAGES visit|list" }
+  fn text(self) -> Text { "usage: voyage KIB VOYAGES visit|list [full]" }
 }
 
 // Whether histories are read by `each_reading` or by `readings`.
@@ -46,7 +47,7 @@ fn make_instrument(id: Size, edit rng: random.Rng) -> Instrument {
   }
 }
 
-type Buoy { log: BuoyLog, rng: random.Rng, next: Size = 0 }
+type Buoy { log: BuoyLog, rng: random.Rng, has_short_blocks: Bool, next: Size = 0 }
 
 // Has the sensors append in turn for as long as `goes_on` says, and returns how long that took.
 fn Buoy.sail<E>(
@@ -58,7 +59,7 @@ fn Buoy.sail<E>(
   while goes_on(@log) {
     edit instrument = instruments[@next]
     draw = @rng.below(1390)
-    count = if draw < 139 { 6 + draw } else { block_size }
+    count = if @has_short_blocks and draw < 139 { 6 + draw } else { block_size }
     at = instrument.count % signal_size
     start = instrument.count * instrument.sensor.interval
     @log.append(@next, start, instrument.signal[at..at + count])
@@ -75,8 +76,13 @@ fn digest(reading: Reading) -> u32 {
   (u32.wrap(reading.time) ^ u32.wrap(reading.value)) +% bounds +% u32(reading.in_sharp_block)
 }
 
-// Folds all that the log says into `checksum`, and returns how long that took.
-fn read_back(log: BuoyLog, reader: Reader, edit checksum: u64) -> Duration {
+// `room` covers only the free space and the losses.
+type Checksums { all: u64 = 0, room: u64 = 0 }
+
+fn mix(edit checksum: u64, n: Int) { checksum = (checksum ^ u64.wrap(n)) *% 0x100_0000_01b3 }
+
+// Folds all that the log says into `checksums`, and returns how long that took.
+fn read_back(log: BuoyLog, reader: Reader, edit checksums: Checksums) -> Duration {
   started = Clock.monotonic()
   for sensor in 0..sensor_count {
     var sum = u32(0)
@@ -85,15 +91,11 @@ fn read_back(log: BuoyLog, reader: Reader, edit checksum: u64) -> Duration {
       :list => for reading in log.readings(sensor) { sum +%= digest(reading) }
     }
 
+    mix(edit checksums.all, sum)
     lost = log.discarded(sensor)
-    for n in [
-      Int(sum),
-      log.free_space(),
-      lost?.first else 0,
-      lost?.last else 0,
-      lost?.count else 0,
-    ] {
-      checksum = (checksum ^ u64.wrap(n)) *% 0x100_0000_01b3
+    for n in [log.free_space(), lost?.first else 0, lost?.last else 0, lost?.count else 0] {
+      mix(edit checksums.all, n)
+      mix(edit checksums.room, n)
     }
   }
 
@@ -101,13 +103,20 @@ fn read_back(log: BuoyLog, reader: Reader, edit checksum: u64) -> Duration {
 }
 
 fn main() {
-  [kib_text, voyages_text, reader_name] = Env.args() else fail Usage {}
+  arguments = Env.args()
+  [kib_text, voyages_text, reader_name, ..] = arguments else fail Usage {}
+  has_short_blocks = match arguments[3..] {
+    [] => true
+    ["full"] => false
+    else => fail Usage {}
+  }
+
   kib = u32.of(kib_text.to_int() else fail Usage {}) else fail Usage {}
   voyages = voyages_text.to_int() else fail Usage {}
   reader = Reader.from_name(reader_name) else fail Usage {}
   if voyages < 1 { fail Usage {} }
 
-  var rng = random.new(1), checksum = u64(0)
+  var rng = random.new(1), checksums = Checksums {}
   var instruments = List.filled_by(sensor_count, id => make_instrument(id, edit rng))
   var filling = 0s, fading = 0s, discarding = 0s, reading = 0s
   started = Clock.monotonic()
@@ -116,22 +125,23 @@ fn main() {
     var buoy = Buoy {
       log: BuoyLog.new(Int(kib) * 1024, instruments.map(instrument => instrument.sensor)),
       rng: random.new(u64(voyage)),
+      has_short_blocks,
     }
 
     filling += buoy.sail(edit instruments, log => log.free_space() >= largest_block_bytes)
-    reading += read_back(buoy.log, reader, edit checksum)
+    reading += read_back(buoy.log, reader, edit checksums)
 
     // The oldest block is the first sensor's.
     fading += buoy.sail(edit instruments, log => log.discarded(0) is none)
-    reading += read_back(buoy.log, reader, edit checksum)
+    reading += read_back(buoy.log, reader, edit checksums)
 
     held = instruments[0].count
     discarding += buoy.sail(edit instruments, log => (log.discarded(0)?.count else 0) < held)
-    reading += read_back(buoy.log, reader, edit checksum)
+    reading += read_back(buoy.log, reader, edit checksums)
   }
 
   total = Clock.monotonic() - started
-  Console.print("checksum {checksum.hex(16)}")
+  Console.print("checksum {checksums.all.hex(16)}, room {checksums.room.hex(16)}")
   Log.line("a voyage takes {total / voyages}")
   Log.line("filling {filling / voyages}, fading {fading / voyages}")
   Log.line("discarding {discarding / voyages}, reading {reading / voyages}")
