@@ -200,9 +200,9 @@ simd fn BuoyLog.add_block(edit self, sensor: Size, start: Int, readings: [i32]) 
   channel = @channels[sensor]
   max_error = channel.sensor.max_error
   exact = channel.describe(u32(sensor), start, readings)
-  base = Block { ..exact, dropped: exact.droppable_bits(max_error) }
+  base = exact.smallest(max_error)
 
-  // A block that pushes others out is stored at its own minimum precision too.
+  // A block that pushes others out is stored at its smallest too.
   block = if @ring.can_hold(base) { exact } else { base }
   @discard_until_room(base)
 

@@ -63,16 +63,34 @@ spec fn Block.error_at(self, dropped: Bits) -> Int {
   (min((1 << dropped) - 1, Int(@span())) + 1) / 2
 }
 
+// Whether it could become smaller within its minimum precision.
 pub spec fn Block.can_narrow(self, max_error: u32) -> Bool {
-  @width() > 0 and @error_at(@dropped + 1) <= max_error
+  any dropped: Bits {
+    @error_at(dropped) <= max_error and Block { ..self, dropped }.rows() < @rows()
+  }
 }
 
 // How many bits the block has dropped once it's at its minimum precision.
-pub fn Block.droppable_bits(self, max_error: u32) -> Bits {
+fn Block.droppable_bits(self, max_error: u32) -> Bits {
   claim result <= @span().bit_width()
-  claim @can_narrow(max_error) == (@dropped < result)
+  claim every dropped in 0..=@span().bit_width() {
+    (@error_at(dropped) <= max_error) == (dropped <= result)
+  }
 
   if (Int(@span()) + 1) / 2 <= max_error { @span().bit_width() } else { max_error.bit_width() }
+}
+
+// The block with as many of its bits as its rows can hold.
+pub inline fn Block.filled(self) -> Block {
+  // Each bit of a full block takes a whole row, so it can skip the division.
+  if @groups() == row_bytes { return self }
+  widest = (@rows() - 1) * row_bytes / @groups()
+  Block { ..self, dropped: max(@span().bit_width() - widest, 0) }
+}
+
+// The block once it can't be narrowed. A short one may stop before its minimum precision.
+pub inline fn Block.smallest(self, max_error: u32) -> Block {
+  Block { ..self, dropped: @droppable_bits(max_error) }.filled()
 }
 
 // A reading's code, which the block's two parts hold between them.
@@ -121,12 +139,12 @@ pub spec fn Block.estimate_of(self, reading: i32) -> Estimate {
   @estimate(u32.wrap(@code_of(reading)))
 }
 
-// A block as it was added, which only proofs remember. `base` is its header at its minimum
-// precision, and `position` is its place in the ring.
+// A block as it was added, which only proofs remember. `base` is its header at its smallest, and
+// `position` is its place in the ring.
 pub data Original { base: Block, max_error: u32, readings: List<i32>, position: Int }
 
 pub spec fn Original.is_sound(self) -> Bool {
-  @base.covers(@readings) and @base.dropped == @base.droppable_bits(@max_error)
+  @base.covers(@readings) and @base == @base.smallest(@max_error)
 }
 
 // The position after its base.

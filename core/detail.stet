@@ -7,6 +7,9 @@
 // it has met, and the fewer bits it has. Calm blocks and sharp ones each have a sweep of their own,
 // and the sharp one only runs when the calm one has nothing left to take.
 //
+// One bit of a short block may not free a row. The block then keeps that bit and owes it, until a
+// sweep can free a row by taking all that it owes. So blocks of any length shrink at one pace.
+//
 // All of this lives in the ring's gap, which ends at the address `top`:
 //
 //     newest base | free | entries, oldest first | free | detail, newest first | top
@@ -28,12 +31,15 @@ const slide_ratio = 32
 // Describes one block, and covers a run of blocks after it that have no detail. `rows` is what the
 // log counts for all of those, and `base_bytes` is what they take in the ring. The entries cover
 // every block from the first entry's to the newest.
+//
+// The bits that are `owed` count in `detail_width`, but no longer in `width`.
 type Entry {
   rows: u16,
   base_bytes: u16,
   groups: Groups,
   width: Bits,
   detail_width: Bits,
+  owed: Bits,
   is_sharp: Bool,
 }
 
@@ -51,7 +57,8 @@ inline fn Entry.load(memory: [u8], at: Size) -> Entry {
     groups: Int(u8.wrap(word >> 32)),
     width: Int(u8.wrap(word >> 40)),
     detail_width: Int(u8.wrap(word >> 48)),
-    is_sharp: word >> 56 == 1,
+    owed: Int((word >> 56) & 0x7f),
+    is_sharp: word >> 63 == 1,
   }
 }
 
@@ -60,19 +67,20 @@ inline fn Entry.store(self, edit memory: [u8], at: Size) {
   claim @is_at(memory, at) and differs_only(old memory, memory, at, at + entry_bytes)
 
   run = u64(@rows) | (u64(@base_bytes) << 16)
-  shape = u64(@groups) | (u64(@width) << 8) | (u64(@detail_width) << 16) | (u64(@is_sharp) << 24)
-  memory.store_le64(at, run | (shape << 32))
+  shape = u64(@groups) | (u64(@width) << 8) | (u64(@detail_width) << 16) | (u64(@owed) << 24)
+  memory.store_le64(at, run | (shape << 32) | (u64(@is_sharp) << 63))
 }
 
 inline fn Entry.detail_bytes(self) -> Size { @groups * @detail_width }
 
 inline fn Entry.own_rows(self) -> Size { rows_for(@groups, @width) }
 
-// Drops one bit, and returns the rows that this frees. The detail has to be repacked to match.
+// Owes one more bit, and returns the rows that this frees. If there are any, the detail has to drop
+// all that it owes.
 inline fn Entry.narrow(edit self) -> Size {
   freed = @own_rows() - rows_for(@groups, @width - 1)
   @width -= 1
-  @detail_width -= 1
+  @owed += 1
   @rows -= u16(freed)
   freed
 }
@@ -103,8 +111,8 @@ inline fn Detail.address(self, index: Size) -> Int { @entries_at + index * entry
 
 pub fn Detail.may_have_calm(self) -> Bool { @calm_first < @count }
 
-// Stores the bits that `block` has and `base` lacks. It also keeps clear of the addresses below
-// `base_end`, where the base is about to go.
+// Stores the bits that `block`'s rows can hold and `base` lacks, and owes those that `block` has
+// dropped. It also keeps clear of the addresses below `base_end`, where the base is about to go.
 pub inline fn Detail.add(
   edit self,
   edit memory: [u8],
@@ -129,14 +137,16 @@ pub inline fn Detail.add(
   claim differs_only(old memory, memory, base_end, top)
   claim @rows == old @rows + block.rows() - base.rows()
   claim room(listed) <= room(old listed) + block.rows() * row_bytes - base.stored_bytes()
-  claim gains(old listed, listed, original, base.dropped - block.dropped)
+  claim gains(old listed, listed, original, base.dropped - block.filled().dropped)
 
+  filled = block.filled()
   entry = Entry {
     rows: u16(block.rows()),
     base_bytes: u16(base.stored_bytes()),
     groups: block.groups(),
     width: block.width(),
-    detail_width: base.dropped - block.dropped,
+    detail_width: base.dropped - filled.dropped,
+    owed: block.dropped - filled.dropped,
     is_sharp: block.is_sharp,
   }
 
@@ -150,7 +160,7 @@ pub inline fn Detail.add(
   proof entries_move(old memory, old @entries_at, memory, @entries_at, listed)
   @count += Int(@put(edit memory, @count, entry, edit listed, original))
   spec unpacked = memory
-  planes.pack(readings, block.lowest, block.dropped, entry.detail_width, edit memory, top - @size)
+  planes.pack(readings, block.lowest, filled.dropped, entry.detail_width, edit memory, top - @size)
   proof {
     extending_adds(old listed, item)
     entries_move(unpacked, @entries_at, memory, @entries_at, listed)
@@ -369,8 +379,8 @@ pub simd fn Detail.sweep(
   freed
 }
 
-// Moves a block's detail from `source` so that it ends at `end`, and takes a bit from it if it's of
-// the sweep's kind. Returns the rows that this frees.
+// Moves a block's detail from `source` so that it ends at `end`, and narrows it if it's of the
+// sweep's kind. Returns the rows that this frees.
 inline fn Entry.sweep(
   edit self,
   edit memory: [u8],
@@ -388,18 +398,17 @@ inline fn Entry.sweep(
   claim result == was.spare_rows() - Listed { entry: self, block }.spare_rows() and result <= 1
   claim differs_only(old memory, memory, source, end)
 
-  if @is_sharp == is_sharp and @detail_width > 0 {
-    freed = @narrow()
-    planes.repack(edit memory, source, end - @detail_bytes(), @groups, @detail_width + 1)
-    proof unfold holds(
-      old memory,
-      source,
-      block.readings,
-      block.base.lowest,
-      block.base.dropped - @detail_width - 1,
-      @detail_width + 1,
-    )
-    return freed
+  if @is_sharp == is_sharp and @detail_width > 0 and @narrow() > 0 {
+    earlier = @owed - 1
+    if earlier > 0 {
+      planes.drop_bits(edit memory, source, @groups, @detail_width, earlier)
+    }
+
+    @detail_width -= @owed
+    @owed = 0
+    from = source + @groups * earlier
+    planes.repack(edit memory, from, end - @detail_bytes(), @groups, @detail_width + 1)
+    return 1
   }
 
   target = end - @detail_bytes()

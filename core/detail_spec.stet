@@ -137,7 +137,8 @@ spec fn Entry.is_word(self, word: u64) -> Bool {
     and @groups == u8.wrap(word >> 32)
     and @width == u8.wrap(word >> 40)
     and @detail_width == u8.wrap(word >> 48)
-    and @is_sharp == (word >> 56 == 1)
+    and @owed == (word >> 56) & 0x7f
+    and @is_sharp == (word >> 63 == 1)
 }
 
 spec fn has_detail(memory: [u8], top: Int, listed: [Listed]) -> Bool {

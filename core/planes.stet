@@ -261,7 +261,7 @@ inline fn Unpacker.chunk(self, plane_count: Size, chunk: Size) -> [u32; 16] {
 // Drops the lowest bit of each code at `from`, and stores the rest at `to`. The two may overlap, as
 // long as the new codes don't end before the old ones: each plane is read before it's overwritten.
 // That's why repacking needs no spare room.
-pub simd fn repack(edit bytes: [u8], from: Size, to: Size, groups: Groups, width: Bits) {
+pub inline fn repack(edit bytes: [u8], from: Size, to: Size, groups: Groups, width: Bits) {
   require width >= 1, to >= from + groups
   require to + groups * (width - 1) <= bytes.size
   claim never panics
@@ -273,7 +273,6 @@ pub simd fn repack(edit bytes: [u8], from: Size, to: Size, groups: Groups, width
     }
   }
 
-  simd512.enable()
   plane_width = lowest_plane(width)
   if plane_width < width {
     lowest_size = plane_width * groups
@@ -286,6 +285,17 @@ pub simd fn repack(edit bytes: [u8], from: Size, to: Size, groups: Groups, width
     repack_plane(edit bytes, from, to, groups, plane_width)
   } else {
     repack_last_plane(edit bytes, from, to, groups, plane_width)
+  }
+}
+
+// Drops the `count` lowest bits of each code at `at`. The new codes end where the old ones did.
+pub simd fn drop_bits(edit bytes: [u8], at: Size, groups: Groups, width: Bits, count: Bits) {
+  require count <= width, at + groups * width <= bytes.size
+
+  simd512.enable()
+  for done in 0..count {
+    from = at + groups * done
+    repack(edit bytes, from, from + groups, groups, width - done)
   }
 }
 

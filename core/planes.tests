@@ -111,3 +111,21 @@ test "repacking in place or overlapping halves each code, and changes no other b
     }
   }
 }
+
+test "dropping any number of bits leaves the rest of each code, ending where it did" {
+  room_after = each(0, 300)
+  width = each(1, 12, 32)
+  for dropped in 0..=width {
+    for count in counts {
+      codes = random_codes(count, width)
+      size = at + groups_for(count) * width + room_after
+      to = at + groups_for(count) * dropped
+      expected =
+        plain_bytes(codes.map(code => u32(Int(code) >> dropped)), width - dropped, to, size)
+
+      var bytes = plain_bytes(codes, width, at, size)
+      drop_bits(edit bytes, at, groups_for(count), width, dropped)
+      expect bytes[..at] == expected[..at] and bytes[to..] == expected[to..]
+    }
+  }
+}

@@ -1,5 +1,5 @@
 // Keeps blocks in fixed memory. A block is stored in two parts. Its base is a header and the bits
-// that it keeps even at its minimum precision, and so never changes. The rest is its detail.
+// that it keeps even at its smallest, and so never changes. The rest is its detail.
 //
 // The bases form a ring, oldest first. An offset counts bytes from the start of the oldest. The
 // detail goes in the gap after the newest, and since a block is only discarded when there's no
@@ -65,7 +65,7 @@ pub fn Ring.size(self) -> Size { @size }
 
 pub fn Ring.free_rows(self) -> Size { @free_rows }
 
-// Whether a block with this base would fit if every other were at its minimum precision too.
+// Whether a block with this base would fit if every other were at its smallest too.
 pub inline fn Ring.can_hold(self, base: Block) -> Bool { base.rows() <= @free_rows + @detail.rows }
 
 // Discards the oldest block to make room for a base that the ring can't hold, and returns it. The
@@ -156,7 +156,7 @@ pub inline fn Ring.add(
 // It takes 2^63 bytes or readings to get here.
 pub fn counter_is_full() -> never { panic("the log has run out of numbers") }
 
-// Stores a block that there's room for.
+// Stores a block that there's room for, with all the bits that its rows can hold.
 inline fn Ring.store(
   edit self,
   block: Block,
@@ -448,7 +448,7 @@ inline fn prefetch(memory: [u8], at: Int, lines: Size) {
 }
 
 // Narrows blocks until `incoming` fits, which it has to once none has any detail. It may drop up to
-// `droppable` of its own bits.
+// `droppable` of its own bits, one for each sweep, and `store` puts back any that freed nothing.
 fn Ring.narrow_until_room(edit self, edit incoming: Block, droppable: Bits) {
   proved require @is_valid() and incoming.dropped <= droppable
   proved require @can_hold(Block { ..incoming, dropped: droppable })

@@ -53,8 +53,7 @@ pub spec fn Ring.barely_holds(self, base: Block) -> Bool {
   @detail.rows == 0 and @lost.last() is some(last) and @free_rows - last.base.rows() < base.rows()
 }
 
-// The last block that was discarded wouldn't fit, even if every block were at its minimum
-// precision.
+// The last block that was discarded wouldn't fit, even if every block were at its smallest.
 pub spec fn Ring.has_no_room_for_lost(self) -> Bool {
   @lost.last() is some(last) and base_rows(@kept) + last.base.rows() > @size
 }

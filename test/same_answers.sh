@@ -1,6 +1,7 @@
 #!/bin/sh
 # Checks all that an optimized build reads back from voyages of several sizes. The checksums come
-# from earlier versions of the package.
+# from earlier versions of the package, which took a bit from every block in each sweep. Where there
+# are short blocks, the first checksum is of those answers with the bits that freed nothing put back.
 set -e
 stet build bench/voyage.stet -o tmp/voyage
 
@@ -15,10 +16,10 @@ check() {
   done
 }
 
-check 3 300 cc8792f9ce6e2964 2d32d073addcf064
-check 40 30 56e4034e19ba7bda 60c96d05b48f48b1
-check 1024 3 423750d499787927 2a7901a9a8406f65
-check 65536 1 e80ba4018dbb13ec 3dc18093a56a54aa
+check 3 300 e12a5ae0f1bb74d4 2d32d073addcf064
+check 40 30 672a6ad185ad0b3c 60c96d05b48f48b1
+check 1024 3 27d02578dd992e45 2a7901a9a8406f65
+check 65536 1 72083300b824f475 3dc18093a56a54aa
 
 check 3 300 a7339cb91a3d28f8 4c97506608097800 full
 check 40 30 0e4064bd6b61d7e4 0058535a5c448d00 full

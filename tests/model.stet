@@ -4,22 +4,33 @@
 import buoylog { BuoyLog, Period, Reading, Sensor }
 import ./voyages { Batch, Voyage }
 
-// The block's readings are known to within a multiple of `step`.
+// Each sweep doubles `step`, whether or not that frees anything, and the block takes the rows that
+// steps of that size need.
 type Entry { batch: Batch, lowest: Int, range: Int, max_error: Int, step: Int = 1, swept: Bool }
 
-fn Entry.rows(self) -> Int {
+fn Entry.rows(self) -> Int { @rows_at(@step) }
+
+fn Entry.rows_at(self, step: Int) -> Int {
   var width = 0
-  while (@step << width) < @range { width += 1 }
+  while (step << width) < @range { width += 1 }
   1 + (@batch.readings.size.ceil_div(8) * width).ceil_div(32)
 }
 
-fn Entry.can_narrow(self, is_sharp: Bool) -> Bool {
+fn Entry.can_sweep(self, is_sharp: Bool) -> Bool {
   @batch.is_sharp == is_sharp and @step < @range and min(2 * @step, @range) / 2 <= @max_error
 }
 
-fn Entry.reading(self, i: Size, interval: Int) -> Reading {
-  low = @batch.readings[i] - (@batch.readings[i] - @lowest) % @step
-  high = min(low + @step, @lowest + @range) - 1
+// The readings come back in the finest steps that take no more rows.
+fn Entry.readings(self, interval: Int) -> List<Reading> {
+  rows = @rows()
+  var step = @step
+  while step > 1 and @rows_at(step / 2) == rows { step /= 2 }
+  List.filled_by(@batch.readings.size, i => @reading(i, step, interval))
+}
+
+fn Entry.reading(self, i: Size, step: Int, interval: Int) -> Reading {
+  low = @batch.readings[i] - (@batch.readings[i] - @lowest) % step
+  high = min(low + step, @lowest + @range) - 1
   value = (low + high).floor_div(2)
   Reading {
     time: @batch.start + i * interval,
@@ -53,10 +64,10 @@ fn Model.sweep(edit self, is_sharp: Bool) {
   for at in 0..stored {
     if @free_rows >= 0 and 32 * (@free_rows - free_before) >= newer_rows { return }
     newer_rows -= @entries[at].rows()
-    if @entries[at].can_narrow(is_sharp) and not @entries[at].swept { @narrow(at) }
+    if @entries[at].can_sweep(is_sharp) and not @entries[at].swept { @narrow(at) }
   }
 
-  if @free_rows < 0 and @entries[stored].can_narrow(is_sharp) { @narrow(stored) }
+  if @free_rows < 0 and @entries[stored].can_sweep(is_sharp) { @narrow(stored) }
   for edit entry in @entries {
     if entry.batch.is_sharp == is_sharp { entry.swept = false }
   }
@@ -84,16 +95,16 @@ fn Model.append(edit self, batch: Batch) {
   @entries.push(entry)
 
   for is_sharp in [false, true] {
-    while @free_rows < 0 and @entries.any(other => other.can_narrow(is_sharp)) { @sweep(is_sharp) }
+    while @free_rows < 0 and @entries.any(other => other.can_sweep(is_sharp)) { @sweep(is_sharp) }
   }
 
   while @free_rows < 0 { @discard_oldest() }
 }
 
 fn Model.readings(self, sensor: Size) -> List<Reading> {
-  @entries.filter(entry => entry.batch.sensor == sensor).flat_map(entry => {
-    List.filled_by(entry.batch.readings.size, i => entry.reading(i, @sensors[sensor].interval))
-  })
+  @entries
+    .filter(entry => entry.batch.sensor == sensor)
+    .flat_map(entry => entry.readings(@sensors[sensor].interval))
 }
 
 fn visited(log: BuoyLog, sensor: Size) -> List<Reading> {

@@ -5,7 +5,12 @@ import buoylog { BuoyLog, Period, Reading, Sensor }
 import ./voyages { Batch, Oddity, Voyage, odd_voyage, voyage }
 
 // A surviving block, and the largest error that any reading in its range could have.
-data Survivor { is_sharp: Bool, error: Int, can_narrow: Bool }
+data Survivor { is_sharp: Bool, error: Int, bytes: Int, can_narrow: Bool }
+
+// README.md's count of a block's bytes, if its range is cut into steps of this size.
+fn bytes_of(batch: Batch, range: Int, step: Int) -> Int {
+  32 + (batch.readings.size.ceil_div(8) * ((range - 1) / step).bit_width()).round_up(32)
+}
 
 // Checks what comes back for one batch. The lowest reading's bounds are never cut short by the
 // block's range unless they cover all of it, so they show how coarse the block is.
@@ -23,11 +28,17 @@ fn check_block(batch: Batch, sensor: Sensor, stored: [Reading]) -> Survivor {
   }
 
   range = Int(batch.readings[highest]) - batch.readings[lowest] + 1
-  step = Int(stored[lowest].high) - stored[lowest].low + 1
+  step = 1 << (Int(stored[lowest].high) - stored[lowest].low).bit_width()
+  bytes = bytes_of(batch, range, step)
+  expect step == 1 or bytes_of(batch, range, step / 2) > bytes
+
+  var coarsest = step
+  while coarsest < range and min(2 * coarsest, range) / 2 <= sensor.max_error { coarsest *= 2 }
   Survivor {
     is_sharp: batch.is_sharp,
     error: stored[lowest].error,
-    can_narrow: step < range and min(2 * step, range) / 2 <= sensor.max_error,
+    bytes,
+    can_narrow: bytes_of(batch, range, coarsest) < bytes,
   }
 }
 
@@ -71,6 +82,7 @@ fn check_voyage(trip: Voyage, edit tally: Tally) {
 
     after = check_history(log, trip.sensors, trip.batches[..=position])
     expect after.has(position)
+    expect log.free_space() == 32 * trip.rows - after.values().sum(block => block.bytes)
 
     if after.any((at, block) => block.is_sharp and block.error > (before.get(at)?.error else 0)) {
       expect after.all((_, block) => block.is_sharp or not block.can_narrow)
