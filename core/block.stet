@@ -65,6 +65,8 @@ spec fn Block.error_at(self, dropped: Bits) -> Int {
 
 // Whether it could become smaller within its minimum precision.
 pub spec fn Block.can_narrow(self, max_error: u32) -> Bool {
+  opaque
+
   any dropped: Bits {
     @error_at(dropped) <= max_error and Block { ..self, dropped }.rows() < @rows()
   }
@@ -80,16 +82,34 @@ fn Block.droppable_bits(self, max_error: u32) -> Bits {
   if (Int(@span()) + 1) / 2 <= max_error { @span().bit_width() } else { max_error.bit_width() }
 }
 
+// Whether it's exact, or would need another row for one more bit.
+pub spec fn Block.is_filled(self) -> Bool {
+  opaque
+
+  @dropped == 0 or Block { ..self, dropped: @dropped - 1 }.rows() > @rows()
+}
+
 // The block with as many of its bits as its rows can hold.
 pub inline fn Block.filled(self) -> Block {
+  claim result == Block { ..self, dropped: result.dropped } and result.dropped <= @dropped
+  claim result.rows() == @rows()
+  claim if @dropped <= @span().bit_width() { result.is_filled() }
+  claim if @is_filled() { result == self }
+
   // Each bit of a full block takes a whole row, so it can skip the division.
   if @groups() == row_bytes { return self }
   widest = (@rows() - 1) * row_bytes / @groups()
   Block { ..self, dropped: max(@span().bit_width() - widest, 0) }
 }
 
+spec fn Block.is_smallest(self, max_error: u32) -> Bool {
+  @dropped <= @droppable_bits(max_error) and @is_filled() and not @can_narrow(max_error)
+}
+
 // The block once it can't be narrowed. A short one may stop before its minimum precision.
 pub inline fn Block.smallest(self, max_error: u32) -> Block {
+  claim result == Block { ..self, dropped: result.dropped } and result.is_smallest(max_error)
+
   Block { ..self, dropped: @droppable_bits(max_error) }.filled()
 }
 
@@ -144,7 +164,7 @@ pub spec fn Block.estimate_of(self, reading: i32) -> Estimate {
 pub data Original { base: Block, max_error: u32, readings: List<i32>, position: Int }
 
 pub spec fn Original.is_sound(self) -> Bool {
-  @base.covers(@readings) and @base == @base.smallest(@max_error)
+  @base.covers(@readings) and @base.is_smallest(@max_error)
 }
 
 // The position after its base.

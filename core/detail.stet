@@ -129,7 +129,7 @@ pub inline fn Detail.add(
     and original.readings == readings
     and readings.size == base.count
   proved require block == Block { ..base, dropped: block.dropped } and block.dropped <= base.dropped
-  proved require block.width() == base.width() + base.dropped - block.dropped
+  proved require block.width() == base.width() + base.dropped - block.dropped and base.is_filled()
   proved require base_end - base.stored_bytes() + block.rows() * row_bytes + room(listed) <= top
   claim never panics
   claim @is_valid(memory, top, listed) and @lies_above(base_end)

@@ -21,8 +21,8 @@ pub spec fn Detail.is_valid(self, memory: [u8], top: Int, listed: [Listed]) -> B
 
 pub spec fn Detail.lies_above(self, floor: Int) -> Bool { @count == 0 or floor <= @entries_at }
 
-// A limit on the sweeps that can still run. Each takes a bit, or starts over, or finds that no calm
-// block has any detail.
+// A limit on the sweeps that can still run. Each takes a bit or is owed one, or starts over, or
+// finds that no calm block has any detail.
 pub spec fn Detail.work_left(self, listed: [Listed]) -> Int {
   claim result >= 0
 
@@ -79,7 +79,14 @@ spec fn detail_size(listed: [Listed]) -> Int {
 spec fn bit_count(listed: [Listed]) -> Int {
   claim result >= 0
 
-  listed.sum(item => item.entry.detail_width)
+  listed.sum(item => item.bits())
+}
+
+// The bits of detail that it doesn't owe yet.
+spec fn Listed.bits(self) -> Int {
+  claim result >= 0
+
+  max(@entry.detail_width - @entry.owed, 0)
 }
 
 spec fn Listed.bytes(self) -> Int {
@@ -100,9 +107,21 @@ spec fn Listed.is_sound(self) -> Bool {
   @block.readings.size == base.count
     and @entry.groups == base.groups()
     and @entry.is_sharp == base.is_sharp
-    and @entry.width == base.width() + @entry.detail_width
+    and @entry.width + @entry.owed == base.width() + @entry.detail_width
+    and (@entry.owed == 0 or @entry.owed < @entry.detail_width)
+    and may_owe(@block, @entry.detail_width, @entry.owed)
     and @entry.detail_width <= base.dropped
     and 0 <= 12 * (@entry.rows - @entry.own_rows()) <= @entry.base_bytes - base.stored_bytes()
+}
+
+// The block has every bit that its rows can hold, and those that it owes take no extra row.
+spec fn may_owe(block: Original, detail_width: Int, owed: Int) -> Bool {
+  opaque
+
+  stored = block.with_detail(detail_width)
+  block.base.is_filled()
+    and stored.is_filled()
+    and block.with_detail(detail_width - owed).rows() == stored.rows()
 }
 
 // Each entry is sound, and starts where the one before it ends.

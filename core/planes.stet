@@ -291,9 +291,25 @@ pub inline fn repack(edit bytes: [u8], from: Size, to: Size, groups: Groups, wid
 // Drops the `count` lowest bits of each code at `at`. The new codes end where the old ones did.
 pub simd fn drop_bits(edit bytes: [u8], at: Size, groups: Groups, width: Bits, count: Bits) {
   require count <= width, at + groups * width <= bytes.size
+  claim never panics
+  claim differs_only(old bytes, bytes, at, at + groups * width)
+  claim every i in 0..group_size * groups {
+    every b in 0..width - count {
+      code_bit(bytes, at + groups * count, groups, width - count, i, b)
+        == code_bit(old bytes, at, groups, width, i, b + count)
+    }
+  }
 
   simd512.enable()
   for done in 0..count {
+    invariant differs_only(old bytes, bytes, at, at + groups * width)
+    invariant every i in 0..group_size * groups {
+      every b in 0..width - done {
+        code_bit(bytes, at + groups * done, groups, width - done, i, b)
+          == code_bit(old bytes, at, groups, width, i, b + done)
+      }
+    }
+
     from = at + groups * done
     repack(edit bytes, from, from + groups, groups, width - done)
   }

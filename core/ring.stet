@@ -112,7 +112,7 @@ pub inline fn Ring.add(
   original: ProofOnly<Original>,
 ) -> Position {
   proved require @is_valid() and @can_hold(base) and @is_latest(base.sensor, previous)
-  proved require @is_next(original, block, base, readings)
+  proved require @is_next(original, block, base, readings) and block.is_filled()
   claim never panics except [counter_is_full]
   claim terminates
   claim @is_valid() and @size() == (old self).size() and result == original.position
@@ -171,7 +171,8 @@ inline fn Ring.store(
   claim @is_valid() and @size == old @size and @origin == old @origin
   claim @kept == old @kept + [original] and @lost == old @lost
   claim every other in old @kept { @detail_of(other) == (old self).detail_of(other) }
-  claim @detail_of(original) == base.dropped - block.dropped
+  claim @detail_of(original) == base.dropped - block.filled().dropped
+  claim @free_rows == old @free_rows - block.rows()
 
   if (@origin + @used).checked_add(base.stored_bytes()) is none { counter_is_full() }
   proof {

@@ -56,3 +56,12 @@ pub proof fn Block.sizes_are_bounded(self) {
   claim 1 <= @rows() <= 33
   claim header_bytes <= @stored_bytes() <= @rows() * row_bytes - entry_bytes
 }
+
+// Losing detail never lets a block be narrowed again.
+pub proof fn Original.stays_smallest(self, before: Int, after: Int) {
+  require after <= before
+  claim @with_detail(before).can_narrow(@max_error)
+    or not @with_detail(after).can_narrow(@max_error)
+
+  prove @with_detail(after).rows() <= @with_detail(before).rows()
+}

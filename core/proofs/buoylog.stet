@@ -265,5 +265,9 @@ proof fn BuoyLog.goes_on_sparing(self, first: BuoyLog, before: BuoyLog) {
   prove every block in @ring.kept {
     not first.ring.kept.has(block)
       or (before.ring.kept.has(block) and (before.can_narrow(block) or not @can_narrow(block)))
+  } by {
+    if first.ring.kept.has(block) {
+      block.stays_smallest(before.ring.detail_of(block), @ring.detail_of(block))
+    }
   }
 }

@@ -72,7 +72,7 @@ proof fn extending_adds(listed: [Listed], item: Listed) {
   claim is_chain(longer) and ends_at(longer, item.end())
   claim detail_size(longer) == detail_size(listed) + item.bytes()
   claim spare_rows(longer) == spare_rows(listed) + item.spare_rows()
-  claim bit_count(longer) == bit_count(listed) + item.entry.detail_width
+  claim bit_count(longer) == bit_count(listed) + item.bits()
   claim room(longer) <= room(listed) + item.room()
   claim gains(listed, longer, item.block, item.entry.detail_width)
   claim longer.size == listed.size or longer == listed + [item]
@@ -230,7 +230,8 @@ spec fn Listed.follows(self, was: Listed, is_sharp: Bool) -> Bool {
   @is_sound()
     and @block == was.block
     and @end() == was.end()
-    and @entry.detail_width == was.entry.detail_width - 1
+    and @bits() == was.bits() - 1
+    and @entry.detail_width <= was.entry.detail_width
     and @bytes() <= was.bytes()
 }
 
@@ -284,7 +285,7 @@ proof fn sweep_goes_on(
   claim is_chain(done)
     and ends_at(done, item.block.position)
     and bit_count(done) <= bit_count(all[..from])
-  claim bit_count(all[..from + 1]) == bit_count(all[..from]) + all[from].entry.detail_width
+  claim bit_count(all[..from + 1]) == bit_count(all[..from]) + all[from].bits()
   claim is_swept(all, start, from + 1, extended(done, item), is_sharp, freed + more)
 
   unfold is_swept(all, start, from, done, is_sharp, freed)
@@ -331,9 +332,17 @@ proof fn sweep_ends(
   prove all == all[..from] + all[from..]
   totals_join(all[..from], all[from..])
   totals_join(done, all[from..])
-  prove every i in 0..all.size { all[i].entry.detail_width > 0 or all[i].spare_rows() == 0 } by {
-    chain_at(all, i)
-    all[i].is_paid_for()
+  if every i in 0..all.size { all[i].entry.detail_width == 0 } { nothing_is_spare(all) }
+}
+
+proof fn nothing_is_spare(listed: [Listed]) {
+  require is_chain(listed), every i in 0..listed.size { listed[i].entry.detail_width == 0 }
+  claim spare_rows(listed) == 0
+
+  if listed.size > 0 {
+    chain_at(listed, listed.size - 1)
+    listed[listed.size - 1].is_paid_for()
+    nothing_is_spare(listed[..listed.size - 1])
   }
 }
 
