@@ -236,7 +236,7 @@ inline fn Channel.describe(self, sensor: u32, start: Int, readings: [i32]) -> Bl
   claim never panics
   claim result.sensor == sensor and result.start == start and result.dropped == 0
   claim result.covers(readings) and result.is_sharp == @finds_sharp(readings)
-  claim result.rows() * row_bytes == exact_bytes(readings)
+  claim result.has_ends_of(readings) and result.rows() * row_bytes == exact_bytes(readings)
 
   summary = survey(readings, if @has_readings { @latest_value } else { readings[0] })
   Block {
@@ -442,4 +442,29 @@ pub proof fn readers_are_told_the_truth(log: BuoyLog, sensor: Int) {
   }
 
   log.blocks_are_true(sensor, blocks_of(log.ring.kept, sensor))
+}
+
+// Rule 7 of NOTES.md: a block would need more bytes to keep any bit that it has lost. And those are
+// the bytes that it really takes, since all the rest of the log's room is free.
+pub proof fn no_bit_is_lost_for_nothing(log: BuoyLog) {
+  require log.sensors().size > 0
+  claim every block in log.ring.kept {
+    every fewer in 0..log.dropped(block) {
+      block_bytes(block.readings, fewer) > log.bytes_of(block)
+    }
+  }
+
+  claim log.free_space() + log.ring.kept.sum(block => log.bytes_of(block))
+    == log.space() - 128 - 96 * log.sensors().size
+
+  prove every block in log.ring.kept {
+    every fewer in 0..log.dropped(block) {
+      block_bytes(block.readings, fewer) > log.bytes_of(block)
+    }
+  } by {
+    log.block_lacks_no_bit(block, fewer)
+  }
+
+  log.ring.rows_add_up()
+  log.bytes_add_up(log.ring.kept)
 }

@@ -111,12 +111,15 @@ pub spec fn BuoyLog.is_exact_if_it_fits(self, before: BuoyLog, readings: [i32]) 
       and every id in 0..@channels.size { adds_exact_readings(before.told(id), @told(id)) })
 }
 
-// A header, and the bits that the readings' range needs for each reading, counted in eights.
-pub spec fn exact_bytes(readings: [i32]) -> Int {
+pub spec fn exact_bytes(readings: [i32]) -> Int { block_bytes(readings, 0) }
+
+// A header, and the bits that the readings' range needs for each reading, less those that were
+// dropped. The readings are counted in eights.
+pub spec fn block_bytes(readings: [i32], dropped: Int) -> Int {
   opaque
 
   range = Int(readings.max() else 0) - (readings.min() else 0)
-  32 + 32 * (readings.size.ceil_div(8) * range.bit_width()).ceil_div(32)
+  32 + 32 * (readings.size.ceil_div(8) * max(range.bit_width() - dropped, 0)).ceil_div(32)
 }
 
 spec fn adds_exact_readings(before: [Reading], after: [Reading]) -> Bool {
@@ -137,6 +140,11 @@ spec fn BuoyLog.dropped(self, block: Original) -> Int {
   if @ring.kept.has(block) { block.base.dropped - @ring.detail_of(block) } else { 0 }
 }
 
+spec fn BuoyLog.bytes_of(self, block: Original) -> Int {
+  block_bytes(block.readings, @dropped(block))
+}
+
+// Whether a block could become smaller within its sensor's minimum precision.
 spec fn BuoyLog.can_narrow(self, block: Original) -> Bool {
   @ring.header_of(block).can_narrow(block.max_error)
 }

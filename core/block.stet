@@ -152,6 +152,13 @@ pub spec fn Block.covers(self, readings: [i32]) -> Bool {
   readings.size == @count and every reading in readings { @lowest <= reading <= @highest }
 }
 
+// Whether its range is no wider than theirs.
+pub spec fn Block.has_ends_of(self, readings: [i32]) -> Bool {
+  opaque
+
+  readings.min() == @lowest and readings.max() == @highest
+}
+
 // What a reader should be told of one of the block's readings.
 pub spec fn Block.estimate_of(self, reading: i32) -> Estimate {
   opaque
@@ -164,7 +171,7 @@ pub spec fn Block.estimate_of(self, reading: i32) -> Estimate {
 pub data Original { base: Block, max_error: u32, readings: List<i32>, position: Int }
 
 pub spec fn Original.is_sound(self) -> Bool {
-  @base.covers(@readings) and @base.is_smallest(@max_error)
+  @base.covers(@readings) and @base.has_ends_of(@readings) and @base.is_smallest(@max_error)
 }
 
 // The position after its base.
@@ -179,6 +186,12 @@ pub spec fn Original.is_at(self, memory: [u8], at: Int) -> Bool {
 // Its header while it has this many bits of detail.
 pub spec fn Original.with_detail(self, width: Int) -> Block {
   Block { ..@base, dropped: (@base.dropped - width).clamp(0, 32) }
+}
+
+pub spec fn is_rising(blocks: [Original]) -> Bool {
+  every j in 0..blocks.size {
+    every i in 0..j { blocks[i].position < blocks[j].position }
+  }
 }
 
 // A header ends with a link, which is the distance to the sensor's next block. It's 0 if there's

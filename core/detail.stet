@@ -17,7 +17,7 @@
 // The entries are small, so they're the part that moves when one free stretch runs out.
 
 import cpu/simd512
-import ./block { Block, Original, entry_bytes, row_bytes, rows_for }
+import ./block { Block, Original, entry_bytes, is_rising, row_bytes, rows_for }
 import ./memory { differs_only, is_intact, moved }
 import ./planes { Bits, Groups, codes_move, holds }
 

@@ -37,6 +37,11 @@ pub spec fn width_of(listed: [Listed], block: Original) -> Int {
   listed.sum(item => if item.block == block { item.entry.detail_width } else { 0 })
 }
 
+// The rows that these blocks take, with their detail.
+pub spec fn rows_of(listed: [Listed], blocks: [Original]) -> Int {
+  blocks.sum(block => block.with_detail(width_of(listed, block)).rows())
+}
+
 pub spec fn lists(listed: [Listed], block: Original) -> Bool {
   listed.any(item => item.block == block)
 }

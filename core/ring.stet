@@ -8,9 +8,11 @@
 // Room is counted in rows, as `Block.rows` says. A block's parts and its entry never take more
 // bytes than its rows have, so whatever fits by that count also fits in the gap.
 
-import ./block { Block, Original, header_bytes, link_at, load_link, row_bytes, store_link }
+import ./block {
+  Block, Original, header_bytes, is_rising, link_at, load_link, row_bytes, store_link,
+}
 import ./columns { Columns, is_stored }
-import ./detail { Detail, Finder, Listed, Place, ends_at, lists, room, width_of }
+import ./detail { Detail, Finder, Listed, Place, ends_at, lists, room, rows_of, width_of }
 import ./memory { differs_only, moved }
 import ./planes { Bits }
 

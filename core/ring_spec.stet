@@ -40,6 +40,8 @@ pub spec fn Ring.header_of(self, block: Original) -> Block { block.with_detail(@
 // How many bits of detail a kept block has.
 pub spec fn Ring.detail_of(self, block: Original) -> Int { width_of(@listed, block) }
 
+pub spec fn Ring.rows_of(self, blocks: [Original]) -> Int { rows_of(@listed, blocks) }
+
 pub spec fn Ring.is_faded(self) -> Bool {
   every block in @kept { @detail_of(block) == 0 }
 }

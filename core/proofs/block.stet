@@ -65,3 +65,8 @@ pub proof fn Original.stays_smallest(self, before: Int, after: Int) {
 
   prove @with_detail(after).rows() <= @with_detail(before).rows()
 }
+
+pub proof fn Block.needs_more_rows(self, dropped: Bits) {
+  require @is_filled(), dropped < @dropped
+  claim Block { ..self, dropped }.rows() > @rows()
+}

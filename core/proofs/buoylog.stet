@@ -271,3 +271,34 @@ proof fn BuoyLog.goes_on_sparing(self, first: BuoyLog, before: BuoyLog) {
     }
   }
 }
+
+// A header counts the same bytes as README.md.
+proof fn rows_are_bytes(block: Original, dropped: Int) {
+  require block.is_sound(), 0 <= dropped <= 32
+  claim Block { ..block.base, dropped }.rows() * row_bytes == block_bytes(block.readings, dropped)
+
+  unfold block.base.has_ends_of(block.readings)
+  unfold block_bytes(block.readings, dropped)
+}
+
+proof fn BuoyLog.block_lacks_no_bit(self, block: Original, fewer: Int) {
+  require @channels.size > 0, @ring.kept.has(block), 0 <= fewer < @dropped(block)
+  claim block_bytes(block.readings, fewer) > @bytes_of(block)
+
+  @ring.block_is_filled(block)
+  rows_are_bytes(block, fewer)
+  rows_are_bytes(block, @dropped(block))
+  @ring.header_of(block).needs_more_rows(fewer)
+}
+
+proof fn BuoyLog.bytes_add_up(self, blocks: [Original]) {
+  require @channels.size > 0, every block in blocks { @ring.kept.has(block) }
+  claim blocks.sum(block => @bytes_of(block)) == @ring.rows_of(blocks) * row_bytes
+
+  if blocks.last() is some(last) {
+    @bytes_add_up(blocks[..blocks.size - 1])
+    @ring.block_is_filled(last)
+    rows_are_bytes(last, @dropped(last))
+    prove blocks == blocks[..blocks.size - 1] + [last]
+  }
+}

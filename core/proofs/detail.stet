@@ -369,3 +369,59 @@ pub proof fn Detail.has_no_calm(self, memory: [u8], top: Int, listed: [Listed]) 
 
   unfold is_chain(listed)
 }
+
+// A block whose base lacks no bit doesn't with its detail either.
+pub proof fn Detail.fills(self, memory: [u8], top: Int, listed: [Listed], block: Original) {
+  require @is_valid(memory, top, listed), block.base.is_filled()
+  claim width_of(listed, block) <= block.base.dropped
+  claim block.with_detail(width_of(listed, block)).is_filled()
+
+  if listed.find_where(item => item.block == block) is some(i) {
+    chain_at(listed, i)
+    if i > 0 { chain_at(listed, i - 1) }
+    width_is_found(listed, block, i)
+    unfold may_owe(block, listed[i].entry.detail_width, listed[i].entry.owed)
+  } else {
+    prove width_of(listed, block) == 0
+  }
+}
+
+// The detail's rows are all that these blocks take beyond their bases.
+pub proof fn Detail.adds_up(self, memory: [u8], top: Int, listed: [Listed], blocks: [Original]) {
+  require @is_valid(memory, top, listed), is_rising(blocks)
+  require every item in listed { blocks.has(item.block) }
+  claim rows_of(listed, blocks) == blocks.sum(block => block.base.rows()) + @rows
+
+  spare_rows_add_up(listed, blocks)
+}
+
+proof fn spare_rows_add_up(listed: [Listed], blocks: [Original]) {
+  require is_chain(listed), is_rising(blocks), every item in listed { blocks.has(item.block) }
+  claim rows_of(listed, blocks) == blocks.sum(block => block.base.rows()) + spare_rows(listed)
+
+  if listed.last() is some(last) {
+    earlier = listed[..listed.size - 1]
+    chain_at(listed, earlier.size)
+    if earlier.size > 0 { chain_at(listed, earlier.size - 1) }
+    width_is_found(listed, last.block, earlier.size)
+    prove listed == earlier + [last]
+    totals_join(earlier, [last])
+    spare_rows_add_up(earlier, blocks)
+    entry_counts_once(earlier, last, blocks)
+  }
+}
+
+proof fn entry_counts_once(listed: [Listed], item: Listed, blocks: [Original]) {
+  require item.is_sound(), width_of(listed, item.block) == 0, is_rising(blocks)
+  claim rows_of(listed + [item], blocks)
+    == rows_of(listed, blocks) + if blocks.has(item.block) { item.spare_rows() } else { 0 }
+
+  if blocks.last() is some(last) {
+    earlier = blocks[..blocks.size - 1]
+    entry_counts_once(listed, item, earlier)
+    prove blocks == earlier + [last] and not earlier.has(last)
+    totals_join(listed, [item])
+    unfold may_owe(item.block, item.entry.detail_width, item.entry.owed)
+    prove item.block.with_detail(item.entry.detail_width).rows() == item.entry.own_rows()
+  }
+}

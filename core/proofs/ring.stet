@@ -46,6 +46,25 @@ pub proof fn Ring.blocks_are_sound(self) {
   run_is_in_order(@kept, @origin, @origin + @used)
 }
 
+pub proof fn Ring.block_is_filled(self, block: Original) {
+  require @is_valid(), @kept.has(block)
+  claim block.is_sound() and @detail_of(block) <= block.base.dropped
+  claim @header_of(block).is_filled()
+
+  @blocks_are_sound()
+  @detail.fills(@memory, @gap_end(), @listed, block)
+}
+
+pub proof fn Ring.rows_add_up(self) {
+  require @is_valid()
+  claim @free_rows() + @rows_of(@kept) == @size()
+
+  prove is_rising(@kept) by { run_is_in_order(@kept, @origin, @origin + @used) }
+  prove every item in @listed { lists(@listed, item.block) }
+
+  @detail.adds_up(@memory, @gap_end(), @listed, @kept)
+}
+
 proof fn block_is_stored(
   memory: [u8],
   layout: Layout,
@@ -229,12 +248,6 @@ proof fn Ring.blocks_are_apart(self, block: Original) {
   claim block.end() == @next_position() or @kept.any(other => other.position == block.end())
 
   run_is_in_order(@kept, @origin, @origin + @used)
-}
-
-spec fn is_rising(blocks: [Original]) -> Bool {
-  every j in 0..blocks.size {
-    every i in 0..j { blocks[i].position < blocks[j].position }
-  }
 }
 
 proof fn each_sensor_rises(blocks: [Original], sensor: Int) {
