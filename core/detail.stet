@@ -286,7 +286,6 @@ pub simd fn Detail.sweep(
   simd512.enable()
   if @count == 0 { return 0 }
   spec all = listed
-  prove all[@count - 1].entry.is_at(memory, @address(@count - 1))
   last = Entry.load(memory, @address(@count - 1))
 
   // The entries from `to` up to `from` have been freed, and so have the bytes from `source` up to
@@ -302,11 +301,7 @@ pub simd fn Detail.sweep(
     invariant start <= to <= from <= @count and to == listed.size
     invariant source == top - detail_size(all[..from]) and target == top - detail_size(listed)
     invariant bottom <= source <= target <= top
-    invariant has_entries(memory, @entries_at, listed) and has_detail(memory, top, listed)
-    invariant is_intact(old memory, memory, @entries_at + from * entry_bytes, source)
-    invariant differs_only(old memory, memory, @entries_at, top)
     invariant is_swept(all, start, from, listed, is_sharp, freed)
-    invariant 0 <= freed <= from and newer_rows >= -65_535 * from
     invariant is_sharp or @calm_first <= first <= to
     invariant no_calm_detail(listed, if is_sharp { to } else { first })
     invariant if not is_sharp
@@ -315,6 +310,13 @@ pub simd fn Detail.sweep(
       first == to
     }
 
+    // The memory has what's been swept, and what's still to come hasn't been touched.
+    invariant has_entries(memory, @entries_at, listed) and has_detail(memory, top, listed)
+    invariant is_intact(old memory, memory, @entries_at + from * entry_bytes, source)
+    invariant differs_only(old memory, memory, @entries_at, top)
+
+    // An entry frees at most one row, however many bits it owed.
+    invariant 0 <= freed <= from and newer_rows >= -65_535 * from
     decreases @count - from
 
     spec before = memory

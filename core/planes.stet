@@ -302,14 +302,6 @@ pub simd fn drop_bits(edit bytes: [u8], at: Size, groups: Groups, width: Bits, c
 
   simd512.enable()
   for done in 0..count {
-    invariant differs_only(old bytes, bytes, at, at + groups * width)
-    invariant every i in 0..group_size * groups {
-      every b in 0..width - done {
-        code_bit(bytes, at + groups * done, groups, width - done, i, b)
-          == code_bit(old bytes, at, groups, width, i, b + done)
-      }
-    }
-
     from = at + groups * done
     repack(edit bytes, from, from + groups, groups, width - done)
   }

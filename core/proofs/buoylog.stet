@@ -276,9 +276,6 @@ proof fn BuoyLog.goes_on_sparing(self, first: BuoyLog, before: BuoyLog) {
 proof fn rows_are_bytes(block: Original, dropped: Int) {
   require block.is_sound(), 0 <= dropped <= 32
   claim Block { ..block.base, dropped }.rows() * row_bytes == block_bytes(block.readings, dropped)
-
-  unfold block.base.has_ends_of(block.readings)
-  unfold block_bytes(block.readings, dropped)
 }
 
 proof fn BuoyLog.block_lacks_no_bit(self, block: Original, fewer: Int) {
@@ -287,7 +284,6 @@ proof fn BuoyLog.block_lacks_no_bit(self, block: Original, fewer: Int) {
 
   @ring.block_is_filled(block)
   rows_are_bytes(block, fewer)
-  rows_are_bytes(block, @dropped(block))
   @ring.header_of(block).needs_more_rows(fewer)
 }
 
@@ -299,6 +295,5 @@ proof fn BuoyLog.bytes_add_up(self, blocks: [Original]) {
     @bytes_add_up(blocks[..blocks.size - 1])
     @ring.block_is_filled(last)
     rows_are_bytes(last, @dropped(last))
-    prove blocks == blocks[..blocks.size - 1] + [last]
   }
 }

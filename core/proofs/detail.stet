@@ -323,10 +323,7 @@ proof fn sweep_ends(
   }
 
   unfold is_swept(all, start, from, done, is_sharp, freed)
-  prove is_chain(joined) by {
-    unfold is_chain(all)
-    unfold is_chain(done)
-  }
+  prove is_chain(joined) by { unfold is_chain(all) }
 
   room_is_enough(joined)
   prove all == all[..from] + all[from..]
@@ -339,11 +336,7 @@ proof fn nothing_is_spare(listed: [Listed]) {
   require is_chain(listed), every i in 0..listed.size { listed[i].entry.detail_width == 0 }
   claim spare_rows(listed) == 0
 
-  if listed.size > 0 {
-    chain_at(listed, listed.size - 1)
-    listed[listed.size - 1].is_paid_for()
-    nothing_is_spare(listed[..listed.size - 1])
-  }
+  if listed.size > 0 { nothing_is_spare(listed[..listed.size - 1]) }
 }
 
 pub proof fn Detail.is_paid_for(self, memory: [u8], top: Int, listed: [Listed]) {
@@ -378,11 +371,7 @@ pub proof fn Detail.fills(self, memory: [u8], top: Int, listed: [Listed], block:
 
   if listed.find_where(item => item.block == block) is some(i) {
     chain_at(listed, i)
-    if i > 0 { chain_at(listed, i - 1) }
     width_is_found(listed, block, i)
-    unfold may_owe(block, listed[i].entry.detail_width, listed[i].entry.owed)
-  } else {
-    prove width_of(listed, block) == 0
   }
 }
 
@@ -401,11 +390,7 @@ proof fn spare_rows_add_up(listed: [Listed], blocks: [Original]) {
 
   if listed.last() is some(last) {
     earlier = listed[..listed.size - 1]
-    chain_at(listed, earlier.size)
-    if earlier.size > 0 { chain_at(listed, earlier.size - 1) }
     width_is_found(listed, last.block, earlier.size)
-    prove listed == earlier + [last]
-    totals_join(earlier, [last])
     spare_rows_add_up(earlier, blocks)
     entry_counts_once(earlier, last, blocks)
   }
@@ -421,7 +406,6 @@ proof fn entry_counts_once(listed: [Listed], item: Listed, blocks: [Original]) {
     entry_counts_once(listed, item, earlier)
     prove blocks == earlier + [last] and not earlier.has(last)
     totals_join(listed, [item])
-    unfold may_owe(item.block, item.entry.detail_width, item.entry.owed)
     prove item.block.with_detail(item.entry.detail_width).rows() == item.entry.own_rows()
   }
 }

@@ -60,7 +60,6 @@ pub proof fn Ring.rows_add_up(self) {
   claim @free_rows() + @rows_of(@kept) == @size()
 
   prove is_rising(@kept) by { run_is_in_order(@kept, @origin, @origin + @used) }
-  prove every item in @listed { lists(@listed, item.block) }
 
   @detail.adds_up(@memory, @gap_end(), @listed, @kept)
 }
