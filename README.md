@@ -59,7 +59,9 @@ day 176  6666666!66666666666666666666!6666666666666666666666666666666665532
 day 192  ____66666666666666666666666666666666666666666666666666666666666666666666
 ```
 
-Each block is stored in two parts: the bits that it keeps even at its minimum precision, and the bits that it may lose. A sweep repacks only the second part. core/ring.stet and core/detail.stet describe the layout.
+A block only gives up precision for room. One bit of a short block may free nothing, so the sweep leaves it alone, and a later sweep takes several bits at once. For example, 24 readings of 12 bits lose nothing in their first sweep and two bits in their second, which frees 32 bytes. A block *can be narrowed* only if it could become smaller within its sensor's minimum precision. One that can't stays as it is, and may be discarded while it's still exact.
+
+Each block is stored in two parts: the bits that it keeps even at its smallest, and the bits that it may lose. A sweep repacks only the second part. core/ring.stet and core/detail.stet describe the layout.
 
 ## Speed
 These times are from one core of a shared AMD EPYC, and are about a third lower when the machine is quiet. The package uses AVX-512 where there is any, and is nearly as fast with AVX2.
@@ -86,17 +88,18 @@ A reader jumps from each of a sensor's blocks to the next if they're within 64 K
 These hold for any sensors and any series of appends. They're about the code that runs, down to the packed bits. The claims are in buoylog.stet and proved.stet, and buoylog_spec.stet defines their terms.
 - **Readings are true.** `readings` returns every reading that hasn't been discarded, in order. Each has its own time, bounds that hold the original, and a `value` that's within `error` of it and of both bounds. No `error` is over the sensor's `max_error`. `each_reading` visits the same ones, unless its visitor fails.
 - **Every loss is recorded.** What a sensor has lost is always its earliest readings. `discarded` has their count, their first time and their last, and is none only if there are none.
+- **No bit is lost for nothing.** Every block would need more bytes to keep any bit that it has lost. Its bytes are 32, and the bits that it keeps of each reading, rounded up to eight readings and 32 bytes. `free_space()` is exactly what those and the bookkeeping leave of `space()`.
 - **Sharp blocks go last.** A block is sharp exactly when it has a change over its sensor's limit. If adding a block takes a bit from a sharp one, then no calm one can be narrowed any more.
 - **Discarding is the last resort.** If adding a block discards any, then none that's left can be narrowed, including the new one, and there's no room for the last that went.
-- **A block that fits costs only its own bytes.** Those are 32, and the bits that its readings' range needs for each, rounded up to eight readings and 32 bytes. If `free_space()` has that many, it falls by just that, the block reads back exactly, and every other reading comes back as before.
+- **A block that fits costs only its own bytes.** Those are counted with all the bits that its readings' range needs. If `free_space()` has that many, it falls by just that, the block reads back exactly, and every other reading comes back as before.
 - **A full log never refuses.** `append` refuses exactly the readings that have an unknown sensor, start too early, or whose last time or whole duration doesn't fit in an Int. A refusal changes nothing.
 - **It works in place.** `append` never allocates, and never changes `space()`. A block's two parts and its entry always fit in the memory that the log has, and damage no other block.
 - **Nothing panics or hangs.** No call panics, except that `new` takes at most 2^32 sensors, and `append` stops at 2^63 bytes ever stored or 2^63 readings lost by one sensor. `append` and `readings` always finish. `each_reading` is proved not to allocate, panic or hang with two simple visitors, one of which stops early, since yours might.
 
-An append of over 256 readings adds its blocks one after another, and the rules for adding a block hold at each. Of the append as a whole, it's proved that sharp blocks go last and discarding is the last resort among the blocks that were already there, and that no narrowing could have saved what it discards. The proofs don't cover running out of memory in `new` or `readings`, or of stack. `stet add` still counts about 70 guards and 3 loops as unproved, since it doesn't use these claims. The guards stay in the build.
+An append of over 256 readings adds its blocks one after another, and the rules for adding a block hold at each. Of the append as a whole, it's proved that sharp blocks go last and discarding is the last resort among the blocks that were already there, and that no narrowing could have saved what it discards. The proofs don't cover running out of memory in `new` or `readings`, or of stack. `stet add` still counts about 75 guards and 3 loops as unproved, since it doesn't use these claims. The guards stay in the build.
 
 ## What's only tested
 - **That `space()` is what the log really takes.** It's a formula, which is proved to be within what you gave `new`. Tests compare it with the bytes that `new` asks for and with Stet's estimate of the log's memory, for many sizes and numbers of sensors. By that estimate, the allocator's rounding adds at most 4 KiB.
-- **The order of fading:** that older blocks lose bits first, and that narrowing stops when it should. The claims alone would let a block that doesn't fit take every other to its minimum, events included, and let a long append do that even if it fits. Generated voyages are compared with a plain version of the log. They include hundreds of sensors, long appends, thousands of tiny blocks, a silent sensor, and the ends of an i32 and an Int. Voyages of up to 64 MiB are compared by checksum with the package as it was before it was tuned.
+- **The order of fading:** that older blocks lose bits first, that short and long ones fade at one pace, and that narrowing stops when it should. The claims alone would let a block that doesn't fit take every other to its smallest, events included, and let a long append do that even if it fits. Generated voyages are compared with a plain version of the log. They include hundreds of sensors, long appends, thousands of tiny blocks, a silent sensor, and the ends of an i32 and an Int. Voyages of up to 64 MiB are compared by checksum with an earlier version of the package, whose sweeps took a bit from every block. The free space, the losses and full blocks have to be the same, and short blocks have to differ by just the bits that freed nothing.
 - **That `each_reading`'s last step calls your visitor.** The proof stops at `tell`, a one-line function that does so.
 - **The machine code.** test/vectors.sh compares optimized builds with the plain version, with AVX2, and with AVX-512 if the machine has it.
