@@ -98,6 +98,10 @@ pub fn BuoyLog.new(space: Size, sensors: [Sensor]) -> BuoyLog fails TooSmall {
   claim if succeeds { space - 32 < result.space() <= space }
   claim if succeeds { for_blocks - 32 < result.free_space() <= for_blocks }
   claim if succeeds {
+    result.free_space() == result.space() - 128 - 96 * sensors.size
+  }
+
+  claim if succeeds {
     result.sensors() == sensors and every id in 0..sensors.size { result.appended(id).size == 0 }
   }
 
