@@ -7,8 +7,8 @@ None.
 A block "can be narrowed" only if it could become smaller within its sensor's minimum precision. Its
 bytes are counted as README.md says.
 
-1. The log never takes more memory than I gave it, even while it repacks. That doesn't include the
-   allocator's rounding or the stack.
+1. The log never takes more memory than I gave it, even while it repacks, is saved or is opened. That
+   doesn't include the allocator's rounding or the stack.
 2. What my sensor really read lies within the bounds that I get back, however often it was narrowed.
 3. No reading comes back less precise than its sensor's minimum.
 4. A block with a sharp change loses nothing while a calm block can still be narrowed.
@@ -17,6 +17,12 @@ bytes are counted as README.md says.
    reports as discarded.
 7. No block lacks a bit that it could have kept in the same bytes. That goes for calm and sharp
    blocks, and for the one being added, even when it pushes others out.
+8. Saving and opening, at any moment and however often, changes no answer that the log gives, then or
+   later.
+9. A damaged or half-written copy never passes for a good one. Every cut and every single changed
+   byte is refused, and other accidents get through once in four billion times at most.
+10. Bytes that were made up to pass that check are refused, or give a working log.
+11. A copy opens on any machine, and in every later release.
 
 ## Other rules
 - A minimum precision is the largest error that a sensor's users accept, in the sensor's own units.
@@ -39,3 +45,10 @@ bytes are counted as README.md says.
 - An append of over 256 readings acts like one append for each 256, so rules 4 and 5 hold at each of
   its blocks. A later block may be stored exactly in room that was made for an earlier one, by a
   discard or by narrowing sharp blocks.
+- A copy's number can be any Int. The package doesn't compare numbers.
+- A copy that's cut short is damaged, even if nothing is left of it. Bytes that start differently from
+  a saved log aren't one, even if damage made them so.
+- A copy is only said to have a later format, or to need more space, if its label is undamaged. The
+  rest of it isn't read then.
+- A reader may be asked for bytes past the copy's end, but isn't called again once it has delivered
+  the last byte.
