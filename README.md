@@ -37,6 +37,8 @@ at 245760: -1793 ± 8
 | `readings(sensor)` | Returns the surviving readings, each with its `time`, `value`, `error`, `low` and `high`. |
 | `each_reading(sensor, visit)` | Visits the same readings without making a list. |
 | `discarded(sensor)` | Returns the period that the sensor has lost, if any, and how many readings were in it. |
+| `sensor_count()`, `settings(sensor)` | Return how many sensors there are, and the `Sensor` that you gave for one. |
+| `latest_time(sensor)` | Returns the time of the sensor's latest reading, even a discarded one, or none if it never had one. |
 | `space()`, `free_space()` | The bytes that the log takes, and those that blocks aren't using. |
 
 Each `append` begins a new block, which has a 32-byte header and grows in steps of 32 bytes, so pass 256 readings at a time where you can. Of `space`, 128 bytes and 96 for each sensor go to bookkeeping, and at least 1,056 have to be left for blocks. It doesn't count the stack, where a reader keeps over 7 KiB, or the allocator's rounding, so pass 4 KiB less than a hard limit. The log lives in memory, and isn't saved anywhere.

@@ -432,6 +432,37 @@ pub fn BuoyLog.discarded(self, sensor: Int) -> Period? fails UnknownSensor {
   if period.count > 0 { period } else { none }
 }
 
+pub fn BuoyLog.sensor_count(self) -> Size {
+  claim never panics
+  claim result == @sensors().size
+
+  @channels.size
+}
+
+// Returns the settings that the log was given for a sensor.
+pub fn BuoyLog.settings(self, sensor: Int) -> Sensor fails UnknownSensor {
+  claim never panics
+  claim fails == not (0 <= sensor < @sensors().size)
+  claim if succeeds { result == @sensors()[sensor] }
+
+  @channel(sensor).sensor
+}
+
+// Returns the time of the sensor's latest reading, even if that was discarded, or none if it never
+// had one. Its next readings have to start after that.
+pub fn BuoyLog.latest_time(self, sensor: Int) -> Int? fails UnknownSensor {
+  claim never panics
+  claim fails == not (0 <= sensor < @sensors().size)
+  claim if succeeds { (result is none) == (@appended(sensor).size == 0) }
+  claim if succeeds and result is some(time) {
+    @appended(sensor).last() is some(latest) and latest.time == time
+  }
+
+  channel = @channel(sensor)
+  proof channel_is_right(@channels, @ring, sensor)
+  if channel.has_readings { channel.latest_time } else { none }
+}
+
 fn BuoyLog.channel(self, sensor: Int) -> Channel fails UnknownSensor {
   @channels.get(sensor) else fail UnknownSensor { sensor }
 }

@@ -76,6 +76,23 @@ test "an unknown sensor is refused" {
   expect log.append(sensor, 0, [1]) fails UnknownSensor { .. }
   expect log.readings(sensor) fails UnknownSensor { .. }
   expect log.discarded(sensor) fails UnknownSensor { .. }
+  expect log.settings(sensor) fails UnknownSensor { .. }
+  expect log.latest_time(sensor) fails UnknownSensor { .. }
+}
+
+test "a log tells its sensors' settings" {
+  log = log_of(33, [exact, coarse])
+  expect log.sensor_count() == 2 and log.settings(0) == exact and log.settings(1) == coarse
+  expect log_of(33, []).sensor_count() == 0
+}
+
+test "a log tells the time of each sensor's latest reading, even a discarded one" {
+  var log = log_of(33, [exact, exact, exact])
+  log.append(0, -10, [1, 2])
+  log.append(1, 5, ramp().repeat(3))
+  log.append(2, 7, [])
+  expect log.readings(0).is_empty()
+  expect log.latest_time(0) == 0 and log.latest_time(1) == 7675 and log.latest_time(2) is none
 }
 
 test "a sensor's time only moves forward" {
