@@ -1,0 +1,39 @@
+const label = Label { number: 7, space: 4096, free_space: 32, sensor_count: 1 }
+
+test "a label comes back as it was, whatever follows it" (any_label: Label, rest: List<u8>) {
+  expect Label.decode(concat([any_label.encode(), rest])) == any_label
+}
+
+test "a label that's cut short is damaged" {
+  expect Label.decode(label.encode()[..each(0..label_bytes)]) fails :damaged
+}
+
+test "a changed byte is never taken for a later format" (change: u8) {
+  if change == 0 { return }
+  for at in 0..label_bytes {
+    var bytes = label.encode()
+    bytes[at] ^= change
+    if at < 8 {
+      expect Label.decode(bytes) fails :not_a_log
+    } else {
+      expect Label.decode(bytes) fails :damaged
+    }
+  }
+}
+
+// A label that has one byte changed, and its check mended.
+fn forged(at: Size, byte: u8) -> [u8; label_bytes] {
+  var bytes = label.encode()
+  bytes[at] = byte
+  bytes.store_le32(label_check_at, crc.crc32(0, bytes[..label_check_at]))
+  bytes
+}
+
+test "a later format is named, and one that never existed is damaged" {
+  expect Label.decode(forged(8, 2)) fails :later_format(2)
+  expect Label.decode(forged(8, 0)) fails :damaged
+}
+
+test "a size that no log has is damaged" {
+  expect Label.decode(forged(each(27, 35, 43), each(2, 255))) fails :damaged
+}
