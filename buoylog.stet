@@ -10,11 +10,13 @@ pub module
 import cpu/simd512
 import ./core/block { Block, Original, estimate_is_true, row_bytes }
 import ./core/columns { Columns, Timetable }
+import ./core/format { BlockRecord, SensorRecord }
+import ./core/pieces { Output }
 import ./core/planes { max_codes }
 import ./core/ring { Position, Reader, Ring, blocks_of, counter_is_full }
 import ./core/survey { change_at, survey }
 
-part buoylog_spec, core/proofs/buoylog
+part saving, buoylog_spec, core/proofs/buoylog
 
 // The most readings that a block holds.
 pub const block_size = max_codes

@@ -511,3 +511,14 @@ pub inline fn Detail.find(
   entry = Entry.load(memory, @address(finder.index))
   Place { at: finder.end - entry.detail_bytes(), width: entry.detail_width }
 }
+
+// How far the sweeps have got with a block: the bits that it owes, and whether the sweep that's
+// under way has passed it. A block with no detail has made none.
+pub data Progress { owed: Bits = 0, is_swept: Bool = false }
+
+// The progress of the block whose detail has just been found.
+pub inline fn Detail.progress(self, memory: [u8], finder: Finder) -> Progress {
+  entry = Entry.load(memory, @address(finder.index))
+  next = if entry.is_sharp { @sharp_next } else { @calm_next }
+  Progress { owed: entry.owed, is_swept: finder.index < next }
+}

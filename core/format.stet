@@ -1,9 +1,19 @@
 // The format of a saved log. Every release has to open this version, so a change to any of it, or
 // to the packing in planes.stet, needs a new version beside it.
 //
-// Numbers are little-endian.
+//     label | a record for each sensor | a record and the codes of each block, oldest first | CRC-64
+//
+// A block's codes are its detail and then its base, and zeros fill their last row. So a block takes
+// just the bytes that the log counts for it, and the label says where the copy ends. No damage
+// after the label can move the checksum.
+//
+// Numbers are little-endian. Nothing says where a block was in memory.
 
 import crc
+import ../buoylog { Period, Sensor }
+import ./block { Block, row_bytes }
+import ./detail { Progress }
+import ./planes { Bits }
 
 const magic = "BuoyLog\0"
 const version = 1
@@ -58,6 +68,49 @@ pub fn Label.decode(bytes: [u8]) -> Label fails BadCopy {
     sensor_count: Size.of(load_int(bytes, 36)) else fail :damaged,
   }
 }
+
+pub data SensorRecord { sensor: Sensor, discarded: Period, latest_value: i32 }
+
+pub const sensor_record_bytes = 44
+
+pub fn SensorRecord.encode(self) -> [u8; sensor_record_bytes] {
+  var bytes = [u8(0); sensor_record_bytes]
+  bytes.store_le64(0, u64(@sensor.interval))
+  bytes.store_le32(8, @sensor.max_error)
+  bytes.store_le32(12, @sensor.max_calm_change)
+  bytes.store_le64(16, u64.wrap(@discarded.first))
+  bytes.store_le64(24, u64.wrap(@discarded.last))
+  bytes.store_le64(32, u64.wrap(@discarded.count))
+  bytes.store_le32(40, u32.wrap(@latest_value))
+  bytes
+}
+
+// `header` has the precision that the block is stored at. A sensor's latest block also has the
+// exact value of its last reading, which the next change is measured from.
+pub data BlockRecord { header: Block, detail_width: Bits, progress: Progress, latest_value: i32? }
+
+pub fn BlockRecord.encode(self) -> [u8; row_bytes] {
+  var bytes = [u8(0); row_bytes]
+  bytes.store_le64(0, u64.wrap(@header.start))
+  bytes.store_le32(8, u32.wrap(@header.lowest))
+  bytes.store_le32(12, u32.wrap(@header.highest))
+  bytes.store_le32(16, @header.sensor)
+  bytes[20] = u8(@header.count - 1)
+  bytes[21] = u8(@header.is_sharp)
+  bytes[22] = u8(@header.dropped)
+  bytes[23] = u8(@detail_width)
+  bytes[24] = u8(@progress.owed)
+  bytes[25] = u8(@progress.is_swept)
+  if @latest_value is some(value) {
+    bytes[26] = 1
+    bytes.store_le32(28, u32.wrap(value))
+  }
+
+  bytes
+}
+
+// The bytes that follow the record.
+pub fn BlockRecord.code_bytes(self) -> Size { (@header.rows() - 1) * row_bytes }
 
 inline fn load_int(bytes: [u8], at: Size) -> Int {
   require at + 8 <= bytes.size

@@ -12,7 +12,7 @@ import ./block {
   Block, Original, header_bytes, is_rising, link_at, load_link, row_bytes, store_link,
 }
 import ./columns { Columns, is_stored }
-import ./detail { Detail, Finder, Listed, Place, ends_at, lists, room, rows_of, width_of }
+import ./detail { Detail, Finder, Listed, Place, Progress, ends_at, lists, room, rows_of, width_of }
 import ./memory { differs_only, moved }
 import ./planes { Bits }
 
@@ -448,6 +448,40 @@ inline fn Ring.next_on(self, edit trail: Trail, found: ProofOnly<Int>) -> Size? 
 // The count is fixed at each call, since a loop that ends unpredictably costs more than it saves.
 inline fn prefetch(memory: [u8], at: Int, lines: Size) {
   for line in 0..lines { memory.prefetch(at + line * cache_line) }
+}
+
+// Goes through the blocks of all the sensors, oldest first. The next is at `offset`.
+pub type Walk { offset: Size = 0, finder: Finder }
+
+// A block as it's stored, with the codes of its two parts.
+pub data Packed {
+  position: Position,
+  header: Block,
+  detail_width: Bits,
+  progress: Progress,
+  detail: [u8],
+  base: [u8],
+}
+
+pub fn Ring.walk(self) -> Walk {
+  Walk { finder: @detail.finder(@memory, @top(), @used, @listed, proof_only(@origin)) }
+}
+
+// Returns the next block, if there is one, when the walk has `passed` that many.
+pub fn Ring.next_packed(self, edit walk: Walk, passed: ProofOnly<Int>) -> Packed? {
+  offset = walk.offset
+  if offset == @used { return none }
+  Stored { at, detail } = @locate(edit walk.finder, offset, proof_only(@kept[passed]))
+  base = Block.load_header(@memory, at)
+  walk.offset += base.stored_bytes()
+  Packed {
+    position: @origin + offset,
+    header: Block { ..base, dropped: base.dropped - detail.width },
+    detail_width: detail.width,
+    progress: if detail.width > 0 { @detail.progress(@memory, walk.finder) } else { Progress {} },
+    detail: @memory[detail.at..detail.at + base.groups() * detail.width],
+    base: @memory[at + header_bytes..at + base.stored_bytes()],
+  }
 }
 
 // Narrows blocks until `incoming` fits, which it has to once none has any detail. It may drop up to
