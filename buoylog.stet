@@ -10,13 +10,14 @@ pub module
 import cpu/simd512
 import ./core/block { Block, Original, estimate_is_true, row_bytes }
 import ./core/columns { Columns, Timetable }
+import ./core/detail { Place }
 import ./core/format { BlockRecord, SensorRecord }
-import ./core/pieces { Output }
+import ./core/pieces { Input, Output }
 import ./core/planes { max_codes }
 import ./core/ring { Position, Reader, Ring, blocks_of, counter_is_full }
 import ./core/survey { change_at, survey }
 
-part saving, buoylog_spec, core/proofs/buoylog
+part saving, opening, buoylog_spec, core/proofs/buoylog
 
 // The most readings that a block holds.
 pub const block_size = max_codes
@@ -157,14 +158,9 @@ pub fn BuoyLog.append(edit self, sensor: Int, start: Int, readings: [i32])
 
   channel = @channel(sensor)
   if readings.is_empty() { return }
-  if channel.has_readings and start <= channel.latest_time {
-    fail BadTime.not_after(channel.latest_time)
-  }
+  channel.check_times(start, readings.size)
 
   interval = channel.sensor.interval
-  duration = (readings.size - 1).checked_mul(interval) else fail BadTime.overflow
-  if start.checked_add(duration) is none { fail BadTime.overflow }
-
   for at in 0..readings.size by block_size {
     // The blocks so far hold just the readings before `at`.
     invariant @has_gained(old self, sensor, start, readings[..min(at, readings.size)])
@@ -178,6 +174,13 @@ pub fn BuoyLog.append(edit self, sensor: Int, start: Int, readings: [i32])
     @add_block(sensor, start + at * interval, readings[at..min(at + block_size, readings.size)])
     proof @goes_on_sparing(old self, before)
   }
+}
+
+// Fails unless `count` readings from time `start` can be the sensor's next.
+inline fn Channel.check_times(self, start: Int, count: Size) fails BadTime {
+  if @has_readings and start <= @latest_time { fail :not_after(@latest_time) }
+  duration = (count - 1).checked_mul(@sensor.interval) else fail :overflow
+  if start.checked_add(duration) is none { fail :overflow }
 }
 
 // Whether `count` readings can be appended. It doesn't depend on how full the log is.

@@ -522,3 +522,21 @@ pub inline fn Detail.progress(self, memory: [u8], finder: Finder) -> Progress {
   next = if entry.is_sharp { @sharp_next } else { @calm_next }
   Progress { owed: entry.owed, is_swept: finder.index < next }
 }
+
+// Has the sweep of this kind go on after the blocks that have been added so far. The sharp one
+// still stops at any calm detail, though no log that was really saved has any behind it.
+pub fn Detail.mark_swept(edit self, memory: [u8], is_sharp: Bool) {
+  if not is_sharp {
+    @calm_next = @count
+    return
+  }
+
+  while @calm_first < @count {
+    entry = Entry.load(memory, @address(@calm_first))
+    if not entry.is_sharp and entry.detail_width > 0 { break }
+    @calm_first += 1
+  }
+
+  @calm_next = max(@calm_next, @calm_first)
+  @sharp_next = @calm_first
+}

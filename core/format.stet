@@ -10,7 +10,7 @@
 // Numbers are little-endian. Nothing says where a block was in memory.
 
 import crc
-import ../buoylog { Period, Sensor }
+import ../buoylog { Interval, Period, Sensor }
 import ./block { Block, row_bytes }
 import ./detail { Progress }
 import ./planes { Bits }
@@ -85,9 +85,28 @@ pub fn SensorRecord.encode(self) -> [u8; sensor_record_bytes] {
   bytes
 }
 
+pub fn SensorRecord.decode(bytes: [u8; sensor_record_bytes]) -> SensorRecord fails BadCopy {
+  claim never panics
+
+  SensorRecord {
+    sensor: Sensor {
+      interval: Interval.of(load_int(bytes, 0)) else fail :damaged,
+      max_error: bytes.load_le32(8),
+      max_calm_change: bytes.load_le32(12),
+    },
+    discarded: Period {
+      first: load_int(bytes, 16),
+      last: load_int(bytes, 24),
+      count: load_int(bytes, 32),
+    },
+    latest_value: i32.wrap(bytes.load_le32(40)),
+  }
+}
+
 // `header` has the precision that the block is stored at. A sensor's latest block also has the
 // exact value of its last reading, which the next change is measured from.
 pub data BlockRecord { header: Block, detail_width: Bits, progress: Progress, latest_value: i32? }
+  where detail_width <= header.width()
 
 pub fn BlockRecord.encode(self) -> [u8; row_bytes] {
   var bytes = [u8(0); row_bytes]
@@ -107,6 +126,31 @@ pub fn BlockRecord.encode(self) -> [u8; row_bytes] {
   }
 
   bytes
+}
+
+pub fn BlockRecord.decode(bytes: [u8; row_bytes]) -> BlockRecord fails BadCopy {
+  claim never panics
+
+  lowest = i32.wrap(bytes.load_le32(8))
+  highest = i32.wrap(bytes.load_le32(12))
+  if lowest > highest { fail :damaged }
+  header = Block {
+    sensor: bytes.load_le32(16),
+    start: load_int(bytes, 0),
+    count: Int(bytes[20]) + 1,
+    lowest,
+    highest,
+    is_sharp: bytes[21] != 0,
+    dropped: Bits.of(bytes[22]) else fail :damaged,
+  }
+
+  if bytes[23] > header.width() { fail :damaged }
+  BlockRecord {
+    header,
+    detail_width: bytes[23],
+    progress: Progress { owed: Bits.of(bytes[24]) else fail :damaged, is_swept: bytes[25] != 0 },
+    latest_value: if bytes[26] != 0 { i32.wrap(bytes.load_le32(28)) } else { none },
+  }
 }
 
 // The bytes that follow the record.

@@ -63,6 +63,13 @@ pub fn Ring.new(size: Size, will_be_used: Bool) -> Ring {
   }
 }
 
+// An empty ring for a saved log's blocks. Position 0 stands for any that were discarded.
+pub fn Ring.after_losses(size: Size, will_be_used: Bool, lost: ProofOnly<List<Original>>) -> Ring {
+  require size >= min_rows
+
+  Ring { ..Ring.new(size, will_be_used), origin: 1, lost }
+}
+
 pub fn Ring.size(self) -> Size { @size }
 
 pub fn Ring.free_rows(self) -> Size { @free_rows }
@@ -152,6 +159,27 @@ pub inline fn Ring.add(
     @link(earlier, position, proof_only(base.sensor))
   }
 
+  position
+}
+
+// Stores a saved block that there's room for, as `add` does. `block` has dropped the bits that it
+// owes too.
+pub inline fn Ring.restore(
+  edit self,
+  block: Block,
+  base: Block,
+  readings: [i32],
+  is_swept: Bool,
+  previous: Position?,
+  original: ProofOnly<Original>,
+) -> Position {
+  position = @origin + @used
+  @store(block, base, readings, original)
+  if previous is some(earlier) and earlier >= @origin {
+    @link(earlier, position, proof_only(base.sensor))
+  }
+
+  if is_swept { @detail.mark_swept(@memory, block.is_sharp) }
   position
 }
 

@@ -1,9 +1,25 @@
-// Keeps a log's copy in a list.
+// Keeps a log's copy in a list, and opens it from there.
 
-import buoylog { BuoyLog }
+import buoylog { BuoyLog, PieceSize }
 
 pub fn saved(log: BuoyLog, number: Int = 0) -> List<u8> {
   var bytes = List<u8>()
   log.save(number, piece => bytes.extend(piece))
   bytes
 }
+
+// Moves as many bytes as it can from `at` on into `piece`.
+pub fn deliver(bytes: [u8], edit at: Int, edit piece: [u8]) -> PieceSize {
+  count = min(piece.size, bytes.size - at)
+  piece[..count].copy_from(bytes[at..at + count])
+  at += count
+  count
+}
+
+// Its reader delivers `step` bytes at a time.
+pub fn opened(bytes: [u8], spare: Int = 1 << 20, step: PieceSize = 4096) -> BuoyLog {
+  var at = 0
+  BuoyLog.open(spare, (edit piece) => deliver(bytes, edit at, edit piece[..step]))
+}
+
+pub fn restarted(log: BuoyLog) -> BuoyLog { opened(saved(log), log.space()) }

@@ -1,0 +1,127 @@
+// Opens a saved log. Its bytes are never trusted as the log's memory: each block is unpacked,
+// checked, and stored by the code that stores an appended one. So whatever the bytes were, a log
+// that opens keeps the rules that every other does.
+
+part of buoylog
+
+// How many bytes a reader has delivered, from 0 to 4,096.
+pub type PieceSize = pieces.PieceSize
+
+// Opens a copy that `save` made, if its log's space is at most `spare`. `read` is given a buffer of
+// 4,096 bytes. It puts the copy's next bytes at the start of that, as many as it likes, and returns
+// how many, or 0 if there are no more.
+pub fn BuoyLog.open<E>(spare: Int, read: fn(edit [u8]) -> PieceSize fails E) -> BuoyLog
+    fails BadCopy | E {
+  var input = Input.new(), start = [u8(0); label_size]
+  start_size = input.fill(edit start, read)
+  label = read_label(start[..start_size])
+  if label.space > spare { fail BadCopy.needs_space(label.space) }
+  if label.sensor_count > 1 << 32 or label.space < min_space(label.sensor_count) {
+    fail BadCopy.damaged
+  }
+
+  var channels = List<Channel>(), sensor_bytes = [u8(0); format.sensor_record_bytes]
+  channels.reserve_exact(label.sensor_count)
+  for _ in 0..label.sensor_count {
+    read_all(edit input, edit sensor_bytes, read)
+    channels.push(Channel.after_losses(SensorRecord.decode(sensor_bytes)))
+  }
+
+  var log = BuoyLog.after_losses(label.space, channels), columns = Columns.new()
+  var block_bytes = [u8(0); row_bytes], codes = [u8(0); 4 * block_size]
+  while log.free_space() > label.free_space {
+    read_all(edit input, edit block_bytes, read)
+    record = BlockRecord.decode(block_bytes)
+    read_all(edit input, edit codes[..record.code_bytes()], read)
+    log.restore_block(record, codes, edit columns)
+  }
+
+  if log.space() != label.space or log.free_space() != label.free_space { fail BadCopy.damaged }
+  if not input.ends_well(read) { fail BadCopy.damaged }
+  log
+}
+
+fn read_all<E>(edit input: Input, edit bytes: [u8], read: fn(edit [u8]) -> PieceSize fails E)
+    fails BadCopy | E {
+  if input.fill(edit bytes, read) < bytes.size { fail BadCopy.damaged }
+}
+
+// The channel of a sensor whose surviving blocks are still to come.
+fn Channel.after_losses(record: SensorRecord) -> Channel fails BadCopy {
+  if not record.discarded.is_possible() { fail :damaged }
+  Channel {
+    sensor: record.sensor,
+    has_readings: record.discarded.count > 0,
+    latest_value: record.latest_value,
+    latest_time: record.discarded.last,
+    discarded: record.discarded,
+  }
+}
+
+// Whether that many readings could each have a time of their own, and reach both its ends.
+fn Period.is_possible(self) -> Bool {
+  match @count {
+    0 => true
+    1 => @first == @last
+    else => 2 <= @count <= i128(@last) - @first + 1
+  }
+}
+
+fn BuoyLog.after_losses(space: Size, take channels: List<Channel>) -> BuoyLog {
+  rows = (space - bookkeeping_bytes(channels.size)) / row_bytes
+  BuoyLog { ring: Ring.after_losses(rows, channels.size > 0, proof_only([])), channels }
+}
+
+simd fn BuoyLog.restore_block(
+  edit self,
+  record: BlockRecord,
+  codes: [u8; 4 * block_size],
+  edit columns: Columns,
+) fails BadCopy {
+  simd512.enable()
+  header = record.header
+  channel = @channels.get(header.sensor) else fail :damaged
+  channel.check_times(header.start, header.count) catch _ { fail :damaged }
+
+  base_at = header.groups() * record.detail_width
+  columns.fill(header, codes, base_at, Place { at: 0, width: record.detail_width })
+  all = stand_ins(record, columns)
+  readings = all[..header.count]
+
+  // Only the original readings could say whether it's sharp.
+  exact = Block {
+    ..channel.describe(header.sensor, header.start, readings),
+    is_sharp: header.is_sharp,
+  }
+
+  max_error = channel.sensor.max_error
+  base = exact.smallest(max_error)
+  dropped = header.dropped + record.progress.owed
+  if dropped > base.dropped { fail :damaged }
+  block = Block { ..exact, dropped }
+  if block.filled() != header or block.rows() > @ring.free_rows() { fail :damaged }
+
+  previous = channel.latest_position()
+  original: ProofOnly<Original> =
+    proof_only(Original { base, max_error, readings, position: @ring.next_position() })
+  position = @ring.restore(block, base, readings, record.progress.is_swept, previous, original)
+  @channels[header.sensor].record_latest(base, position, readings[readings.size - 1])
+}
+
+// Readings that are stored just as the originals were. Each is the lowest that has its code, except
+// that one has to be the block's highest, and the last may have to be the sensor's latest.
+inline fn stand_ins(record: BlockRecord, columns: Columns) -> [i32; block_size] {
+  Block { count, highest, .. } = record.header
+  var readings = columns.lows, unknown = count
+  if record.latest_value is some(value) {
+    readings[count - 1] = value
+    unknown = count - 1
+  }
+
+  if readings[count - 1] != highest
+      and columns.highs[..unknown].find_last_where(high => high == highest) is some(i) {
+    readings[i] = highest
+  }
+
+  readings
+}
