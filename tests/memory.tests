@@ -1,6 +1,7 @@
 import buoylog { BuoyLog, Sensor }
 import bytes
 import sim
+import ./copies { opened, saved }
 import ./voyages { Oddity, odd_voyage }
 
 // The estimate includes the allocator's rounding, so the ring is given a size that it doesn't
@@ -41,6 +42,18 @@ test "making a log asks for no more than its space" (extra: u16, count: u8) {
   own_fields = measure(BuoyLog.new(1184, []))
   asked = sim.bytes_allocated(() => { _ = BuoyLog.new(space, sensors) })
   expect own_fields + asked <= space
+}
+
+test "opening a log asks for no more than its space" (extra: u16, count: u8) {
+  sensors = List.filled(count, Sensor { interval: 1, max_error: 2, max_calm_change: 9 })
+  var log = BuoyLog.new(1184 + 96 * Int(count) + extra, sensors)
+  for id in 0..sensors.size { log.append(id, 0, List.filled_by(100, i => i32(i * id))) }
+
+  stored = saved(log)
+  own_fields = measure(BuoyLog.new(1184, []))
+  asked = sim.bytes_allocated(() => { _ = opened(stored) })
+  expect own_fields + asked <= log.space()
+  expect measure(opened(stored)) == measure(log)
 }
 
 // A ring is rounded the most when it's one row over a power of two.
