@@ -165,3 +165,34 @@ test "a reader isn't called again once it has delivered the copy" {
     deliver(bytes, edit at, edit piece[..1])
   }) succeeds
 }
+
+test "a copy is damaged if it's cut to any shorter length" {
+  bytes = saved(first_example(), 7)
+  for size in 0..bytes.size { expect opened(bytes[..size]) fails :damaged }
+}
+
+test "a copy is refused if any one of its bytes is changed" {
+  var bytes = saved(first_example(), 7)
+  change = each(u8(1), 0x80, 0xff)
+  for at in 0..bytes.size {
+    bytes[at] ^= change
+    if at < 8 { expect opened(bytes) fails :not_a_log } else { expect opened(bytes) fails :damaged }
+    bytes[at] ^= change
+  }
+}
+
+test "blank flash isn't a saved log" {
+  blank = List.filled(4096, each(u8(0), 255))
+  expect opened(blank) fails :not_a_log
+  expect read_label(blank) fails :not_a_log
+}
+
+// These logs differ only in their last block, so nothing but the checksum can refuse a mixture.
+test "a new label on an old copy's blocks is damaged" {
+  old_copy = saved(log_after(4096, [full, full]), 7)
+  new_copy = saved(log_after(4096, [full, full.reversed()]), 8)
+  for cut in 0..=new_copy.size {
+    left = concat([new_copy[..cut], old_copy[cut..]])
+    if left != old_copy and left != new_copy { expect opened(left) fails :damaged }
+  }
+}
