@@ -4,9 +4,11 @@
 
 import ./model { compare }
 import ./restarts { compare_restarts }
+import ./version_1 { check_version_1 }
 import ./voyages { Oddity, odd_voyage, voyage }
 
 fn main() {
+  check_version_1()
   for seed in 0..2000 { compare(voyage(u64(seed)), 1) }
   for seed in 0..100 { compare(voyage(u64(seed), 10), 10) }
   for seed in 0..2000 { compare_restarts(voyage(u64(seed)), 1 + seed % 8) }
