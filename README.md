@@ -40,8 +40,11 @@ at 245760: -1793 ± 8
 | `sensor_count()`, `settings(sensor)` | Return how many sensors there are, and the `Sensor` that you gave for one. |
 | `latest_time(sensor)` | Returns the time of the sensor's latest reading, even a discarded one, or none if it never had one. |
 | `space()`, `free_space()` | The bytes that the log takes, and those that blocks aren't using. |
+| `save(number, write)` | Hands a copy of the log to your writer, labeled with your number. |
+| `read_label(start)` | Returns a copy's `number`, `space`, `free_space` and `sensor_count`, from its first 48 bytes. |
+| `BuoyLog.open(spare, read)` | Opens a copy from your reader, if its space is at most `spare`. |
 
-Each `append` begins a new block, which has a 32-byte header and grows in steps of 32 bytes, so pass 256 readings at a time where you can. Of `space`, 128 bytes and 96 for each sensor go to bookkeeping, and at least 1,056 have to be left for blocks. It doesn't count the stack, where a reader keeps over 7 KiB, or the allocator's rounding, so pass 4 KiB less than a hard limit. The log lives in memory, and isn't saved anywhere.
+Each `append` begins a new block, which has a 32-byte header and grows in steps of 32 bytes, so pass 256 readings at a time where you can. Of `space`, 128 bytes and 96 for each sensor go to bookkeeping, and at least 1,056 have to be left for blocks. It doesn't count the stack, where a reader keeps over 7 KiB, or the allocator's rounding, so pass 4 KiB less than a hard limit. The log lives in memory, and is only saved when you save it.
 
 **Check your clock before you append.** A sensor's time never goes back, so one append that's dated far ahead shuts that sensor out until then, even after that block has been discarded.
 
@@ -64,6 +67,87 @@ day 192  ____6666666666666666666666666666666666666666666666666666666666666666666
 A block only gives up precision for room. One bit of a short block may free nothing, so the sweep leaves it alone, and a later sweep takes several bits at once. For example, 24 readings of 12 bits lose nothing in their first sweep and two bits in their second, which frees 32 bytes. A block *can be narrowed* only if it could become smaller within its sensor's minimum precision. One that can't stays as it is, and may be discarded while it's still exact.
 
 Each block is stored in two parts: the bits that it keeps even at its smallest, and the bits that it may lose. A sweep repacks only the second part. core/ring.stet and core/detail.stet describe the layout.
+
+## Saving and opening
+An opened log goes on as if it had never stopped. The package touches no storage itself, and a failure of your writer or reader stops the call and comes back to you.
+- **Your writer** gets the copy in order, in pieces of 4,096 bytes and a last one that may be shorter. A copy is never longer than `space() - free_space()`.
+- **Your reader** is given a buffer of 4,096 bytes. It puts as many of the next bytes there as it likes, and returns how many, or 0 if there are no more. Bytes after the copy's end are ignored.
+- **A refusal** is a `BadCopy`, which is `not_a_log`, `later_format(version)`, `needs_space(bytes)` or `damaged`. A copy that's cut short or half overwritten is damaged. The label has a CRC-32 and the whole copy a CRC-64, which catch accidents but not forgeries. core/format.stet describes the bytes.
+
+Opening takes the log's space, so drop any log that you already have first. To survive a power cut while you save, use two slots by turns, as this does (`stet run demo/slots.stet`):
+
+```stet
+import arctic/buoylog { BuoyLog, PieceSize, Sensor, label_size, read_label }
+
+const space = 4096
+
+// This stands in for your storage. A slot as large as the log's space holds any copy of it.
+data Flash { slots: [[u8; space]; 2] = [[255; space]; 2] }
+
+fn Flash.write(edit self, slot: Int, edit at: Int, piece: [u8]) {
+  @slots[slot][at..at + piece.size].copy_from(piece)
+  at += piece.size
+}
+
+fn Flash.read(self, slot: Int, edit at: Int, edit buffer: [u8]) -> PieceSize {
+  count = min(buffer.size, space - at)
+  buffer[..count].copy_from(@slots[slot][at..at + count])
+  at += count
+  count
+}
+
+fn Flash.open(self, slot: Int) -> BuoyLog {
+  var at = 0
+  BuoyLog.open(space, (edit buffer) => @read(slot, edit at, edit buffer))
+}
+
+// A log, with the slot and the number of its newest good copy.
+data Buoy { log: BuoyLog, slot: Int = 1, number: Int = 0 }
+
+// It never overwrites the newest good copy, even when it tries again after a failure.
+fn Buoy.save(edit self, edit flash: Flash) {
+  var at = 0
+  @log.save(@number + 1, piece => flash.write(1 - @slot, edit at, piece))
+  @slot = 1 - @slot
+  @number += 1
+}
+
+// Only a blank or damaged slot is passed over. After any other failure the copy may be good, and
+// going on from the older one would overwrite it.
+fn open_newest(flash: Flash) -> Buoy? {
+  numbers = [0, 1].filter_map(slot => {
+    label = read_label(flash.slots[slot][..label_size]) catch :not_a_log | :damaged { return none }
+    (label.number, slot)
+  })
+
+  for (number, slot) in numbers.sorted().reversed() {
+    log = flash.open(slot) catch :damaged { continue }
+    return Buoy { log, slot, number }
+  }
+
+  none
+}
+
+fn main() {
+  thermometer = Sensor { interval: 60, max_error: 8, max_calm_change: 200 }
+  var flash = Flash {}
+  for boot in 0..4 {
+    var buoy = open_newest(flash) else Buoy { log: BuoyLog.new(space, [thermometer]) }
+    start = buoy.log.latest_time(0).map(time => time + 60) else 0
+    Console.print("going on from copy {buoy.number}, at {start}")
+
+    buoy.log.append(0, start, [-1800, -1799, -1797])
+    buoy.save(edit flash)
+    if boot == 2 { flash.slots[buoy.slot][100] ^= 1 }  // The third copy is damaged.
+  }
+}
+```
+```text
+going on from copy 0, at 0
+going on from copy 1, at 180
+going on from copy 2, at 360
+going on from copy 2, at 360
+```
 
 ## Speed
 These times are from one core of a shared AMD EPYC, and are about a third lower when the machine is quiet. The package uses AVX-512 where there is any, and is nearly as fast with AVX2.
