@@ -5,3 +5,8 @@ set -e
 stet build bench/main.stet -o tmp/bench
 tmp/bench 64
 tmp/bench 262144
+
+# This one fails if a full log of long or tiny blocks is any different after a restart.
+stet build bench/restart.stet -o tmp/restart
+tmp/restart 65536 256
+tmp/restart 65536 9
