@@ -17,7 +17,7 @@ import ./core/planes { max_codes }
 import ./core/ring { Position, Reader, Ring, blocks_of, counter_is_full }
 import ./core/survey { change_at, survey }
 
-part saving, opening, buoylog_spec, core/proofs/buoylog
+part saving, opening, buoylog_spec, core/proofs/buoylog, core/proofs/opening
 
 // The most readings that a block holds.
 pub const block_size = max_codes
@@ -74,6 +74,8 @@ BadTime is Shown {
 pub type BuoyLog { ring: Ring, channels: List<Channel> }
   // With no sensors, it never uses its ring.
   claim @channels.size == 0 or (@ring.is_valid() and accounts_for(@channels, @ring))
+  // Its space came from a Size, so a label can hold it.
+  claim bookkeeping_bytes(@channels.size) + @ring.size() * row_bytes <= 1 << 56
 
 // What the log keeps for a sensor, apart from its blocks. Blocks are discarded oldest first, so one
 // period covers all that a sensor has lost, and recording a loss never needs more room.
@@ -178,6 +180,8 @@ pub fn BuoyLog.append(edit self, sensor: Int, start: Int, readings: [i32])
 
 // Fails unless `count` readings from time `start` can be the sensor's next.
 inline fn Channel.check_times(self, start: Int, count: Size) fails BadTime {
+  require count >= 1
+
   if @has_readings and start <= @latest_time { fail :not_after(@latest_time) }
   duration = (count - 1).checked_mul(@sensor.interval) else fail :overflow
   if start.checked_add(duration) is none { fail :overflow }

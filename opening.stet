@@ -12,6 +12,8 @@ pub type PieceSize = pieces.PieceSize
 // how many, or 0 if there are no more.
 pub fn BuoyLog.open<E>(spare: Int, read: fn(edit [u8]) -> PieceSize fails E) -> BuoyLog
     fails BadCopy | E {
+  claim if succeeds { result.space() <= spare }
+
   var input = Input.new(), start = [u8(0); label_size]
   start_size = input.fill(edit start, read)
   label = read_label(start[..start_size])
@@ -22,7 +24,9 @@ pub fn BuoyLog.open<E>(spare: Int, read: fn(edit [u8]) -> PieceSize fails E) -> 
 
   var channels = List<Channel>(), sensor_bytes = [u8(0); format.sensor_record_bytes]
   channels.reserve_exact(label.sensor_count)
-  for _ in 0..label.sensor_count {
+  for id in 0..label.sensor_count {
+    invariant channels.size == id and every channel in channels { channel.has_only_losses() }
+
     read_all(edit input, edit sensor_bytes, read)
     channels.push(Channel.after_losses(SensorRecord.decode(sensor_bytes)))
   }
@@ -30,6 +34,8 @@ pub fn BuoyLog.open<E>(spare: Int, read: fn(edit [u8]) -> PieceSize fails E) -> 
   var log = BuoyLog.after_losses(label.space, channels), columns = Columns.new()
   var block_bytes = [u8(0); row_bytes], codes = [u8(0); 4 * block_size]
   while log.free_space() > label.free_space {
+    decreases log.free_space()
+
     read_all(edit input, edit block_bytes, read)
     record = BlockRecord.decode(block_bytes)
     read_all(edit input, edit codes[..record.code_bytes()], read)
@@ -48,6 +54,8 @@ fn read_all<E>(edit input: Input, edit bytes: [u8], read: fn(edit [u8]) -> Piece
 
 // The channel of a sensor whose surviving blocks are still to come.
 fn Channel.after_losses(record: SensorRecord) -> Channel fails BadCopy {
+  claim if succeeds { result.has_only_losses() }
+
   if not record.discarded.is_possible() { fail :damaged }
   Channel {
     sensor: record.sensor,
@@ -68,8 +76,15 @@ fn Period.is_possible(self) -> Bool {
 }
 
 fn BuoyLog.after_losses(space: Size, take channels: List<Channel>) -> BuoyLog {
+  proved require channels.size <= 1 << 32 and space >= min_space(channels.size)
+  proved require every channel in channels { channel.has_only_losses() }
+  claim never panics
+  claim result.space() <= space
+
   rows = (space - bookkeeping_bytes(channels.size)) / row_bytes
-  BuoyLog { ring: Ring.after_losses(rows, channels.size > 0, proof_only([])), channels }
+  empty = Ring.after_losses(rows, channels.size > 0, proof_only(losses_of(channels, channels.size)))
+  proof losses_are_accounted_for(channels, empty)
+  BuoyLog { ring: empty, channels }
 }
 
 simd fn BuoyLog.restore_block(
@@ -78,6 +93,12 @@ simd fn BuoyLog.restore_block(
   codes: [u8; 4 * block_size],
   edit columns: Columns,
 ) fails BadCopy {
+  claim never allocates
+  claim never panics except [counter_is_full]
+  claim terminates
+  claim @space() == (old self).space()
+  claim if succeeds { @free_space() < (old self).free_space() }
+
   simd512.enable()
   header = record.header
   channel = @channels.get(header.sensor) else fail :damaged
@@ -104,8 +125,11 @@ simd fn BuoyLog.restore_block(
   previous = channel.latest_position()
   original: ProofOnly<Original> =
     proof_only(Original { base, max_error, readings, position: @ring.next_position() })
+  spec before = self
+  proof channel_is_right(@channels, @ring, header.sensor)
   position = @ring.restore(block, base, readings, record.progress.is_swept, previous, original)
   @channels[header.sensor].record_latest(base, position, readings[readings.size - 1])
+  proof block_is_recorded(before.channels, before.ring, @channels, @ring, original)
 }
 
 // Readings that are stored just as the originals were. Each is the lowest that has its code, except

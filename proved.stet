@@ -1,6 +1,7 @@
 // Claims about a whole use of the log. Nothing calls these functions.
 
-import ./buoylog { BuoyLog, Reading, UnknownSensor }
+import ./buoylog { BadCopy, BuoyLog, Reading, UnknownSensor }
+import ./core/ring { counter_is_full }
 
 // `each_reading` doesn't allocate, panic or run forever, and fails only for an unknown sensor. That
 // can't be claimed of every call, since a caller's `visit` may do any of those, so it's claimed of
@@ -33,4 +34,42 @@ pub fn first_event(log: BuoyLog, sensor: Int) -> Reading? fails UnknownSensor {
   }
 
   none
+}
+
+pub data SlotIsFull {}
+
+// Saving doesn't allocate, panic or run forever, with a writer that does none of those.
+pub fn save_to(log: BuoyLog, number: Int, edit slot: [u8]) fails SlotIsFull {
+  claim never allocates
+  claim never panics
+  claim terminates
+
+  var at: Size = 0
+  log.save(number, piece => {
+    if piece.size > slot.size - at { fail SlotIsFull {} }
+    slot[at..at + piece.size].copy_from(piece)
+    at += piece.size
+  })
+}
+
+pub data Unreadable {}
+
+// Whatever the bytes are, and however they're cut into pieces, opening doesn't panic or run
+// forever. Its result is a BuoyLog like any other, so every claim about one holds of it. The reader
+// delivers as many bytes as each of `steps` says, and then fails.
+pub fn open_from(bytes: [u8], steps: [Size], spare: Int) -> BuoyLog fails BadCopy | Unreadable {
+  claim never panics except [counter_is_full]
+  claim terminates
+  claim if succeeds { result.space() <= spare }
+
+  var at: Size = 0, calls: Size = 0
+  BuoyLog.open(spare, (edit buffer) => {
+    step = steps.get(calls) else fail Unreadable {}
+    calls += 1
+    piece =
+      (bytes.slice(at, bytes.size) else fail Unreadable {}).first_items(min(step, buffer.size))
+    buffer[..piece.size].copy_from(piece)
+    at += piece.size
+    piece.size
+  })
 }

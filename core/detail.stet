@@ -493,6 +493,7 @@ pub inline fn Detail.find(
   claim terminates
   claim finder.can_find(listed, top, origin, used, offset)
   claim result.width == width_of(listed, block) and result.has_detail_of(block, memory)
+  claim result.width == 0 or finder.is_at_entry(listed)
 
   while finder.offset < offset {
     invariant finder.can_find(listed, top, origin, used, offset)
@@ -517,7 +518,17 @@ pub inline fn Detail.find(
 pub data Progress { owed: Bits = 0, is_swept: Bool = false }
 
 // The progress of the block whose detail has just been found.
-pub inline fn Detail.progress(self, memory: [u8], finder: Finder) -> Progress {
+pub inline fn Detail.progress(
+  self,
+  memory: [u8],
+  finder: Finder,
+  listed: ProofOnly<List<Listed>>,
+  top: ProofOnly<Int>,
+) -> Progress {
+  proved require @is_valid(memory, top, listed) and finder.is_at_entry(listed)
+  claim never panics
+
+  proof next_is_intact(memory, memory, @entries_at, top, listed, finder.index)
   entry = Entry.load(memory, @address(finder.index))
   next = if entry.is_sharp { @sharp_next } else { @calm_next }
   Progress { owed: entry.owed, is_swept: finder.index < next }
@@ -525,13 +536,29 @@ pub inline fn Detail.progress(self, memory: [u8], finder: Finder) -> Progress {
 
 // Has the sweep of this kind go on after the blocks that have been added so far. The sharp one
 // still stops at any calm detail, though no log that was really saved has any behind it.
-pub fn Detail.mark_swept(edit self, memory: [u8], is_sharp: Bool) {
+pub fn Detail.mark_swept(
+  edit self,
+  memory: [u8],
+  is_sharp: Bool,
+  listed: ProofOnly<List<Listed>>,
+  top: ProofOnly<Int>,
+) {
+  proved require @is_valid(memory, top, listed)
+  claim never panics
+  claim terminates
+  claim @is_valid(memory, top, listed) and @rows == old @rows
+  claim every floor: Int { @lies_above(floor) == (old self).lies_above(floor) }
+
   if not is_sharp {
     @calm_next = @count
     return
   }
 
   while @calm_first < @count {
+    invariant old @calm_first <= @calm_first <= @count and no_calm_detail(listed, @calm_first)
+    decreases @count - @calm_first
+
+    proof next_is_intact(memory, memory, @entries_at, top, listed, @calm_first)
     entry = Entry.load(memory, @address(@calm_first))
     if not entry.is_sharp and entry.detail_width > 0 { break }
     @calm_first += 1

@@ -200,3 +200,5 @@ pub spec fn Finder.can_find(
       == (if @index < listed.size { listed[@index].block.position - origin } else { used })
     and (@index == 0 or listed[@index - 1].block.position < origin + offset)
 }
+
+pub spec fn Finder.is_at_entry(self, listed: [Listed]) -> Bool { @index < listed.size }

@@ -66,6 +66,9 @@ pub fn Ring.new(size: Size, will_be_used: Bool) -> Ring {
 // An empty ring for a saved log's blocks. Position 0 stands for any that were discarded.
 pub fn Ring.after_losses(size: Size, will_be_used: Bool, lost: ProofOnly<List<Original>>) -> Ring {
   require size >= min_rows
+  claim result.size() == size and result.lost == lost and result.kept.size == 0
+  claim result.first_position() == 1 and result.free_rows() == size
+  claim if will_be_used { result.is_valid() }
 
   Ring { ..Ring.new(size, will_be_used), origin: 1, lost }
 }
@@ -173,13 +176,27 @@ pub inline fn Ring.restore(
   previous: Position?,
   original: ProofOnly<Original>,
 ) -> Position {
+  proved require @is_valid() and block.rows() <= @free_rows and @is_latest(base.sensor, previous)
+  proved require @is_next(original, block, base, readings)
+  claim never panics except [counter_is_full]
+  claim terminates
+  claim @is_valid() and @size() == (old self).size() and result == original.position
+  claim @kept == old @kept + [original]
+    and @lost == old @lost
+    and @first_position() == (old self).first_position()
+  claim @free_rows() == (old self).free_rows() - block.rows()
+
+  proof @blocks_are_sound()
   position = @origin + @used
   @store(block, base, readings, original)
   if previous is some(earlier) and earlier >= @origin {
     @link(earlier, position, proof_only(base.sensor))
   }
 
-  if is_swept { @detail.mark_swept(@memory, block.is_sharp) }
+  if is_swept {
+    @detail.mark_swept(@memory, block.is_sharp, @listed, proof_only(@top()))
+  }
+
   position
 }
 
@@ -353,6 +370,7 @@ inline fn Ring.locate(
   claim never panics
   claim terminates
   claim finder.can_find(@listed, @top(), @origin, @used, offset) and result.locates(block, self)
+  claim result.detail.width == 0 or finder.is_at_entry(@listed)
 
   proof block_is_stored(@memory, @layout(), @kept, @origin + @used, block)
   proof @blocks_are_apart(block)
@@ -492,21 +510,46 @@ pub data Packed {
 }
 
 pub fn Ring.walk(self) -> Walk {
+  proved require @is_valid()
+  claim never panics
+  claim result.has_passed(self, 0)
+
+  proof run_is_in_order(@kept, @origin, @origin + @used)
   Walk { finder: @detail.finder(@memory, @top(), @used, @listed, proof_only(@origin)) }
 }
 
 // Returns the next block, if there is one, when the walk has `passed` that many.
 pub fn Ring.next_packed(self, edit walk: Walk, passed: ProofOnly<Int>) -> Packed? {
+  proved require @is_valid() and walk.has_passed(self, passed)
+  claim never panics
+  claim terminates
+  claim if result is some(block) {
+    walk.has_passed(self, passed + 1)
+      and block.header == @header_of(@kept[passed])
+      and block.detail_width <= block.header.width()
+      and block.detail.size + block.base.size == block.header.groups() * block.header.width()
+  } else {
+    passed == @kept.size
+  }
+
+  proof run_is_in_order(@kept, @origin, @origin + @used)
   offset = walk.offset
   if offset == @used { return none }
-  Stored { at, detail } = @locate(edit walk.finder, offset, proof_only(@kept[passed]))
+  stored = @locate(edit walk.finder, offset, proof_only(@kept[passed]))
+  proof unfold stored.locates(@kept[passed], self)
+  Stored { at, detail } = stored
   base = Block.load_header(@memory, at)
+  prove base == @kept[passed].base
   walk.offset += base.stored_bytes()
   Packed {
     position: @origin + offset,
     header: Block { ..base, dropped: base.dropped - detail.width },
     detail_width: detail.width,
-    progress: if detail.width > 0 { @detail.progress(@memory, walk.finder) } else { Progress {} },
+    progress: if detail.width > 0 {
+      @detail.progress(@memory, walk.finder, @listed, proof_only(@top()))
+    } else {
+      Progress {}
+    },
     detail: @memory[detail.at..detail.at + base.groups() * detail.width],
     base: @memory[at + header_bytes..at + base.stored_bytes()],
   }

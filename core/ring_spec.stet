@@ -202,3 +202,12 @@ spec fn Ring.is_on_trail(self, sensor: Int, latest: Int, position: Int, count: I
     and (position == @next_position() or @kept.any(block => block.position == position))
     and every i, block in blocks_of(@kept, sensor) { (i < count) == (block.position < position) }
 }
+
+// Just this many blocks are behind the walk.
+pub spec fn Walk.has_passed(self, ring: Ring, count: Int) -> Bool {
+  0 <= count <= ring.kept.size
+    and count <= @offset
+    and ring.origin + @offset
+      == (if count < ring.kept.size { ring.kept[count].position } else { ring.next_position() })
+    and @finder.can_find(ring.listed, ring.gap_end(), ring.origin, ring.used, @offset)
+}
