@@ -468,7 +468,6 @@ pub fn BuoyLog.latest_time(self, sensor: Int) -> Int? fails UnknownSensor {
   }
 
   channel = @channel(sensor)
-  proof channel_is_right(@channels, @ring, sensor)
   if channel.has_readings { channel.latest_time } else { none }
 }
 

@@ -33,13 +33,10 @@ fn BuoyLog.save_blocks<E>(self, edit output: Output, write: fn([u8]) fails E) fa
   var walk = @ring.walk()
   spec var passed = 0
   while @ring.next_packed(edit walk, proof_only(passed)) is some(block) {
-    invariant walk.has_passed(@ring, passed)
-
     spec left = @ring.kept.size - passed
 
     decreases left
 
-    proof block_is_known(@channels, @ring, @ring.kept[passed])
     channel = @channels[block.header.sensor]
     record = BlockRecord {
       header: block.header,

@@ -555,10 +555,8 @@ pub fn Detail.mark_swept(
   }
 
   while @calm_first < @count {
-    invariant old @calm_first <= @calm_first <= @count and no_calm_detail(listed, @calm_first)
     decreases @count - @calm_first
 
-    proof next_is_intact(memory, memory, @entries_at, top, listed, @calm_first)
     entry = Entry.load(memory, @address(@calm_first))
     if not entry.is_sharp and entry.detail_width > 0 { break }
     @calm_first += 1

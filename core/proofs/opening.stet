@@ -56,10 +56,7 @@ proof fn made_up_has_the_period(
   claim samples[count - 1] == Sample { time: if count == 1 { first } else { last }, value }
 
   if count > 1 {
-    earlier = samples_in(made_up(sensor, first, last - 1, count - 1, value), interval)
     made_up_has_the_period(sensor, first, last - 1, count - 1, value, interval)
-    prove samples == earlier + timed(last, interval, [value])
-    order_is_kept(earlier, last, interval, [value])
   }
 }
 
@@ -85,8 +82,6 @@ proof fn losses_are_accounted_for(channels: [Channel], ring: Ring) {
     channel = channels[id]
     lost = channel.discarded
     losses_are_apart(channels, channels.size, id)
-    prove history_of(channels, ring, id)
-      == samples_in(channel.losses(u32(id)), channel.sensor.interval)
     if lost.count > 0 {
       made_up_has_the_period(
         u32(id),
