@@ -66,8 +66,8 @@ pub fn open_from(bytes: [u8], steps: [Size], spare: Int) -> BuoyLog fails BadCop
   BuoyLog.open(spare, (edit buffer) => {
     step = steps.get(calls) else fail Unreadable {}
     calls += 1
-    piece =
-      (bytes.slice(at, bytes.size) else fail Unreadable {}).first_items(min(step, buffer.size))
+    rest = bytes.slice(at, bytes.size) else fail Unreadable {}
+    piece = rest.first_items(min(step, buffer.size))
     buffer[..piece.size].copy_from(piece)
     at += piece.size
     piece.size

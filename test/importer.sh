@@ -1,6 +1,6 @@
 #!/bin/sh
-# A program that adds the package can be released, whatever its visitor does. This one prints,
-# allocates and reads the log again.
+# A program that adds the package can be released, whatever its visitor, writer and reader do.
+# These print, allocate and read the log again.
 set -e
 package=$(pwd)
 folder=$(mktemp -d)
@@ -22,6 +22,17 @@ fn main() {
   })
 
   Console.print("{all.size} {log.readings(0).size}")
+
+  var saved = List<u8>(), at = 0
+  log.save(1, piece => saved.extend(piece))
+  opened = BuoyLog.open(4096, (edit buffer) => {
+    Console.print("{at}")
+    buffer[0] = saved[at]
+    at += 1
+    1
+  })
+
+  Console.print("{buoylog.read_label(saved).number} {opened.readings(0).size}")
 }
 END
 stet release
