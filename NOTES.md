@@ -45,6 +45,7 @@ bytes are counted as README.md says.
 - An append of over 256 readings acts like one append for each 256, so rules 4 and 5 hold at each of
   its blocks. A later block may be stored exactly in room that was made for an earlier one, by a
   discard or by narrowing sharp blocks.
+- Opening starts the count of 2^63 stored bytes again. The count of a sensor's lost readings goes on.
 - A copy's number can be any Int. The package doesn't compare numbers.
 - A copy that's cut short is damaged, even if nothing is left of it. Bytes that start differently from
   a saved log aren't one, even if damage made them so.

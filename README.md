@@ -44,7 +44,7 @@ at 245760: -1793 ± 8
 | `read_label(start)` | Returns a copy's `number`, `space`, `free_space` and `sensor_count`, from its first 48 bytes. |
 | `BuoyLog.open(spare, read)` | Opens a copy from your reader, if its space is at most `spare`. |
 
-Each `append` begins a new block, which has a 32-byte header and grows in steps of 32 bytes, so pass 256 readings at a time where you can. Of `space`, 128 bytes and 96 for each sensor go to bookkeeping, and at least 1,056 have to be left for blocks. It doesn't count the stack, where a reader keeps over 7 KiB, or the allocator's rounding, so pass 4 KiB less than a hard limit. The log lives in memory, and is only saved when you save it.
+Each `append` begins a new block, which has a 32-byte header and grows in steps of 32 bytes, so pass 256 readings at a time where you can. Of `space`, 128 bytes and 96 for each sensor go to bookkeeping, and at least 1,056 have to be left for blocks. It doesn't count the stack, where reading keeps over 7 KiB, saving over 4 and opening over 11, or the allocator's rounding, so pass 4 KiB less than a hard limit. The log lives in memory, and is only saved when you save it.
 
 **Check your clock before you append.** A sensor's time never goes back, so one append that's dated far ahead shuts that sensor out until then, even after that block has been discarded.
 
@@ -170,6 +170,14 @@ While the log is fading, an occasional `append` has to move most of the bits tha
 
 A reader jumps from each of a sensor's blocks to the next if they're within 64 KiB of each other. Otherwise it has to pass every block between them, so with many sensors each one's reader passes the whole log. Reading all of a 16 MiB log takes about 7 ms with 300 sensors, and 1 s with 1,000.
 
+bench/restart.stet saves a full log to memory and opens it again (`stet build bench/restart.stet -o tmp/restart && tmp/restart 65536 256`). Opening is slower, since it unpacks and checks every block. With 64 MiB, and not counting your storage:
+
+| Blocks | Saving | Opening |
+|-|-|-|
+| 256 readings, exact | 15 ms | 60 ms |
+| 256 readings, faded | 16 ms | 70 ms |
+| 24 readings, exact or faded | 32 ms | 150 ms |
+
 ## What's proved
 These hold for any sensors and any series of appends. They're about the code that runs, down to the packed bits. The claims are in buoylog.stet and proved.stet, and buoylog_spec.stet defines their terms.
 - **Readings are true.** `readings` returns every reading that hasn't been discarded, in order. Each has its own time, bounds that hold the original, and a `value` that's within `error` of it and of both bounds. No `error` is over the sensor's `max_error`. `each_reading` visits the same ones, unless its visitor fails.
@@ -179,13 +187,21 @@ These hold for any sensors and any series of appends. They're about the code tha
 - **Discarding is the last resort.** If adding a block discards any, then none that's left can be narrowed, including the new one, and there's no room for the last that went.
 - **A block that fits costs only its own bytes.** Those are counted with all the bits that its readings' range needs. If `free_space()` has that many, it falls by just that, the block reads back exactly, and every other reading comes back as before.
 - **A full log never refuses.** `append` refuses exactly the readings that have an unknown sensor, start too early, or whose last time or whole duration doesn't fit in an Int. A refusal changes nothing.
+- **It knows where to resume.** `latest_time` is the time of the last reading that was appended for the sensor, and is none only if there's none. `settings` returns what you gave `new`.
 - **It works in place.** `append` never allocates, and never changes `space()`. A block's two parts and its entry always fit in the memory that the log has, and damage no other block.
-- **Nothing panics or hangs.** No call panics, except that `new` takes at most 2^32 sensors, and `append` stops at 2^63 bytes ever stored or 2^63 readings lost by one sensor. `append` and `readings` always finish. `each_reading` is proved not to allocate, panic or hang with two simple visitors, one of which stops early, since yours might.
+- **Nothing panics or hangs.** No call above panics, except that `new` takes at most 2^32 sensors, and `append` stops at 2^63 bytes stored since the log was made or opened, or 2^63 readings lost by one sensor. `append` and `readings` always finish. `each_reading` is proved not to allocate, panic or hang with two simple visitors, one of which stops early, since yours might.
 
-An append of over 256 readings adds its blocks one after another, and the rules for adding a block hold at each. Of the append as a whole, it's proved that sharp blocks go last and discarding is the last resort among the blocks that were already there, and that no narrowing could have saved what it discards. The proofs don't cover running out of memory in `new` or `readings`, or of stack. `stet add` still counts about 75 guards and 3 loops as unproved, since it doesn't use these claims. The guards stay in the build.
+An append of over 256 readings adds its blocks one after another, and the rules for adding a block hold at each. Of the append as a whole, it's proved that sharp blocks go last and discarding is the last resort among the blocks that were already there, and that no narrowing could have saved what it discards. The proofs don't cover running out of memory in `new` or `readings`, or of stack. `stet add` still counts about 90 guards and 5 loops as unproved, since it doesn't use these claims. The guards stay in the build.
+
+These are proved of saving and opening. As with `each_reading`, that's with a simple writer and reader, which may fail, since yours might panic or hang.
+- **Whatever opens is a working log.** For any bytes, even forged ones, and pieces of any size, `open` finishes, and doesn't panic short of the limits above. If it returns a log, that log's `space()` is at most what you could spare, and all the rules above hold of it and of every later append. For what was in the copy, they hold of stand-ins: readings that have the copy's codes, and losses that have its periods. That those give the saved log's answers is only tested, and a block's mark as sharp is taken on trust.
+- **Saving is harmless.** `save` can't change the log, never allocates or panics, and always finishes. `read_label` never panics.
 
 ## What's only tested
 - **That `space()` is what the log really takes.** It's a formula, which is proved to be within what you gave `new`. Tests compare it with the bytes that `new` asks for and with Stet's estimate of the log's memory, for many sizes and numbers of sensors. By that estimate, the allocator's rounding adds at most 4 KiB.
 - **The order of fading:** that older blocks lose bits first, that short and long ones fade at one pace, and that narrowing stops when it should. The claims alone would let a block that doesn't fit take every other to its smallest, events included, and let a long append do that even if it fits. Generated voyages are compared with a plain version of the log. They include hundreds of sensors, long appends, thousands of tiny blocks, a silent sensor, and the ends of an i32 and an Int. Voyages of up to 64 MiB are compared by checksum with an earlier version of the package, whose sweeps took a bit from every block. The free space, the losses and full blocks have to be the same, and short blocks have to differ by just the bits that freed nothing.
+- **That a copy opens, and changes no answer.** Generated voyages of every kind compare a log that's restarted again and again, as often as after every append, with one that never is. Their answers and their copies have to be the same. A script checks the readings of full 64 MiB logs after a restart. A recorded copy has to open as the log that it was made from.
+- **A copy's length, its pieces, and the failures of your writer and reader.** Tests also compare the bytes that `open` asks for with the log's space, and see that it asks for none if it can't have enough.
+- **That damage is refused.** Tests cut one copy at every length, change each of its bytes, and overwrite it with a newer one up to every byte. The label fixes where the copy ends, so a CRC notices any one changed byte. Other damage has to pass the CRC-64, which it does about once in 2^64 times.
 - **That `each_reading`'s last step calls your visitor.** The proof stops at `tell`, a one-line function that does so.
-- **The machine code.** test/vectors.sh compares optimized builds with the plain version, with AVX2, and with AVX-512 if the machine has it.
+- **The machine code.** test/vectors.sh compares optimized builds with the plain version, and has them restart and open the recorded copy. It does so with AVX2, and with AVX-512 if the machine has it.
