@@ -10,6 +10,7 @@ pub fn saved(log: BuoyLog, number: Int = 0) -> List<u8> {
 
 // Moves as many bytes as it can from `at` on into `piece`.
 pub fn deliver(bytes: [u8], edit at: Int, edit piece: [u8]) -> PieceSize {
+  if at >= bytes.size { return 0 }
   count = min(piece.size, bytes.size - at)
   piece[..count].copy_from(bytes[at..at + count])
   at += count
