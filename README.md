@@ -189,7 +189,7 @@ These hold for any sensors and any series of appends. They're about the code tha
 - **A full log never refuses.** `append` refuses exactly the readings that have an unknown sensor, start too early, or whose last time or whole duration doesn't fit in an Int. A refusal changes nothing.
 - **It knows where to resume.** `latest_time` is the time of the last reading that was appended for the sensor, and is none only if there's none. `settings` returns what you gave `new`.
 - **It works in place.** `append` never allocates, and never changes `space()`. A block's two parts and its entry always fit in the memory that the log has, and damage no other block.
-- **Nothing panics or hangs.** No call above panics, except that `new` takes at most 2^32 sensors, and `append` stops at 2^63 bytes stored since the log was made or opened, or 2^63 readings lost by one sensor. `append` and `readings` always finish. `each_reading` is proved not to allocate, panic or hang with two simple visitors, one of which stops early, since yours might.
+- **Nothing panics or hangs.** No call panics, except that `new` takes at most 2^32 sensors, and `append` stops at 2^63 bytes stored since the log was made or opened, or 2^63 readings lost by one sensor. `append` and `readings` always finish. `each_reading` is proved not to allocate, panic or hang with two simple visitors, one of which stops early, since yours might.
 
 An append of over 256 readings adds its blocks one after another, and the rules for adding a block hold at each. Of the append as a whole, it's proved that sharp blocks go last and discarding is the last resort among the blocks that were already there, and that no narrowing could have saved what it discards. The proofs don't cover running out of memory in `new` or `readings`, or of stack. `stet add` still counts about 90 guards and 5 loops as unproved, since it doesn't use these claims. The guards stay in the build.
 
