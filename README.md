@@ -191,10 +191,10 @@ These hold for any sensors and any series of appends. They're about the code tha
 - **It works in place.** `append` never allocates, and never changes `space()`. A block's two parts and its entry always fit in the memory that the log has, and damage no other block.
 - **Nothing panics or hangs.** No call panics, except that `new` takes at most 2^32 sensors, and `append` stops at 2^63 bytes stored since the log was made or opened, or 2^63 readings lost by one sensor. `append` and `readings` always finish. `each_reading` is proved not to allocate, panic or hang with two simple visitors, one of which stops early, since yours might.
 
-An append of over 256 readings adds its blocks one after another, and the rules for adding a block hold at each. Of the append as a whole, it's proved that sharp blocks go last and discarding is the last resort among the blocks that were already there, and that no narrowing could have saved what it discards. The proofs don't cover running out of memory in `new` or `readings`, or of stack. `stet add` still counts about 90 guards and 5 loops as unproved, since it doesn't use these claims. The guards stay in the build.
+An append of over 256 readings adds its blocks one after another, and the rules for adding a block hold at each. Of the append as a whole, it's proved that sharp blocks go last and discarding is the last resort among the blocks that were already there, and that no narrowing could have saved what it discards. The proofs don't cover running out of memory in `new`, `open` or `readings`, or of stack. `stet add` still counts about 90 guards and 5 loops as unproved, since it doesn't use these claims. The guards stay in the build.
 
 These are proved of saving and opening. As with `each_reading`, that's with a simple writer and reader, which may fail, since yours might panic or hang.
-- **Whatever opens is a working log.** For any bytes, even forged ones, and pieces of any size, `open` finishes, and doesn't panic short of the limits above. If it returns a log, that log's `space()` is at most what you could spare, and all the rules above hold of it and of every later append. For what was in the copy, they hold of stand-ins: readings that have the copy's codes, and losses that have its periods. That those give the saved log's answers is only tested, and a block's mark as sharp is taken on trust.
+- **Whatever opens is a working log.** For any bytes, even forged ones, and pieces of any size, `open` finishes, and doesn't panic short of the limits above. If it returns a log, that log's `space()` is at most what you could spare, and all the rules above hold of it and of every later append. For what was in the copy, they hold of stand-ins for the original readings, which `open` works out from the bytes. That those give the saved log's answers is only tested, and a block's mark as sharp is taken on trust.
 - **Saving is harmless.** `save` can't change the log, never allocates or panics, and always finishes. `read_label` never panics.
 
 ## What's only tested
