@@ -1,7 +1,10 @@
 # Notes
 
 ## Open questions
-None.
+- Is one discarded period for each sensor still enough, now that times can go back? To keep rule 6 in
+  the same space, it runs from the earliest discarded time to the latest. So once a reading that was
+  dated twenty years ahead is discarded, the period spans those years for good, and surviving readings
+  lie inside it. Its count stays exact. Separate periods would need room for every setting back.
 
 ## Rules that must always hold
 A block "can be narrowed" only if it could become smaller within its sensor's minimum precision. Its
@@ -23,6 +26,10 @@ bytes are counted as README.md says.
    byte is refused, and other accidents get through once in four billion times at most.
 10. Bytes that were made up to pass that check are refused, or give a working log.
 11. A copy opens on any machine, and in every later release.
+12. An append that I haven't marked as coming after the clock was set back is refused unless it starts
+    after its sensor's latest reading, which is the one that I appended last.
+13. A marked append is never refused for starting too early, and never alters the time of a reading
+    that's already stored.
 
 ## Other rules
 - A minimum precision is the largest error that a sensor's users accept, in the sensor's own units.
@@ -39,13 +46,18 @@ bytes are counted as README.md says.
 - Short and long blocks fade at one pace: each takes the bytes that it would if every sweep took a
   bit from it. A sweep that would free nothing from a block leaves its readings alone, and counts
   toward the sweep that does. The block then loses just the bits that it has to, all at once.
-- A sensor's time never goes back, even once its latest block has been discarded.
-- A sensor's discarded periods are merged into one, which includes any pauses between them.
-- Appending no readings to a known sensor does nothing, whatever the time.
+- Only a marked append takes a sensor's time back, even once its latest block has been discarded. The
+  mark is for that one append and that one sensor, and in every other way the append is ordinary.
+- A sensor's readings come back in the order of the appends, so their times may go back or repeat.
+- A sensor's discarded periods are merged into one, from the earliest of their times to the latest. It
+  includes any pauses between them, and a time that was lost twice is counted twice.
+- Appending no readings to a known sensor does nothing, whatever the time, marked or not.
 - An append of over 256 readings acts like one append for each 256, so rules 4 and 5 hold at each of
   its blocks. A later block may be stored exactly in room that was made for an earlier one, by a
   discard or by narrowing sharp blocks.
 - Opening starts the count of 2^63 stored bytes again. The count of a sensor's lost readings goes on.
+- A log is saved in version 1 of the format until a marked append starts at or before its sensor's
+  latest reading. From then on it's saved in version 2, even after those readings are discarded.
 - A copy's number can be any Int. The package doesn't compare numbers.
 - A copy that's cut short is damaged, even if nothing is left of it. Bytes that start differently from
   a saved log aren't one, even if damage made them so.
