@@ -45,7 +45,7 @@ pub data Sensor {
 // `in_sharp_block` says that it, or another reading in its block, was a sharp change.
 pub data Reading { time: Int, value: i32, error: u32, low: i32, high: i32, in_sharp_block: Bool }
 
-// A sensor's `count` readings from time `first` to time `last`, inclusive.
+// `count` of a sensor's readings. The earliest of their times is `first`, and the latest is `last`.
 pub data Period { first: Int, last: Int, count: Int }
 
 pub data TooSmall { min_space: Int }
@@ -142,13 +142,21 @@ pub fn BuoyLog.free_space(self) -> Int {
 //
 // Each call begins a new block, with a header of 32 bytes. So gather `block_size` readings, or a
 // multiple of that, where you can.
-pub fn BuoyLog.append(edit self, sensor: Int, start: Int, readings: [i32])
-    fails UnknownSensor | BadTime {
+//
+// They have to start after the sensor's latest reading, unless you say that its
+// `clock_was_set_back`. Either way, the last of them becomes its latest.
+pub fn BuoyLog.append(
+  edit self,
+  sensor: Int,
+  start: Int,
+  readings: [i32],
+  clock_was_set_back: Bool = false,
+) fails UnknownSensor | BadTime {
   claim never allocates
   claim never panics except [counter_is_full]
   claim terminates
   claim @space() == (old self).space()
-  claim fails == not (old self).accepts(sensor, start, readings.size)
+  claim fails == not (old self).accepts(sensor, start, readings.size, clock_was_set_back)
   claim if fails { identical(self, old self) }
   claim if succeeds { @has_gained(old self, sensor, start, readings) }
   claim if succeeds { @has_spared_earlier_blocks(old self) }
@@ -160,13 +168,14 @@ pub fn BuoyLog.append(edit self, sensor: Int, start: Int, readings: [i32])
 
   channel = @channel(sensor)
   if readings.is_empty() { return }
-  channel.check_times(start, readings.size)
+  channel.check_times(start, readings.size, clock_was_set_back)
 
   interval = channel.sensor.interval
   for at in 0..readings.size by block_size {
     // The blocks so far hold just the readings before `at`.
     invariant @has_gained(old self, sensor, start, readings[..min(at, readings.size)])
-    invariant at >= readings.size or @accepts(sensor, start + at * interval, readings.size - at)
+    invariant at >= readings.size
+      or @accepts(sensor, start + at * interval, readings.size - at, clock_was_set_back)
 
     // A later block can't undo the rules, since the earlier ones never get a bit back.
     invariant @has_spared_earlier_blocks(old self) and @ring.follows(old @ring)
@@ -179,25 +188,27 @@ pub fn BuoyLog.append(edit self, sensor: Int, start: Int, readings: [i32])
 }
 
 // Fails unless `count` readings from time `start` can be the sensor's next.
-inline fn Channel.check_times(self, start: Int, count: Size) fails BadTime {
+inline fn Channel.check_times(self, start: Int, count: Size, may_go_back: Bool) fails BadTime {
   require count >= 1
 
-  if @has_readings and start <= @latest_time { fail :not_after(@latest_time) }
+  if @goes_back(start) and not may_go_back { fail :not_after(@latest_time) }
   duration = (count - 1).checked_mul(@sensor.interval) else fail :overflow
   if start.checked_add(duration) is none { fail :overflow }
 }
 
+inline fn Channel.goes_back(self, start: Int) -> Bool { @has_readings and start <= @latest_time }
+
 // Whether `count` readings can be appended. It doesn't depend on how full the log is.
-spec fn BuoyLog.accepts(self, sensor: Int, start: Int, count: Int) -> Bool {
+spec fn BuoyLog.accepts(self, sensor: Int, start: Int, count: Int, is_marked: Bool) -> Bool {
   channel = @channels.get(sensor) else return false
   if count == 0 { return true }
-  if channel.has_readings and start <= channel.latest_time { return false }
+  if not is_marked and channel.has_readings and start <= channel.latest_time { return false }
   times_fit(start, count, channel.sensor.interval)
 }
 
 simd fn BuoyLog.add_block(edit self, sensor: Size, start: Int, readings: [i32]) {
   require 1 <= readings.size <= block_size
-  proved require @accepts(sensor, start, readings.size)
+  proved require @accepts(sensor, start, readings.size, is_marked: true)
   claim never panics except [counter_is_full]
   claim terminates
   claim @space() == (old self).space() and @has_gained(old self, sensor, start, readings)
@@ -310,13 +321,16 @@ fn Channel.last_time(self, block: Block) -> Int {
 fn Channel.record_discard(edit self, block: Block) {
   proved require times_fit(block.start, block.count, @sensor.interval)
 
-  if @discarded.count == 0 { @discarded.first = block.start }
-  @discarded.last = @last_time(block)
+  // If the clock was set back, the block may lie before or among those that were lost earlier.
+  is_first = @discarded.count == 0
+  last = @last_time(block)
+  if is_first or block.start < @discarded.first { @discarded.first = block.start }
+  if is_first or last > @discarded.last { @discarded.last = last }
   @discarded.count = @discarded.count.checked_add(block.count) else counter_is_full()
 }
 
-// Returns the sensor's surviving readings, oldest first. The list is outside the log's space, and
-// can be many times its size.
+// Returns the sensor's surviving readings, in the order that they were appended. The list is
+// outside the log's space, and can be many times its size.
 pub simd fn BuoyLog.readings(self, sensor: Int) -> List<Reading> fails UnknownSensor {
   claim never panics
   claim terminates
@@ -349,7 +363,7 @@ pub simd fn BuoyLog.readings(self, sensor: Int) -> List<Reading> fails UnknownSe
   readings
 }
 
-// Visits the sensor's surviving readings, oldest first, without allocating. It stops if `visit`
+// Visits the same readings in the same order, without allocating. It stops if `visit`
 // fails. proved.stet has the claims that depend on what `visit` does.
 pub simd fn BuoyLog.each_reading<E>(self, sensor: Int, visit: fn(Reading) fails E)
     fails UnknownSensor | E {
@@ -427,8 +441,9 @@ inline fn reading_at(block: Block, columns: Columns, timetable: Timetable, i: Si
 // A claim can't name a callback's calls, so they all go through here.
 inline fn tell<E>(reading: Reading, visit: fn(Reading) fails E) fails E { visit(reading) }
 
-// Returns the period whose readings were discarded, or none if the sensor has lost nothing. All of
-// its later readings survive.
+// Returns the period that holds the sensor's discarded readings, or none if it has lost nothing.
+// They were the first `count` to be appended, and all the rest survive. If the clock was set back,
+// some of those may lie in the period too.
 pub fn BuoyLog.discarded(self, sensor: Int) -> Period? fails UnknownSensor {
   claim never panics
   claim fails == not (0 <= sensor < @sensors().size)
@@ -457,8 +472,9 @@ pub fn BuoyLog.settings(self, sensor: Int) -> Sensor fails UnknownSensor {
   @channel(sensor).sensor
 }
 
-// Returns the time of the sensor's latest reading, even if that was discarded, or none if it never
-// had one. Its next readings have to start after that.
+// Returns the time of the reading that was appended last for the sensor, even if that was
+// discarded, or none if it never had one. Its next readings have to start after that, unless
+// they're marked.
 pub fn BuoyLog.latest_time(self, sensor: Int) -> Int? fails UnknownSensor {
   claim never panics
   claim fails == not (0 <= sensor < @sensors().size)

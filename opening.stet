@@ -102,7 +102,7 @@ simd fn BuoyLog.restore_block(
   simd512.enable()
   header = record.header
   channel = @channels.get(header.sensor) else fail :damaged
-  channel.check_times(header.start, header.count) catch _ { fail :damaged }
+  channel.check_times(header.start, header.count, may_go_back: false) catch _ { fail :damaged }
 
   base_at = header.groups() * record.detail_width
   columns.fill(header, codes, base_at, Place { at: 0, width: record.detail_width })
