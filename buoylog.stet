@@ -363,8 +363,8 @@ pub simd fn BuoyLog.readings(self, sensor: Int) -> List<Reading> fails UnknownSe
   readings
 }
 
-// Visits the same readings in the same order, without allocating. It stops if `visit`
-// fails. proved.stet has the claims that depend on what `visit` does.
+// Visits the same readings in the same order, without allocating. It stops if `visit` fails.
+// proved.stet has the claims that depend on what `visit` does.
 pub simd fn BuoyLog.each_reading<E>(self, sensor: Int, visit: fn(Reading) fails E)
     fails UnknownSensor | E {
   claim before tell(reading, _) { @told(sensor).get(tell.calls.size) == reading } except [visit]

@@ -1,7 +1,7 @@
 // Compares the log with a plain version that keeps the original readings in a list. It catches what
 // the rules allow but a user wouldn't want, such as narrowing too much, or in the wrong order.
 
-import buoylog { BuoyLog, Period, Reading, Sensor }
+import buoylog { BadTime, BuoyLog, Period, Reading, Sensor }
 import ./voyages { Batch, Voyage }
 
 // Each sweep doubles `step`, whether or not that frees anything, and the block takes the rows that
@@ -47,6 +47,7 @@ type Model {
   free_rows: Int,
   entries: List<Entry> = [],
   discarded: Map<Int, Period> = Map(),
+  latest_times: Map<Int, Int> = Map(),
 }
 
 fn Model.narrow(edit self, at: Size) {
@@ -73,15 +74,21 @@ fn Model.sweep(edit self, is_sharp: Bool) {
   }
 }
 
+fn Model.times(self, batch: Batch) -> List<Int> {
+  List.filled_by(batch.readings.size, i => batch.start + i * @sensors[batch.sensor].interval)
+}
+
 fn Model.discard_oldest(edit self) {
   oldest = @entries.remove(0)
   @free_rows += oldest.rows()
 
   batch = oldest.batch
   before = @discarded.get(batch.sensor)
+  var times = @times(batch)
+  if before is some(period) { times.extend([period.first, period.last]) }
   @discarded[batch.sensor] = Period {
-    first: before?.first else batch.start,
-    last: batch.start + (batch.readings.size - 1) * @sensors[batch.sensor].interval,
+    first: times.min() else panic("a batch has readings"),
+    last: times.max() else panic("a batch has readings"),
     count: (before?.count else 0) + batch.readings.size,
   }
 }
@@ -93,6 +100,7 @@ fn Model.append(edit self, batch: Batch) {
   entry = Entry { batch, lowest, range: highest - lowest + 1, max_error, swept: false }
   @free_rows -= entry.rows()
   @entries.push(entry)
+  @latest_times[batch.sensor] = @times(batch).last() else panic("a batch has readings")
 
   for is_sharp in [false, true] {
     while @free_rows < 0 and @entries.any(other => other.can_sweep(is_sharp)) { @sweep(is_sharp) }
@@ -113,10 +121,20 @@ fn visited(log: BuoyLog, sensor: Size) -> List<Reading> {
   readings
 }
 
+// Whether an unmarked append at time `latest` is refused, for not being after it.
+fn refuses(edit log: BuoyLog, sensor: Size, latest: Int) -> Bool {
+  log.append(sensor, latest, [0]) catch BadTime(reason) {
+    return reason == BadTime.not_after(latest)
+  }
+
+  false
+}
+
 // What first differed, and after which batch.
 pub data Difference { subject: Text, position: Int }
 
-// Compares the free space and the losses after every append, and the readings after every `stride`.
+// Compares the free space, the latest time and the losses after every append, and the readings
+// after every `stride`.
 pub fn compare(trip: Voyage, stride: Size) {
   var log = trip.empty_log(), model = Model { sensors: trip.sensors, free_rows: trip.rows }
   var first = 0
@@ -124,8 +142,14 @@ pub fn compare(trip: Voyage, stride: Size) {
     model.append(batch)
     if batch.is_continued { continue }
     joined = trip.batches[first..=position]
-    log.append(batch.sensor, joined[0].start, joined.flat_map(block => block.readings))
+    Batch { ..joined[0], readings: joined.flat_map(block => block.readings) }.append_to(edit log)
     first = position + 1
+
+    latest = model.latest_times[batch.sensor]
+    if log.latest_time(batch.sensor) != latest or not refuses(edit log, batch.sensor, latest) {
+      fail Difference { subject: "latest time", position }
+    }
+
     if log.free_space() != 32 * model.free_rows {
       fail Difference { subject: "free space", position }
     }

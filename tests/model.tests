@@ -24,6 +24,15 @@ test "and at the ends of an i32 and an Int" (seed: u64) {
   expect compare(odd_voyage(seed, :extremes), 1) succeeds
 }
 
+test "and when clocks are set back" (seed: u64) {
+  expect compare(voyage(seed).with_set_backs(seed), 1) succeeds
+}
+
+test "and when that's before a long append, or at the ends of an Int" (seed: u64) {
+  oddity = each(voyages.Oddity.long_appends, :extremes)
+  expect compare(odd_voyage(seed, oddity).with_set_backs(seed), 10) succeeds
+}
+
 // The plain version passes every block in each sweep, so a log this large gets only a few voyages.
 test "and with a sensor that's silent for thousands of blocks" {
   set_time_limit(120s)

@@ -52,10 +52,12 @@ fn check_history(log: BuoyLog, sensors: [Sensor], batches: [Batch]) -> Map<Int, 
     for position, batch in batches {
       if batch.sensor != id { continue }
       count = batch.readings.size
-      if reported is some(period) and batch.start <= period.last {
+      if reported is some(period) and (lost?.count else 0) < period.count {
+        end = batch.start + (count - 1) * sensor.interval
+        expect period.first <= batch.start and end <= period.last
         lost = Period {
-          first: lost?.first else batch.start,
-          last: batch.start + (count - 1) * sensor.interval,
+          first: min(batch.start, lost?.first else batch.start),
+          last: max(end, lost?.last else end),
           count: (lost?.count else 0) + count,
         }
       } else {
@@ -77,7 +79,7 @@ fn check_voyage(trip: Voyage, edit tally: Tally) {
   var log = trip.empty_log(), before = Map<Int, Survivor>()
   space = log.space()
   for position, batch in trip.batches {
-    log.append(batch.sensor, batch.start, batch.readings)
+    batch.append_to(edit log)
     expect log.space() == space and 0 <= log.free_space() < space
 
     after = check_history(log, trip.sensors, trip.batches[..=position])
@@ -112,6 +114,25 @@ test "the voyages do reach sharp blocks and discards" {
 test "the rules hold at the ends of an i32 and an Int" (seed: u64) {
   var tally = Tally {}
   check_voyage(odd_voyage(seed, :extremes), edit tally)
+}
+
+test "the rules hold when clocks are set back" (seed: u64) {
+  var tally = Tally {}
+  check_voyage(voyage(seed).with_set_backs(seed), edit tally)
+}
+
+test "those voyages do discard readings whose times lie around surviving ones" {
+  var overlaps = 0
+  for seed in 0..20 {
+    trip = voyage(u64(seed)).with_set_backs(u64(seed))
+    var log = trip.empty_log()
+    for batch in trip.batches { batch.append_to(edit log) }
+
+    lost = log.discarded(0) else continue
+    if log.readings(0).any(reading => lost.first <= reading.time <= lost.last) { overlaps += 1 }
+  }
+
+  expect overlaps >= 5
 }
 
 test "each kind of odd voyage does narrow calm and sharp blocks, and discards some" {

@@ -4,18 +4,69 @@ import buoylog { BuoyLog, Sensor }
 import random
 
 // A block as its sensor produced it. If it `is_continued`, the next one belongs to the same append.
+// If it `is_marked`, it begins an append that comes after the clock was set back.
 pub data Batch {
   sensor: Int,
   start: Int,
   readings: List<i32>,
   is_sharp: Bool,
   is_continued: Bool = false,
+  is_marked: Bool = false,
+}
+
+pub fn Batch.append_to(self, edit log: BuoyLog) {
+  log.append(@sensor, @start, @readings, clock_was_set_back: @is_marked)
 }
 
 pub data Voyage { rows: Size, sensors: List<Sensor>, batches: List<Batch> }
 
 pub fn Voyage.empty_log(self) -> BuoyLog {
   BuoyLog.new(128 + 96 * @sensors.size + 32 * @rows, @sensors)
+}
+
+// The time of a batch's last reading.
+pub fn Voyage.end_of(self, batch: Batch) -> Int {
+  batch.start + (batch.readings.size - 1) * @sensors[batch.sensor].interval
+}
+
+// The same voyage, with some appends marked and moved to another time. The sensor's later appends
+// move with them.
+pub fn Voyage.with_set_backs(self, seed: u64) -> Voyage {
+  var rng = random.new(~seed), batches = copy @batches
+  gap = [1, 3, 12][rng.below(3)]
+  for sensor in 0..@sensors.size {
+    final = @batches.last_where(batch => batch.sensor == sensor) else continue
+    var shift = i128(0), previous: Batch? = none
+    for edit batch in batches {
+      if batch.sensor != sensor { continue }
+      if not (previous?.is_continued else false) and rng.below(gap) == 0 {
+        // It starts no later than leaves time for the rest of the voyage.
+        limit = Int.max_value() - (@end_of(final) - batch.start)
+        start = min(@draw_start(edit rng, previous else batch), limit)
+        shift = max(start, Int.min_value()) - batch.start
+        batch.is_marked = true
+      }
+
+      batch.start = Int(batch.start + shift)
+      previous = batch
+    }
+  }
+
+  Voyage { ..self, batches }
+}
+
+// A time that ties with the previous batch, is near it, is far from it, or is at an end of an Int.
+fn Voyage.draw_start(self, edit rng: random.Rng, previous: Batch) -> i128 {
+  latest = i128(@end_of(previous))
+  match rng.below(8) {
+    0 => previous.start
+    1 => latest
+    2 => latest + 1
+    3 => latest + any_size(edit rng, 40)
+    4 => [Int.min_value(), Int.max_value()][rng.below(2)]
+    5 => latest - any_size(edit rng, 40)
+    else => latest - rng.below(2000)
+  }
 }
 
 // A number of up to `bits` bits, with each length as likely as the others.
