@@ -84,6 +84,7 @@ pub type BuoyLog { ring: Ring, channels: List<Channel> }
 type Channel {
   sensor: Sensor,
   has_readings: Bool = false,
+  has_gone_back: Bool = false,  // Whether a block ever started at or before the latest time.
   latest_value: i32 = 0,
   latest_time: Int = 0,
   latest_block: Position = 0,
@@ -305,6 +306,7 @@ fn Channel.latest_position(self) -> Position? {
 fn Channel.record_latest(edit self, block: Block, position: Position, value: i32) {
   proved require times_fit(block.start, block.count, @sensor.interval)
 
+  if @goes_back(block.start) { @has_gone_back = true }
   @has_readings = true
   @latest_value = value
   @latest_time = @last_time(block)

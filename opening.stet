@@ -17,6 +17,7 @@ pub fn BuoyLog.open<E>(spare: Int, read: fn(edit [u8]) -> PieceSize fails E) -> 
   var input = Input.new(), start = [u8(0); label_size]
   start_size = input.fill(edit start, read)
   label = read_label(start[..start_size])
+  version = format.version_of(start)
   if label.space > spare { fail BadCopy.needs_space(label.space) }
   if label.sensor_count > 1 << 32 or label.space < min_space(label.sensor_count) {
     fail BadCopy.damaged
@@ -27,7 +28,7 @@ pub fn BuoyLog.open<E>(spare: Int, read: fn(edit [u8]) -> PieceSize fails E) -> 
   for id in 0..label.sensor_count {
     invariant channels.size == id and every channel in channels { channel.has_only_losses() }
 
-    read_all(edit input, edit sensor_bytes, read)
+    read_all(edit input, edit sensor_bytes[..format.saved_sensor_bytes(version)], read)
     channels.push(Channel.after_losses(SensorRecord.decode(sensor_bytes)))
   }
 
@@ -56,23 +57,30 @@ fn read_all<E>(edit input: Input, edit bytes: [u8], read: fn(edit [u8]) -> Piece
 fn Channel.after_losses(record: SensorRecord) -> Channel fails BadCopy {
   claim if succeeds { result.has_only_losses() }
 
-  if not record.discarded.is_possible() { fail :damaged }
-  Channel {
+  channel = Channel {
     sensor: record.sensor,
     has_readings: record.discarded.count > 0,
+    has_gone_back: record.has_gone_back,
     latest_value: record.latest_value,
-    latest_time: record.discarded.last,
+    latest_time: record.latest_time else record.discarded.last,
     discarded: record.discarded,
   }
+
+  if not channel.has_possible_losses() { fail :damaged }
+  channel
 }
 
-// Whether that many readings could each have a time of their own, and reach both its ends.
-fn Period.is_possible(self) -> Bool {
-  match @count {
-    0 => true
-    1 => @first == @last
-    else => 2 <= @count <= i128(@last) - @first + 1
+// Whether the lost readings could reach both ends of their period, and finish at the latest time.
+// Unless the sensor's time has gone back, each has to be later than the one before.
+fn Channel.has_possible_losses(self) -> Bool {
+  Period { first, last, count } = @discarded
+  if count <= 0 { return count == 0 }
+  if count == 1 { return first == @latest_time == last }
+  if not @has_gone_back {
+    return count <= i128(last) - first + 1 and @latest_time == last
   }
+
+  first <= @latest_time <= last and (count > 2 or @latest_time == first or @latest_time == last)
 }
 
 fn BuoyLog.after_losses(space: Size, take channels: List<Channel>) -> BuoyLog {
@@ -102,7 +110,7 @@ simd fn BuoyLog.restore_block(
   simd512.enable()
   header = record.header
   channel = @channels.get(header.sensor) else fail :damaged
-  channel.check_times(header.start, header.count, may_go_back: false) catch _ { fail :damaged }
+  channel.check_times(header.start, header.count, channel.has_gone_back) catch _ { fail :damaged }
 
   base_at = header.groups() * record.detail_width
   columns.fill(header, codes, base_at, Place { at: 0, width: record.detail_width })

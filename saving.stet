@@ -14,15 +14,21 @@ pub const label_size = format.label_bytes
 pub fn BuoyLog.save<E>(self, number: Int, write: fn([u8]) fails E) fails E {
   var output = Output.new()
   label = Label { number, space: @space(), free_space: @free_space(), sensor_count: @channels.size }
-  output.put(label.encode(), write)
-  for channel in @channels { output.put(channel.record().encode(), write) }
+  version: u32 = if @channels.any(channel => channel.has_gone_back) { 2 } else { 1 }
+  output.put(label.encode(version), write)
+  for channel in @channels {
+    output.put(@record_of(channel).encode()[..format.saved_sensor_bytes(version)], write)
+  }
 
   if @channels.size > 0 { @save_blocks(edit output, write) }
   output.finish(write)
 }
 
-fn Channel.record(self) -> SensorRecord {
-  SensorRecord { sensor: @sensor, discarded: @discarded, latest_value: @latest_value }
+fn BuoyLog.record_of(self, channel: Channel) -> SensorRecord {
+  Channel { sensor, discarded, latest_value, has_gone_back, .. } = channel
+  needs_time = has_gone_back and @ring.has_discarded(channel.latest_block)
+  latest_time = if needs_time { channel.latest_time } else { none }
+  SensorRecord { sensor, discarded, latest_value, has_gone_back, latest_time }
 }
 
 const padding = [u8(0); row_bytes]

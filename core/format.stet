@@ -1,5 +1,5 @@
-// The format of a saved log. Every release has to open this version, so a change to any of it, or
-// to the packing in planes.stet, needs a new version beside it.
+// The format of a saved log. Every release has to open these versions, so a change to any of it, or
+// to the packing in planes.stet, needs a new version beside them.
 //
 //     label | a record for each sensor | a record and the codes of each block, oldest first | CRC-64
 //
@@ -8,6 +8,10 @@
 // after the label can move the checksum.
 //
 // Numbers are little-endian. Nothing says where a block was in memory.
+//
+// In version 1, each sensor's times only rise. Version 2 adds to a sensor's record, and is only
+// written once some sensor's time has gone back. A release that doesn't know it then says that the
+// copy has a later format, and not that it's damaged.
 
 import crc
 import ../buoylog { Interval, Period, Sensor }
@@ -16,7 +20,7 @@ import ./detail { Progress }
 import ./planes { Bits }
 
 const magic = "BuoyLog\0"
-const version = 1
+const newest_version = 2
 
 // Why a copy was refused. `later_format` has the copy's version, and `needs_space` its log's space.
 pub type BadCopy = not_a_log | later_format(Int) | needs_space(Int) | damaged
@@ -26,7 +30,7 @@ BadCopy is Shown {
     match self {
       :not_a_log => "this isn't a saved log"
       :later_format(found) =>
-        "the copy has format {found}, and this release only knows up to {version}"
+        "the copy has format {found}, and this release only knows up to {newest_version}"
       :needs_space(space) => "the saved log needs {space} bytes"
       :damaged => "the copy is damaged or cut short"
     }
@@ -41,7 +45,7 @@ pub data Label { number: Int, space: Size, free_space: Size, sensor_count: Size 
 pub const label_bytes = 48
 const label_check_at = 44
 
-pub fn Label.encode(self) -> [u8; label_bytes] {
+pub fn Label.encode(self, version: u32 = 1) -> [u8; label_bytes] {
   var bytes = [u8(0); label_bytes]
   bytes[..8].copy_from(magic)
   bytes.store_le32(8, version)
@@ -53,14 +57,23 @@ pub fn Label.encode(self) -> [u8; label_bytes] {
   bytes
 }
 
-pub fn Label.decode(bytes: [u8]) -> Label fails BadCopy {
+// Checks the label that these bytes start with, and returns the version of its copy.
+pub fn version_of(bytes: [u8]) -> u32 fails BadCopy {
   claim never panics
+  claim if succeeds { bytes.size >= label_bytes }
 
   if not magic.bytes.starts_with(bytes.first_items(magic.size)) { fail :not_a_log }
   if bytes.le32(label_check_at) != crc.crc32(0, bytes.first_items(label_check_at)) { fail :damaged }
   found = bytes.load_le32(8)
-  if found > version { fail :later_format(found) }
-  if found != version { fail :damaged }
+  if found > newest_version { fail :later_format(found) }
+  if found == 0 { fail :damaged }
+  found
+}
+
+pub fn Label.decode(bytes: [u8]) -> Label fails BadCopy {
+  claim never panics
+
+  _ = version_of(bytes)
   Label {
     number: load_int(bytes, 12),
     space: Size.of(load_int(bytes, 20)) else fail :damaged,
@@ -69,9 +82,22 @@ pub fn Label.decode(bytes: [u8]) -> Label fails BadCopy {
   }
 }
 
-pub data SensorRecord { sensor: Sensor, discarded: Period, latest_value: i32 }
+// `latest_time` is there if the sensor's time has gone back and its latest block was discarded.
+// Otherwise that block has it, or the discarded period ends at it.
+pub data SensorRecord {
+  sensor: Sensor,
+  discarded: Period,
+  latest_value: i32,
+  has_gone_back: Bool,
+  latest_time: Int?,
+}
 
-pub const sensor_record_bytes = 44
+pub const sensor_record_bytes = 56
+
+// How much of a sensor's record is in a copy. The rest is zeros.
+pub fn saved_sensor_bytes(version: u32) -> Size {
+  if version == 1 { 44 } else { sensor_record_bytes }
+}
 
 pub fn SensorRecord.encode(self) -> [u8; sensor_record_bytes] {
   var bytes = [u8(0); sensor_record_bytes]
@@ -82,6 +108,12 @@ pub fn SensorRecord.encode(self) -> [u8; sensor_record_bytes] {
   bytes.store_le64(24, u64.wrap(@discarded.last))
   bytes.store_le64(32, u64.wrap(@discarded.count))
   bytes.store_le32(40, u32.wrap(@latest_value))
+  bytes[44] = u8(@has_gone_back)
+  if @latest_time is some(time) {
+    bytes[45] = 1
+    bytes.store_le64(48, u64.wrap(time))
+  }
+
   bytes
 }
 
@@ -100,6 +132,8 @@ pub fn SensorRecord.decode(bytes: [u8; sensor_record_bytes]) -> SensorRecord fai
       count: load_int(bytes, 32),
     },
     latest_value: i32.wrap(bytes.load_le32(40)),
+    has_gone_back: bytes[44] != 0,
+    latest_time: if bytes[45] != 0 { load_int(bytes, 48) } else { none },
   }
 }
 

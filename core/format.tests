@@ -1,7 +1,9 @@
 const label = Label { number: 7, space: 4096, free_space: 32, sensor_count: 1 }
 
 test "a label comes back as it was, whatever follows it" (any_label: Label, rest: List<u8>) {
-  expect Label.decode(concat([any_label.encode(), rest])) == any_label
+  version = each(u32(1), 2)
+  bytes = concat([any_label.encode(version), rest])
+  expect Label.decode(bytes) == any_label and version_of(bytes) == version
 }
 
 test "a label that's cut short is damaged" {
@@ -10,8 +12,9 @@ test "a label that's cut short is damaged" {
 
 test "a changed byte is never taken for a later format" (change: u8) {
   if change == 0 { return }
+  version = each(u32(1), 2)
   for at in 0..label_bytes {
-    var bytes = label.encode()
+    var bytes = label.encode(version)
     bytes[at] ^= change
     if at < 8 {
       expect Label.decode(bytes) fails :not_a_log
@@ -30,7 +33,7 @@ fn forged(at: Size, byte: u8) -> [u8; label_bytes] {
 }
 
 test "a later format is named, and one that never existed is damaged" {
-  expect Label.decode(forged(8, 2)) fails :later_format(2)
+  expect Label.decode(forged(8, 3)) fails :later_format(3)
   expect Label.decode(forged(8, 0)) fails :damaged
 }
 

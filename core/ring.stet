@@ -77,6 +77,8 @@ pub fn Ring.size(self) -> Size { @size }
 
 pub fn Ring.free_rows(self) -> Size { @free_rows }
 
+pub fn Ring.has_discarded(self, position: Position) -> Bool { position < @origin }
+
 // Whether a block with this base would fit if every other were at its smallest too.
 pub inline fn Ring.can_hold(self, base: Block) -> Bool { base.rows() <= @free_rows + @detail.rows }
 

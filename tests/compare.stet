@@ -14,6 +14,10 @@ fn main() {
   for seed in 0..1000 { compare(voyage(u64(seed)).with_set_backs(u64(seed)), 1) }
   for seed in 0..2000 { compare_restarts(voyage(u64(seed)), 1 + seed % 8) }
   for seed in 0..100 { compare_restarts(voyage(u64(seed), 10), 1 + seed % 8) }
+  for seed in 0..1000 {
+    compare_restarts(voyage(u64(seed)).with_set_backs(u64(seed)), 1 + seed % 8)
+  }
+
   for oddity in Oddity.all {
     for seed in 0..3 + 6000 / oddity.appends {
       compare(odd_voyage(u64(seed), oddity), 1 + oddity.appends / 50)
@@ -21,6 +25,7 @@ fn main() {
 
       set_back = odd_voyage(u64(seed), oddity).with_set_backs(u64(seed))
       compare(set_back, 1 + oddity.appends / 50)
+      compare_restarts(set_back, 1 + oddity.appends / 50)
     }
   }
 }

@@ -103,7 +103,7 @@ fn forged(at: Size, byte: u8) -> List<u8> {
 
 test "a later format is refused as that" {
   expect opened(forged(8, 1)) succeeds
-  expect opened(forged(8, 2)) fails :later_format(2)
+  expect opened(forged(8, 3)) fails :later_format(3)
 }
 
 test "what no log could have is refused" {

@@ -11,8 +11,8 @@ import ./voyages { Voyage }
 pub fn compare_restarts(trip: Voyage, gap: Size) {
   var steady = trip.empty_log(), log = restarted(steady), rng = random.new(u64(trip.rows))
   for position, batch in trip.batches {
-    steady.append(batch.sensor, batch.start, batch.readings)
-    log.append(batch.sensor, batch.start, batch.readings)
+    batch.append_to(edit steady)
+    batch.append_to(edit log)
     if log.free_space() != steady.free_space() {
       fail Difference { subject: "free space", position }
     }

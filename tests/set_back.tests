@@ -1,6 +1,9 @@
-// The owner's examples of appending after a sensor's clock was set back, and what's then discarded.
+// The owner's examples of appending after a sensor's clock was set back, and what's then discarded
+// and saved.
 
 import buoylog { BadTime, BuoyLog, Period, Sensor, UnknownSensor }
+import ./copies { restarted, saved }
+import ./restarts { compare_logs }
 
 const thermometer = Sensor { interval: 60, max_error: 8, max_calm_change: 200 }
 const short = List.filled_by(24, i => i32(178 * i))
@@ -109,9 +112,43 @@ test "the discarded period holds every lost reading, whatever the order of their
     == Period { first: Int.min_value(), last: Int.max_value(), count: 2 }
 }
 
-test "a sensor goes on from its marked append, even once that's discarded" {
+test "a sensor goes on from its marked append, even once that's discarded, or after a restart" {
   var log = after_losing([(0, 3), (4_000_000_000, 1), (240, 2)])
+  if each(false, true) { log = restarted(log) }
   expect log.latest_time(0) == 300
   expect log.append(0, 300, [1]) fails BadTime.not_after(300)
   expect log.append(0, 301, [1]) succeeds
+}
+
+test "a log whose times go back opens as it was, and still refuses an early append" {
+  var log = restarted(after_a_bad_fix())
+  expect compare_logs(log, after_a_bad_fix(), 0) succeeds
+  expect log.append(0, 300, [16]) fails BadTime.not_after(300)
+}
+
+test "a restart keeps any order of a few lost times" {
+  times = [each(0..3), each(0..3), each(0..3)][..each(1..=3)].map(time => (time, 1))
+  expect compare_logs(restarted(after_losing(times)), after_losing(times), 0) succeeds
+}
+
+test "marks that take no time back leave the copy as it would be without them" {
+  var marked = BuoyLog.new(4096, [thermometer]), plain = BuoyLog.new(4096, [thermometer])
+  for start in [0, 61] {
+    marked.append(0, start, [1, 2], clock_was_set_back: true)
+    plain.append(0, start, [1, 2])
+  }
+
+  marked.append(0, 0, [], clock_was_set_back: true)
+  expect marked.append(0, Int.max_value(), [1, 2], clock_was_set_back: true) fails BadTime.overflow
+  expect saved(marked) == saved(plain) and saved(marked).le32(8) == 1
+}
+
+test "a time that goes back makes the copy version 2, and 12 bytes longer for each sensor" {
+  count = each(1, 1000)
+  var log = BuoyLog.new(100_000, List.filled(count, thermometer))
+  for _ in 0..2 { log.append(count - 1, 0, [1], clock_was_set_back: true) }
+
+  bytes = saved(log)
+  expect bytes.le32(8) == 2 and bytes.size == 56 + 56 * count + 64
+  expect bytes.size <= log.space() - log.free_space()
 }

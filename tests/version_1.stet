@@ -45,7 +45,7 @@ pub fn check_version_1() {
 
 test "a copy in version 1 of the format still opens" { expect check_version_1() succeeds }
 
-// This one is for as long as `save` writes version 1.
+// This one is for as long as `save` writes version 1 for a log whose times only rise.
 test "and the same log is still saved as the same bytes" {
   expect saved(recorded_log(), -7) == recorded_copy()
 }

@@ -7,10 +7,7 @@ part of buoylog
 
 // What `Channel.after_losses` returns.
 spec fn Channel.has_only_losses(self) -> Bool {
-  @discarded.is_possible()
-    and @has_readings == (@discarded.count > 0)
-    and @latest_time == @discarded.last
-    and @latest_block == 0
+  @has_possible_losses() and @has_readings == (@discarded.count > 0) and @latest_block == 0
 }
 
 // A proof's Int has no limit, and a block's start does.
