@@ -5,10 +5,12 @@
 import ./model { compare }
 import ./restarts { compare_restarts }
 import ./version_1 { check_version_1 }
+import ./version_2 { check_version_2 }
 import ./voyages { Oddity, odd_voyage, voyage }
 
 fn main() {
   check_version_1()
+  check_version_2()
   for seed in 0..2000 { compare(voyage(u64(seed)), 1) }
   for seed in 0..100 { compare(voyage(u64(seed), 10), 10) }
   for seed in 0..1000 { compare(voyage(u64(seed)).with_set_backs(u64(seed)), 1) }

@@ -12,23 +12,28 @@ fn seal(edit bytes: [u8]) {
   bytes.store_le64(bytes.size - 8, crc.crc64(0, bytes[..bytes.size - 8]))
 }
 
-fn check_readings(log: BuoyLog) {
+// Only a copy in version 2 may have times that go back.
+fn check_readings(log: BuoyLog, may_go_back: Bool) {
   for sensor in 0..log.sensor_count() {
     max_error = log.settings(sensor).max_error
     var latest = log.discarded(sensor)?.last
     for reading in log.readings(sensor) {
-      if latest is some(time) { expect time < reading.time }
+      if latest is some(time) { expect may_go_back or time < reading.time }
       expect reading.low <= reading.value <= reading.high and reading.error <= max_error
       latest = reading.time
     }
 
-    expect log.latest_time(sensor) == latest
+    if may_go_back and log.readings(sensor).is_empty() and log.discarded(sensor) is some(lost) {
+      expect log.latest_time(sensor) is some(time) and lost.first <= time <= lost.last
+    } else {
+      expect log.latest_time(sensor) == latest
+    }
   }
 }
 
 // The log can be read, saved and opened, and appended to until it has faded and discarded.
-fn check_works(take log: BuoyLog) {
-  check_readings(log)
+fn check_works(take log: BuoyLog, may_go_back: Bool) {
+  check_readings(log, may_go_back)
   compare_logs(restarted(log), log, 0)
   noise = List.filled_by(600, i => i32.wrap(i * 2_654_435_761) >> (i / 256 * 10))
   for sensor in 0..log.sensor_count() {
@@ -47,17 +52,16 @@ fn check_works(take log: BuoyLog) {
     expect log.latest_time(sensor) == Int(latest + 1 + duration)
   }
 
-  check_readings(log)
+  check_readings(log, may_go_back)
 }
 
 // Changes a few bytes of a voyage's copy at a time, and returns how many of those forgeries opened.
-fn try_forgeries(seed: u64, count: Size) -> Int {
+fn try_forgeries(seed: u64, count: Size, has_set_backs: Bool = false) -> Int {
   var rng = random.new(seed), opened_count = 0
-  trip = if rng.below(4) == 0 { odd_voyage(seed, :extremes) } else { voyage(seed) }
+  var trip = if rng.below(4) == 0 { odd_voyage(seed, :extremes) } else { voyage(seed) }
+  if has_set_backs { trip = trip.with_set_backs(seed) }
   var log = trip.empty_log()
-  for batch in trip.batches[..rng.below(trip.batches.size)] {
-    log.append(batch.sensor, batch.start, batch.readings)
-  }
+  for batch in trip.batches[..rng.below(trip.batches.size)] { batch.append_to(edit log) }
 
   genuine = saved(log)
   for _ in 0..count {
@@ -71,7 +75,7 @@ fn try_forgeries(seed: u64, count: Size) -> Int {
     seal(edit bytes)
     forged = opened(bytes, 16_384) catch _ { continue }
     expect forged.space() <= 16_384
-    check_works(forged)
+    check_works(forged, may_go_back: bytes.le32(8) == 2)
     opened_count += 1
   }
 
@@ -80,9 +84,14 @@ fn try_forgeries(seed: u64, count: Size) -> Int {
 
 test "a forgery is refused, or gives a working log" (seed: u64) { _ = try_forgeries(seed, 10) }
 
+test "and so is one whose clocks were set back" (seed: u64) {
+  _ = try_forgeries(seed, 10, has_set_backs: true)
+}
+
 test "some forgeries do open, and some don't" {
+  has_set_backs = each(false, true)
   var count = 0
-  for seed in 0..10 { count += try_forgeries(u64(seed), 20) }
+  for seed in 0..10 { count += try_forgeries(u64(seed), 20, has_set_backs) }
   expect 30 <= count <= 170
 }
 
@@ -126,4 +135,31 @@ test "what no log could have is refused" {
   )
 
   expect opened(forged(at, u8(byte))) fails :damaged
+}
+
+// Its sensor has lost a reading at 9 and then one at 5, and has no others. Its record is at 48.
+fn set_back_copy() -> List<u8> {
+  exact = Sensor { interval: 1, max_error: 0, max_calm_change: 0 }
+  var log = BuoyLog.new(1376, [exact, exact])
+  for start in [9, 5] { log.append(0, start, [0], clock_was_set_back: true) }
+  log.append(1, 0, List.filled_by(768, i => i32(i % 256 * 4)))
+  saved(log)
+}
+
+test "what no log could have is refused in version 2 too" {
+  (at, byte) = each(
+    (64, 10),  // A period that ends before it starts.
+    (80, 1),   // One lost reading with two times.
+    (92, 0),   // A latest time inside the period, of a sensor that never went back.
+    (96, 4),   // A latest time before the period.
+    (96, 10),  // One after it.
+    (96, 7),   // A third time for two readings.
+    (104, 2),  // Overlapping blocks of the other sensor, which never went back.
+  )
+
+  var bytes = set_back_copy()
+  expect opened(bytes).latest_time(0) == 5
+  bytes[at] = u8(byte)
+  seal(edit bytes)
+  expect opened(bytes) fails :damaged
 }

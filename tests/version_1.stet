@@ -12,7 +12,7 @@ fn recorded_copy() -> List<u8> {
   codec.from_hex(hex.replace("\n", "")) else panic("version_1.hex isn't hex")
 }
 
-fn noise(count: Size, bits: Int) -> List<i32> {
+pub fn noise(count: Size, bits: Int) -> List<i32> {
   List.filled_by(count, i => i32.wrap((i + 1) * 2_654_435_761) >> (32 - bits))
 }
 
