@@ -108,7 +108,9 @@ pub fn BuoyLog.new(space: Size, sensors: [Sensor]) -> BuoyLog fails TooSmall {
   }
 
   claim if succeeds {
-    result.sensors() == sensors and every id in 0..sensors.size { result.appended(id).size == 0 }
+    result.sensors() == sensors and every id in 0..sensors.size {
+      result.appended(id).size == 0 and not result.has_gone_back(id)
+    }
   }
 
   if space < min_space(sensors.size) { fail TooSmall { min_space: min_space(sensors.size) } }
@@ -162,12 +164,21 @@ pub fn BuoyLog.append(
   claim if succeeds { @has_gained(old self, sensor, start, readings) }
   claim if succeeds { @has_spared_earlier_blocks(old self) }
 
+  // Rules 12 and 13 of NOTES.md, by what was appended and not by what the log remembers of it.
+  spec is_early = readings.size > 0
+    and (old self).appended(sensor).last() is some(latest)
+    and start <= latest.time
+  claim if is_early and not clock_was_set_back { fails }
+  claim if clock_was_set_back { never fails BadTime.not_after(_) }
+  claim @goes_back_only(old self, sensor, is_early)
+
   // A longer append keeps these rules at each of its blocks, as `add_block` claims.
   claim if succeeds and 1 <= readings.size <= block_size {
     @has_made_room_fairly(old self) and @is_exact_if_it_fits(old self, readings)
   }
 
   channel = @channel(sensor)
+  proof channel_is_right(@channels, @ring, sensor)
   if readings.is_empty() { return }
   channel.check_times(start, readings.size, clock_was_set_back)
 
@@ -176,7 +187,9 @@ pub fn BuoyLog.append(
     // The blocks so far hold just the readings before `at`.
     invariant @has_gained(old self, sensor, start, readings[..min(at, readings.size)])
     invariant at >= readings.size
-      or @accepts(sensor, start + at * interval, readings.size - at, clock_was_set_back)
+      or @accepts(sensor, start + at * interval, readings.size - at, at == 0 and clock_was_set_back)
+    invariant @goes_back_only(old self, sensor, is_early)
+    invariant at > 0 or identical(self, old self)
 
     // A later block can't undo the rules, since the earlier ones never get a bit back.
     invariant @has_spared_earlier_blocks(old self) and @ring.follows(old @ring)
@@ -215,6 +228,7 @@ simd fn BuoyLog.add_block(edit self, sensor: Size, start: Int, readings: [i32]) 
   claim @space() == (old self).space() and @has_gained(old self, sensor, start, readings)
   claim @channels[sensor].latest_time
     == start + (readings.size - 1) * @channels[sensor].sensor.interval
+  claim @goes_back_only(old self, sensor, (old @channels)[sensor].goes_back(start))
   claim @has_made_room_fairly(old self) and @is_exact_if_it_fits(old self, readings)
   claim @ring.follows(old @ring)
   claim @ring.lost == (old @ring).lost or @ring.has_no_room_for_lost()
@@ -503,6 +517,20 @@ pub proof fn readers_are_told_the_truth(log: BuoyLog, sensor: Int) {
   }
 
   log.blocks_are_true(sensor, blocks_of(log.ring.kept, sensor))
+}
+
+// Until a marked append takes a sensor's time back, its times rise. So its discarded period runs
+// from the first reading that it lost to the last.
+pub proof fn times_rise_until_set_back(log: BuoyLog, sensor: Int, period: Period) {
+  require 0 <= sensor < log.sensors().size, not log.has_gone_back(sensor)
+
+  spec lost = log.lost(sensor)
+  claim is_in_order(log.appended(sensor))
+  claim if period.spans(lost) {
+    period.first == lost[0].time and period.last == lost[lost.size - 1].time
+  }
+
+  channel_is_right(log.channels, log.ring, sensor)
 }
 
 // Rule 7 of NOTES.md: a block would need more bytes to keep any bit that it has lost. And those are

@@ -40,6 +40,18 @@ pub spec fn BuoyLog.has_gained(
   }
 }
 
+// Whether a marked append has ever taken the sensor's time back.
+pub spec fn BuoyLog.has_gone_back(self, sensor: Int) -> Bool {
+  @channels.get(sensor) is some(channel) and channel.has_gone_back
+}
+
+// Since `before`, no other sensor's time has first gone back, and this one's only if it `may_have`.
+pub spec fn BuoyLog.goes_back_only(self, before: BuoyLog, sensor: Int, may_have: Bool) -> Bool {
+  every id in 0..@channels.size {
+    (id == sensor and may_have) or @has_gone_back(id) == before.has_gone_back(id)
+  }
+}
+
 // Rules 2 and 3 of NOTES.md: it has the sample's time, its bounds hold the sample's value, and both
 // they and its value are as precise as its sensor asks.
 pub spec fn Reading.is_true_to(self, sample: Sample, max_error: Int) -> Bool {
@@ -126,12 +138,11 @@ spec fn adds_exact_readings(before: [Reading], after: [Reading]) -> Bool {
   before.is_prefix_of(after) and every i in before.size..after.size { after[i].error == 0 }
 }
 
-// Rule 6: the period counts the samples, runs from their first to their last, and has them all.
+// Rule 6: the period counts the samples, has them all, and starts and ends at one of them.
 pub spec fn Period.spans(self, samples: [Sample]) -> Bool {
   @count == samples.size
-    and samples.size > 0
-    and @first == samples[0].time
-    and @last == samples[samples.size - 1].time
+    and (any i in 0..samples.size { samples[i].time == @first })
+    and (any i in 0..samples.size { samples[i].time == @last })
     and every sample in samples { @first <= sample.time <= @last }
 }
 
@@ -265,18 +276,19 @@ spec fn is_right(channels: [Channel], ring: Ring, id: Int) -> Bool {
 }
 
 spec fn Channel.has_seen(self, samples: [Sample]) -> Bool {
-  is_in_order(samples)
+  (@has_gone_back or is_in_order(samples))
     and @has_readings == (samples.size > 0)
     and (samples.size == 0
       or samples[samples.size - 1] == Sample { time: @latest_time, value: @latest_value })
 }
 
 spec fn Period.has_ends_of(self, samples: [Sample]) -> Bool {
-  @count == samples.size
-    and (@count == 0 or (@first == samples[0].time and @last == samples[samples.size - 1].time))
+  opaque
+
+  @count == samples.size and (@count == 0 or @spans(samples))
 }
 
-spec fn is_in_order(samples: [Sample]) -> Bool {
+pub spec fn is_in_order(samples: [Sample]) -> Bool {
   opaque
 
   every j in 0..samples.size {

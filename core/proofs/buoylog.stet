@@ -39,6 +39,25 @@ proof fn order_is_kept(samples: [Sample], start: Int, interval: Int, readings: [
   claim is_in_order(samples + timed(start, interval, readings))
 }
 
+// `period` is `was`, widened to hold a block's readings.
+proof fn period_widens(
+  was: Period,
+  period: Period,
+  samples: [Sample],
+  block: Original,
+  interval: Int,
+) {
+  require was.has_ends_of(samples), period.is_widened(was, block.base, interval)
+  require interval >= 1, block.readings.size == block.base.count
+
+  spec more = timed(block.base.start, interval, block.readings)
+  claim period.has_ends_of(samples + more)
+
+  prove every i in 0..more.size { more[0].time <= more[i].time <= more[more.size - 1].time }
+  prove (samples + more)[samples.size] == more[0]
+  prove (samples + more)[samples.size + more.size - 1] == more[more.size - 1]
+}
+
 proof fn channel_is_right(channels: [Channel], ring: Ring, id: Int) {
   require accounts_for(channels, ring), 0 <= id < channels.size
 
@@ -84,6 +103,11 @@ proof fn loss_is_recorded(was: [Channel], before: Ring, channels: [Channel], rin
     channel_is_right(was, before, id)
     samples_grow(was, before.lost, block, id)
     samples_grow(was, ring.kept, block, id)
+    if id == block.base.sensor {
+      lost = samples_of(was, before.lost, id)
+      period_widens(was[id].discarded, channels[id].discarded, lost, block, was[id].sensor.interval)
+    }
+
     prove history_of(channels, ring, id) == history_of(was, before, id)
   }
 }
@@ -91,13 +115,17 @@ proof fn loss_is_recorded(was: [Channel], before: Ring, channels: [Channel], rin
 // What `record_discard` does.
 spec fn Channel.has_lost(self, before: Channel, block: Block) -> Bool {
   self == Channel { ..before, discarded: @discarded }
-    and @discarded.first
-      == (if before.discarded.count == 0 { block.start } else { before.discarded.first })
-    and @discarded.last == block.start + (block.count - 1) * @sensor.interval
-    and @discarded.count == before.discarded.count + block.count
+    and @discarded.is_widened(before.discarded, block, @sensor.interval)
 }
 
-// What `record_latest` does, for a block that starts after the one before.
+spec fn Period.is_widened(self, before: Period, block: Block, interval: Int) -> Bool {
+  end = block.start + (block.count - 1) * interval
+  @first == (if before.count == 0 { block.start } else { min(before.first, block.start) })
+    and @last == (if before.count == 0 { end } else { max(before.last, end) })
+    and @count == before.count + block.count
+}
+
+// What `record_latest` does.
 spec fn Channel.has_added(self, before: Channel, block: Original) -> Bool {
   @sensor == before.sensor
     and @discarded == before.discarded
@@ -105,7 +133,7 @@ spec fn Channel.has_added(self, before: Channel, block: Original) -> Bool {
     and @latest_block == block.position
     and @latest_value == block.readings.last()
     and @latest_time == block.base.start + (block.base.count - 1) * @sensor.interval
-    and (not before.has_readings or before.latest_time < block.base.start)
+    and @has_gone_back == (before.has_gone_back or before.goes_back(block.base.start))
 }
 
 proof fn block_is_recorded(
@@ -144,7 +172,7 @@ proof fn block_is_recorded(
   }
 
   prove every id in 0..channels.size { is_right(channels, ring, id) } by {
-    if id == block.base.sensor {
+    if id == block.base.sensor and not channels[id].has_gone_back {
       order_is_kept(
         history_of(was, before, id),
         block.base.start,

@@ -27,8 +27,31 @@ spec fn made_up(sensor: u32, first: Time, last: Time, count: Int, value: i32) ->
   made_up(sensor, first, last - 1, count - 1, value) + [lone_reading(sensor, last, value)]
 }
 
+// For a sensor whose time has gone back. They finish at time `latest`, and those before that are at
+// the period's ends.
+spec fn made_up_in_any_order(
+  sensor: u32,
+  first: Time,
+  last: Time,
+  latest: Time,
+  count: Int,
+  value: i32,
+) -> [Original] {
+  claim every block in result { block.base.sensor == sensor }
+
+  if count <= 0 { return [] }
+  previous = if count == 2 and latest == last { first } else { last }
+  made_up_in_any_order(sensor, first, last, previous, count - 1, value)
+    + [lone_reading(sensor, latest, value)]
+}
+
 spec fn Channel.losses(self, sensor: u32) -> [Original] {
-  made_up(sensor, @discarded.first, @discarded.last, @discarded.count, @latest_value)
+  Period { first, last, count } = @discarded
+  if @has_gone_back {
+    made_up_in_any_order(sensor, first, last, @latest_time, count, @latest_value)
+  } else {
+    made_up(sensor, first, last, count, @latest_value)
+  }
 }
 
 // The losses of the first few sensors.
@@ -57,6 +80,33 @@ proof fn made_up_has_the_period(
   }
 }
 
+proof fn any_order_has_the_period(
+  sensor: u32,
+  first: Time,
+  last: Time,
+  latest: Time,
+  count: Int,
+  value: i32,
+  interval: Int,
+) {
+  require count >= 1, first <= latest <= last, interval >= 1
+  require count != 2 or latest == first or latest == last
+  decreases count
+
+  spec samples =
+    samples_in(made_up_in_any_order(sensor, first, last, latest, count, value), interval)
+  claim samples.size == count and samples[count - 1] == Sample { time: latest, value }
+  claim every i in 0..count { first <= samples[i].time <= last }
+  claim count == 1
+    or (min(samples[0].time, samples[1].time) == first
+      and max(samples[0].time, samples[1].time) == last)
+
+  if count > 1 {
+    previous = if count == 2 and latest == last { first } else { last }
+    any_order_has_the_period(sensor, first, last, previous, count - 1, value, interval)
+  }
+}
+
 proof fn losses_are_apart(channels: [Channel], count: Int, id: Int) {
   require 0 <= count <= channels.size <= 1 << 32, 0 <= id < channels.size
   claim blocks_of(losses_of(channels, count), id)
@@ -79,7 +129,17 @@ proof fn losses_are_accounted_for(channels: [Channel], ring: Ring) {
     channel = channels[id]
     lost = channel.discarded
     losses_are_apart(channels, channels.size, id)
-    if lost.count > 0 {
+    if lost.count > 0 and channel.has_gone_back {
+      any_order_has_the_period(
+        u32(id),
+        lost.first,
+        lost.last,
+        channel.latest_time,
+        lost.count,
+        channel.latest_value,
+        channel.sensor.interval,
+      )
+    } else if lost.count > 0 {
       made_up_has_the_period(
         u32(id),
         lost.first,
