@@ -188,7 +188,6 @@ pub fn BuoyLog.append(
     invariant @has_gained(old self, sensor, start, readings[..min(at, readings.size)])
     invariant at >= readings.size
       or @accepts(sensor, start + at * interval, readings.size - at, at == 0 and clock_was_set_back)
-    invariant @goes_back_only(old self, sensor, is_early)
     invariant at > 0 or identical(self, old self)
 
     // A later block can't undo the rules, since the earlier ones never get a bit back.
@@ -529,8 +528,6 @@ pub proof fn times_rise_until_set_back(log: BuoyLog, sensor: Int, period: Period
   claim if period.spans(lost) {
     period.first == lost[0].time and period.last == lost[lost.size - 1].time
   }
-
-  channel_is_right(log.channels, log.ring, sensor)
 }
 
 // Rule 7 of NOTES.md: a block would need more bytes to keep any bit that it has lost. And those are

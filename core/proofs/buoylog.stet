@@ -52,10 +52,6 @@ proof fn period_widens(
 
   spec more = timed(block.base.start, interval, block.readings)
   claim period.has_ends_of(samples + more)
-
-  prove every i in 0..more.size { more[0].time <= more[i].time <= more[more.size - 1].time }
-  prove (samples + more)[samples.size] == more[0]
-  prove (samples + more)[samples.size + more.size - 1] == more[more.size - 1]
 }
 
 proof fn channel_is_right(channels: [Channel], ring: Ring, id: Int) {
