@@ -10,3 +10,5 @@ tmp/bench 262144
 stet build bench/restart.stet -o tmp/restart
 tmp/restart 65536 256
 tmp/restart 65536 9
+tmp/restart 65536 256 back
+tmp/restart 65536 9 back
