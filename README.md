@@ -33,12 +33,12 @@ at 245760: -1793 ± 8
 | Call | What it does |
 |-|-|
 | `BuoyLog.new(space, sensors)` | Takes `space` bytes, once. Other calls name a sensor by its position in `sensors`. |
-| `append(sensor, start, readings)` | Adds evenly spaced i32 readings, and makes room for them. They have to start after the sensor's latest. |
-| `readings(sensor)` | Returns the surviving readings, each with its `time`, `value`, `error`, `low` and `high`. |
+| `append(sensor, start, readings)` | Adds evenly spaced i32 readings, and makes room for them. They have to start after the sensor's latest, unless you add `clock_was_set_back: true`. |
+| `readings(sensor)` | Returns the surviving readings in the order that you appended them, each with its `time`, `value`, `error`, `low` and `high`. |
 | `each_reading(sensor, visit)` | Visits the same readings without making a list. |
-| `discarded(sensor)` | Returns the period that the sensor has lost, if any, and how many readings were in it. |
+| `discarded(sensor)` | Returns the period that the sensor has lost, if any, from the earliest lost time to the latest, and how many readings it lost. |
 | `sensor_count()`, `settings(sensor)` | Return how many sensors there are, and the `Sensor` that you gave for one. |
-| `latest_time(sensor)` | Returns the time of the sensor's latest reading, even a discarded one, or none if it never had one. |
+| `latest_time(sensor)` | Returns the time of the sensor's latest reading, which is the one that you appended last, even a discarded one, or none if it never had one. |
 | `space()`, `free_space()` | The bytes that the log takes, and those that blocks aren't using. |
 | `save(number, write)` | Hands a copy of the log to your writer, labeled with your number. |
 | `read_label(start)` | Returns a copy's `number`, `space`, `free_space` and `sensor_count`, from its first 48 bytes. |
@@ -46,7 +46,15 @@ at 245760: -1793 ± 8
 
 Each `append` begins a new block, which has a 32-byte header and grows in steps of 32 bytes, so pass 256 readings at a time where you can. Of `space`, 128 bytes and 96 for each sensor go to bookkeeping, and at least 1,056 have to be left for blocks. It doesn't count the stack, where reading keeps over 7 KiB, saving over 4 and opening over 11, or the allocator's rounding, so pass 4 KiB less than a hard limit. The log lives in memory, and is only saved when you save it.
 
-**Check your clock before you append.** A sensor's time never goes back, so one append that's dated far ahead shuts that sensor out until then, even after that block has been discarded.
+**If your clock was wrong, mark the next append.** An ordinary append has to start after its sensor's latest reading, so one that's dated far ahead shuts that sensor out until then, even after that block has been discarded. Once the clock is right, mark one append for each sensor that's shut out:
+
+```stet
+log.append(0, 4_000_000_000, [13])                      // A bad satellite fix.
+log.append(0, 240, [14, 15], clock_was_set_back: true)  // It may start at any time.
+log.append(0, 360, [16])                                // This only has to start after 300.
+```
+
+The mark is for that one append, which is otherwise ordinary. No stored reading is replaced or given a new time, so the times that you read back may go back or repeat. A wrong date that's discarded stays in the sensor's discarded period, and surviving readings may then lie inside that period too. The readings that were lost are always the first `count` that you appended.
 
 ## How it fades
 A sweep goes from the oldest block to the newest, takes one bit from each, and repeats as room is needed. demo/main.stet draws it (`stet build demo/main.stet -o tmp/demo && tmp/demo`):
@@ -73,6 +81,7 @@ An opened log goes on as if it had never stopped. The package touches no storage
 - **Your writer** gets the copy in order, in pieces of 4,096 bytes and a last one that may be shorter. A copy is never longer than `space() - free_space()`.
 - **Your reader** is given a buffer of 4,096 bytes. It puts as many of the next bytes there as it likes, and returns how many, or 0 if there are no more. Bytes after the copy's end are ignored.
 - **A refusal** is a `BadCopy`, which is `not_a_log`, `later_format(version)`, `needs_space(bytes)` or `damaged`. A copy that's cut short or half overwritten is damaged. The label has a CRC-32 and the whole copy a CRC-64, which catch accidents but not forgeries. core/format.stet describes the bytes.
+- **The format** is version 1 until a marked append takes some sensor's time back, and version 2 from then on. This release opens both. One from before marked appends refuses version 2 as `later_format(2)`.
 
 Opening takes the log's space, so drop any log that you already have first. To survive a power cut while you save, use two slots by turns, as this does (`stet run demo/slots.stet`):
 
@@ -179,14 +188,15 @@ bench/restart.stet saves a full log to memory and opens it again (`stet build be
 | 24 readings, exact or faded | 32 ms | 150 ms |
 
 ## What's proved
-These hold for any sensors and any series of appends. They're about the code that runs, down to the packed bits. The claims are in buoylog.stet and proved.stet, and buoylog_spec.stet defines their terms.
-- **Readings are true.** `readings` returns every reading that hasn't been discarded, in order. Each has its own time, bounds that hold the original, and a `value` that's within `error` of it and of both bounds. No `error` is over the sensor's `max_error`. `each_reading` visits the same ones, unless its visitor fails.
-- **Every loss is recorded.** What a sensor has lost is always its earliest readings. `discarded` has their count, their first time and their last, and is none only if there are none.
+These hold for any sensors and any series of appends, marked or not. They're about the code that runs, down to the packed bits. The claims are in buoylog.stet and proved.stet, and buoylog_spec.stet defines their terms.
+- **Readings are true.** `readings` returns every reading that hasn't been discarded, in the order of the appends. Each has the time that you gave it, bounds that hold the original, and a `value` that's within `error` of it and of both bounds. No `error` is over the sensor's `max_error`. `each_reading` visits the same ones, unless its visitor fails.
+- **Every loss is recorded.** What a sensor has lost is always the readings that were appended first. `discarded` has their count, the earliest of their times and the latest, and is none only if there are none.
 - **No bit is lost for nothing.** Every block would need more bytes to keep any bit that it has lost. Its bytes are 32, and the bits that it keeps of each reading, rounded up to eight readings and 32 bytes. `free_space()` is exactly what those and the bookkeeping leave of `space()`.
 - **Sharp blocks go last.** A block is sharp exactly when it has a change over its sensor's limit. If adding a block takes a bit from a sharp one, then no calm one can be narrowed any more.
 - **Discarding is the last resort.** If adding a block discards any, then none that's left can be narrowed, including the new one, and there's no room for the last that went.
 - **A block that fits costs only its own bytes.** Those are counted with all the bits that its readings' range needs. If `free_space()` has that many, it falls by just that, the block reads back exactly, and every other reading comes back as before.
-- **A full log never refuses.** `append` refuses exactly the readings that have an unknown sensor, start too early, or whose last time or whole duration doesn't fit in an Int. A refusal changes nothing.
+- **A full log never refuses.** `append` refuses exactly the readings that have an unknown sensor, start too early without a mark, or whose last time or whole duration doesn't fit in an Int. A refusal changes nothing.
+- **Only a mark takes time back.** An unmarked append is refused unless it starts after the reading that was appended last for its sensor. A marked one is never refused for starting too early, and changes no earlier reading's time. A sensor's times rise until a marked append takes them back.
 - **It knows where to resume.** `latest_time` is the time of the last reading that was appended for the sensor, and is none only if there's none. `settings` returns what you gave `new`.
 - **It works in place.** `append` never allocates, and never changes `space()`. A block's two parts and its entry always fit in the memory that the log has, and damage no other block.
 - **Nothing panics or hangs.** No call panics, except that `new` takes at most 2^32 sensors, and `append` stops at 2^63 bytes stored since the log was made or opened, or 2^63 readings lost by one sensor. `append` and `readings` always finish. `each_reading` is proved not to allocate, panic or hang with two simple visitors, one of which stops early, since yours might.
@@ -194,14 +204,14 @@ These hold for any sensors and any series of appends. They're about the code tha
 An append of over 256 readings adds its blocks one after another, and the rules for adding a block hold at each. Of the append as a whole, it's proved that sharp blocks go last and discarding is the last resort among the blocks that were already there, and that no narrowing could have saved what it discards. The proofs don't cover running out of memory in `new`, `open` or `readings`, or of stack. `stet add` still counts about 90 guards and 5 loops as unproved, since it doesn't use these claims. The guards stay in the build.
 
 These are proved of saving and opening. As with `each_reading`, that's with a simple writer and reader, which may fail, since yours might panic or hang.
-- **Whatever opens is a working log.** For any bytes, even forged ones, and pieces of any size, `open` finishes, and doesn't panic short of the limits above. If it returns a log, that log's `space()` is at most what you could spare, and all the rules above hold of it and of every later append. For what was in the copy, they hold of stand-ins for the original readings, which `open` works out from the bytes. That those give the saved log's answers is only tested, and a block's mark as sharp is taken on trust.
+- **Whatever opens is a working log.** For any bytes, even forged ones, and pieces of any size, `open` finishes, and doesn't panic short of the limits above. If it returns a log, that log's `space()` is at most what you could spare, and all the rules above hold of it and of every later append. For what was in the copy, they hold of stand-ins for the original readings, which `open` works out from the bytes. That those give the saved log's answers is only tested, and it's taken on trust that a block is sharp, or that a sensor's time has gone back.
 - **Saving is harmless.** `save` can't change the log, never allocates or panics, and always finishes. `read_label` never panics.
 
 ## What's only tested
 - **That `space()` is what the log really takes.** It's a formula, which is proved to be within what you gave `new`. Tests compare it with the bytes that `new` asks for and with Stet's estimate of the log's memory, for many sizes and numbers of sensors. By that estimate, the allocator's rounding adds at most 4 KiB.
-- **The order of fading:** that older blocks lose bits first, that short and long ones fade at one pace, and that narrowing stops when it should. The claims alone would let a block that doesn't fit take every other to its smallest, events included, and let a long append do that even if it fits. Generated voyages are compared with a plain version of the log. They include hundreds of sensors, long appends, thousands of tiny blocks, a silent sensor, and the ends of an i32 and an Int. Voyages of up to 64 MiB are compared by checksum with an earlier version of the package, whose sweeps took a bit from every block. The free space, the losses and full blocks have to be the same, and short blocks have to differ by just the bits that freed nothing.
-- **That a copy opens, and changes no answer.** Generated voyages of every kind compare a log that's restarted again and again, as often as after every append, with one that never is. Their answers and their copies have to be the same. A script checks the readings of full 64 MiB logs after a restart. A recorded copy has to open as the log that it was made from.
-- **A copy's length, its pieces, and the failures of your writer and reader.** Tests also compare the bytes that `open` asks for with the log's space, and see that it asks for none if it can't have enough.
-- **That damage is refused.** Tests cut one copy at every length, change each of its bytes, and overwrite it with a newer one up to every byte. The label fixes where the copy ends, so a CRC notices any one changed byte. Other damage has to pass the CRC-64, which it does about once in 2^64 times.
+- **The order of fading:** that older blocks lose bits first, that short and long ones fade at one pace, and that narrowing stops when it should. The claims alone would let a block that doesn't fit take every other to its smallest, events included, and let a long append do that even if it fits. Generated voyages are compared with a plain version of the log. They include hundreds of sensors, long appends, thousands of tiny blocks, a silent sensor, clocks that are set back, and the ends of an i32 and an Int. Voyages of up to 64 MiB are compared by checksum with an earlier version of the package, whose sweeps took a bit from every block. The free space, the losses and full blocks have to be the same, and short blocks have to differ by just the bits that freed nothing.
+- **That a copy opens, and changes no answer.** Generated voyages of every kind compare a log that's restarted again and again, as often as after every append, with one that never is. Their answers and their copies have to be the same. A script checks the readings of full 64 MiB logs after a restart. A recorded copy in each version of the format has to open as the log that it was made from.
+- **A copy's length, its version, its pieces, and the failures of your writer and reader.** Tests also compare the bytes that `open` asks for with the log's space, and see that it asks for none if it can't have enough.
+- **That damage is refused.** Tests cut a copy of each version at every length and change each of its bytes, and overwrite one with a newer one up to every byte. The label fixes where the copy ends, so a CRC notices any one changed byte. Other damage has to pass the CRC-64, which it does about once in 2^64 times.
 - **That `each_reading`'s last step calls your visitor.** The proof stops at `tell`, a one-line function that does so.
-- **The machine code.** test/vectors.sh compares optimized builds with the plain version, and has them restart and open the recorded copy. It does so with AVX2, and with AVX-512 if the machine has it.
+- **The machine code.** test/vectors.sh compares optimized builds with the plain version, and has them restart and open the recorded copies. It does so with AVX2, and with AVX-512 if the machine has it.
