@@ -188,29 +188,29 @@ bench/restart.stet saves a full log to memory and opens it again (`stet build be
 | 24 readings, exact or faded | 32 ms | 150 ms |
 
 ## What's proved
-These hold for any sensors and any series of appends, marked or not. They're about the code that runs, down to the packed bits. The claims are in buoylog.stet and proved.stet, and buoylog_spec.stet defines their terms.
+These hold for any sensors and any series of appends, marked or not. That a restart keeps your readings, losses, latest times and settings is only tested. The proofs are about the code that runs, down to the packed bits. The claims are in buoylog.stet and proved.stet, and buoylog_spec.stet defines their terms.
 - **Readings are true.** `readings` returns every reading that hasn't been discarded, in the order of the appends. Each has the time that you gave it, bounds that hold the original, and a `value` that's within `error` of it and of both bounds. No `error` is over the sensor's `max_error`. `each_reading` visits the same ones, unless its visitor fails.
 - **Every loss is recorded.** What a sensor has lost is always the readings that were appended first. `discarded` has their count, the earliest of their times and the latest, and is none only if there are none.
-- **No bit is lost for nothing.** Every block would need more bytes to keep any bit that it has lost. Its bytes are 32, and the bits that it keeps of each reading, rounded up to eight readings and 32 bytes. `free_space()` is exactly what those and the bookkeeping leave of `space()`.
+- **No bit is lost for nothing.** Every block would need more bytes to keep any bit that it has lost. A block takes 32 bytes for its header, plus the bits that it keeps of each reading. The readings are counted in whole groups of eight, and the total is rounded up to a multiple of 32 bytes. `free_space()` is exactly what the blocks and the bookkeeping leave of `space()`.
 - **Sharp blocks go last.** A block is sharp exactly when it has a change over its sensor's limit. If adding a block takes a bit from a sharp one, then no calm one can be narrowed any more.
 - **Discarding is the last resort.** If adding a block discards any, then none that's left can be narrowed, including the new one, and there's no room for the last that went.
-- **A block that fits costs only its own bytes.** Those are counted with all the bits that its readings' range needs. If `free_space()` has that many, it falls by just that, the block reads back exactly, and every other reading comes back as before.
+- **A block that fits costs only its own bytes.** If `free_space()` has room for a new block at full precision, it falls by just that block's bytes. The block reads back exactly, and every other reading comes back as before.
 - **A full log never refuses.** `append` refuses exactly the readings that have an unknown sensor, start too early without a mark, or whose last time or whole duration doesn't fit in an Int. A refusal changes nothing.
 - **Only a mark takes time back.** An unmarked append is refused unless it starts after the reading that was appended last for its sensor. A marked one is never refused for starting too early, and changes no earlier reading's time. A sensor's times rise until a marked append takes them back.
 - **It knows where to resume.** `latest_time` is the time of the last reading that was appended for the sensor, and is none only if there's none. `settings` returns what you gave `new`.
-- **It works in place.** `append` never allocates, and never changes `space()`. A block's two parts and its entry always fit in the memory that the log has, and damage no other block.
-- **Nothing panics or hangs.** No call panics, except that `new` takes at most 2^32 sensors, and `append` stops at 2^63 bytes stored since the log was made or opened, or 2^63 readings lost by one sensor. `append` and `readings` always finish. `each_reading` is proved not to allocate, panic or hang with two simple visitors, one of which stops early, since yours might.
-
-An append of over 256 readings adds its blocks one after another, and the rules for adding a block hold at each. Of the append as a whole, it's proved that sharp blocks go last and discarding is the last resort among the blocks that were already there, and that no narrowing could have saved what it discards. The proofs don't cover running out of memory in `new`, `open` or `readings`, or of stack. `stet add` still counts about 90 guards and 5 loops as unproved, since it doesn't use these claims. The guards stay in the build.
-
-These are proved of saving and opening. As with `each_reading`, that's with a simple writer and reader, which may fail, since yours might panic or hang.
-- **Whatever opens is a working log.** For any bytes, even forged ones, and pieces of any size, `open` finishes, and doesn't panic short of the limits above. If it returns a log, that log's `space()` is at most what you could spare, and all the rules above hold of it and of every later append. For what was in the copy, they hold of stand-ins for the original readings, which `open` works out from the bytes. That those give the saved log's answers is only tested, and it's taken on trust that a block is sharp, or that a sensor's time has gone back.
+- **It works in place.** `append` never allocates, and never changes `space()`. Storing or repacking a block stays inside the memory that the log has, and damages no other block.
+- **Nothing panics or hangs, short of three limits.** `new` panics with over 2^32 sensors. `append` panics at 2^63 bytes stored since the log was made or opened, or at 2^63 readings lost by one sensor. `append`, `readings` and `each_reading` always finish, and `each_reading` never allocates.
 - **Saving is harmless.** `save` can't change the log, never allocates or panics, and always finishes. `read_label` never panics.
+- **Whatever opens is a working log.** For any bytes, even forged ones, and pieces of any size, `open` finishes, and doesn't panic short of those limits. If it returns a log, that log's `space()` is at most what you could spare, and the rules above hold for all that you append to it. That doesn't make a forged copy true. It may have made-up readings, times, sharp blocks and losses, and a count of lost readings so high that the next discard panics.
+
+An append of over 256 readings adds several blocks. The rules on sharp blocks, discarding and a block that fits are proved for adding each one. For the whole append, it's proved that sharp blocks go last and discarding is the last resort among the blocks that were already there, and that no narrowing could have saved what it discards. Its own later blocks may stay exact, even though an earlier one caused a discard or narrowed a sharp block.
+
+`each_reading`, `save` and `open` are proved with simple visitors, writers and readers, including ones that fail. Yours could still allocate, panic or hang. The proofs don't cover running out of stack, or out of memory in `new`, `open` or `readings`. `stet add` still counts about 90 guards and 5 loops as unproved, since it doesn't use these claims. The guards stay in the build.
 
 ## What's only tested
 - **That `space()` is what the log really takes.** It's a formula, which is proved to be within what you gave `new`. Tests compare it with the bytes that `new` asks for and with Stet's estimate of the log's memory, for many sizes and numbers of sensors. By that estimate, the allocator's rounding adds at most 4 KiB.
 - **The order of fading:** that older blocks lose bits first, that short and long ones fade at one pace, and that narrowing stops when it should. The claims alone would let a block that doesn't fit take every other to its smallest, events included, and let a long append do that even if it fits. Generated voyages are compared with a plain version of the log. They include hundreds of sensors, long appends, thousands of tiny blocks, a silent sensor, clocks that are set back, and the ends of an i32 and an Int. Voyages of up to 64 MiB are compared by checksum with an earlier version of the package, whose sweeps took a bit from every block. The free space, the losses and full blocks have to be the same, and short blocks have to differ by just the bits that freed nothing.
-- **That a copy opens, and changes no answer.** Generated voyages of every kind compare a log that's restarted again and again, as often as after every append, with one that never is. Their answers and their copies have to be the same. A script checks the readings of full 64 MiB logs after a restart. A recorded copy in each version of the format has to open as the log that it was made from.
+- **That a copy opens, and changes no answer.** The claims alone would let `open` refuse a good copy, or return a log with other readings. Generated voyages of every kind compare a log that's restarted again and again, as often as after every append, with one that never is. Their answers and their copies have to be the same. A script checks the readings of full 64 MiB logs after a restart. A recorded copy in each version of the format has to open as the log that it was made from.
 - **A copy's length, its version, its pieces, and the failures of your writer and reader.** Tests also compare the bytes that `open` asks for with the log's space, and see that it asks for none if it can't have enough.
 - **That damage is refused.** Tests cut a copy of each version at every length and change each of its bytes, and overwrite one with a newer one up to every byte. The label fixes where the copy ends, so a CRC notices any one changed byte. Other damage has to pass the CRC-64, which it does about once in 2^64 times.
 - **That `each_reading`'s last step calls your visitor.** The proof stops at `tell`, a one-line function that does so.
