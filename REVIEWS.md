@@ -40,3 +40,51 @@ user. Except in 4 and 5, the one sensor has interval 60, `max_error` 8 and `max_
 6. **A forged copy can open and then panic.** Save the log from 1, set its lost count (bytes 80 to 87) to
    2^63 - 1, and recompute the CRC-64. It opens, and the next append of C panics with "the log has run out of
    numbers". The ticket on saving allowed for the counters' limits, but rule 10 of NOTES.md doesn't say so.
+
+## 2027-01-08, again, at 17c3869
+**No bug was found.**
+
+### What was tried
+This review looked where the one above didn't, from programs that import the package.
+- **Other builds.** 300 voyages with restarts gave the same answers and copies in development, plain,
+  `--min`, AVX2 and release builds, in JavaScript and Wasm, and under valgrind, which reported nothing.
+  Builds for aarch64 and RISC-V compile, but weren't run.
+- **The release before marked appends** (492c24d) gave the same too. A log went from it to this one and
+  back, growing in each, and it refused a copy in version 2 as a later format.
+- **Changing one argument,** in 20,300 voyages whose sensors, block lengths and events change by season.
+  More space or a larger `max_error` never lost more readings, and turning events off lost the same ones.
+  Shifting the values, renumbering the sensors or giving every append the same time changed no error. One
+  long append left the same copy as one for each 256 readings, and restarts just after sweeps changed nothing.
+- **Time when the data changes.** A 16 MiB log was filled with one of 11 kinds of block, and then faded by
+  each kind, in 242 mixes. Seven were repeated in 256 MiB, where an append took up to 2.5 times as long on
+  average, and 8 µs in the slowest mix.
+- **Real files and pipes,** with 64 MiB. A log that was piped through four processes, each appending, ended
+  as one that never left the first. A file that was cut or overwritten while it was being opened was
+  refused. A link, a file replaced by a rename, and a copy followed by another all opened as the right log.
+  Saving and opening stayed within the space, also with a million sensors in 256 MiB.
+- **Odd callers.** Four tasks read one log at once, and a reader scribbled on the rest of its buffer.
+  Appending from a log's own visitor or writer doesn't compile.
+- **README.md's two slots,** over 100,000 boots. 45,713 saves were cut short, often several in a row, some
+  after an erase and some with pages missing. Each boot got the last whole save, except for 21 that got a
+  newer one, which a later torn save had happened to complete.
+- **100,000 forged block records,** with other sensors, sharpness and sweep progress. The 40,517 that opened
+  all finished their voyages, and could be saved and opened again.
+
+### For the owner to decide
+The six above are still open. These four break no rule, but each was seen, and could hurt a user. The
+sensor, C and E are as above.
+
+7. **README.md's two slots start again from nothing without a warning.** Append one reading and save, four
+   times. Flip a bit of the newest copy, as its `main` does, and then save again without a restart, cutting
+   the power after 60 bytes. That save overwrites the only good copy, since the example never reads one back.
+   The next boot has an empty log that reports no loss, because `open_newest` gives none for two damaged
+   slots, just as for blank ones. Its saves then overwrite what might have been salvaged.
+8. **A new event can be narrowed with room left to hold it exactly.** In 1,280 bytes, append C three times
+   and then E, which discards the first C. E comes back ± 8 with 192 bytes free, and 128 would have kept it
+   exact. Rule 5 of NOTES.md asks for this.
+9. **Opening needs well over README.md's 11 KiB of stack.** That says "over 11". A small optimized program
+   that opens the log of its first example reached 18,816 bytes. It reached 9,288 to read it, 6,728 to save
+   it, and 2,248 just to append.
+10. **`readings` can take 200 times the log's space.** In 4 MiB, append 131,000 blocks of 256 readings that
+    count from 0 to 15 and repeat. With `readings` the process took 804 MiB, and with `each_reading` 4.2 MiB.
+    The function's comment warns of this, but README.md's first example calls it to get one reading.
