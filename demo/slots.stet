@@ -1,12 +1,17 @@
 import buoylog { BuoyLog, PieceSize, Sensor, label_size, read_label }
 
 const space = 4096
+const thermometer = Sensor { interval: 60, max_error: 8, max_calm_change: 200 }
 
 // This stands in for your storage. A slot as large as the log's space holds any copy of it.
-data Flash { slots: [[u8; space]; 2] = [[255; space]; 2] }
+data Flash {
+  slots: [[u8; space]; 2] = [[255; space]; 2],
+  worn: List<(Size, u8)> = [],  // Places in a slot that end up as this byte, whatever is written.
+}
 
 fn Flash.write(edit self, slot: Int, edit at: Int, piece: [u8]) {
   @slots[slot][at..at + piece.size].copy_from(piece)
+  for (place, byte) in @worn { @slots[slot][place] = byte }
   at += piece.size
 }
 
@@ -49,11 +54,14 @@ fn open_newest(flash: Flash) -> Buoy? {
   none
 }
 
+fn Buoy.boot(flash: Flash) -> Buoy {
+  open_newest(flash) else Buoy { log: BuoyLog.new(space, [thermometer]) }
+}
+
 fn main() {
-  thermometer = Sensor { interval: 60, max_error: 8, max_calm_change: 200 }
   var flash = Flash {}
   for boot in 0..4 {
-    var buoy = open_newest(flash) else Buoy { log: BuoyLog.new(space, [thermometer]) }
+    var buoy = Buoy.boot(flash)
     start = buoy.log.latest_time(0).map(time => time + 60) else 0
     Console.print("going on from copy {buoy.number}, at {start}")
 

@@ -1,5 +1,3 @@
-const thermometer = Sensor { interval: 60, max_error: 8, max_calm_change: 200 }
-
 // Both slots have README.md's first example, with the number 7.
 fn flash_of_sevens() -> Flash {
   var log = BuoyLog.new(space, [thermometer]), flash = Flash {}
