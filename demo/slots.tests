@@ -1,3 +1,5 @@
+import random
+
 // Both slots have README.md's first example, with the number 7.
 fn flash_of_sevens() -> Flash {
   var log = BuoyLog.new(space, [thermometer]), flash = Flash {}
@@ -113,4 +115,72 @@ test "nor does a first save that was cut short" {
   expect after_saves(1, edit whole).values() == [10]
   flash = Flash {}.cut_short(whole, 60)
   expect Buoy.boot(flash) fails _
+}
+
+test "flash isn't blank if any one byte isn't 255" (slot: Bool, at: u16, byte: u8) {
+  var flash = Flash {}
+  flash.slots[Int(slot)][each(Int(at) % space, space - 1)] = byte
+  if byte == 255 { expect Buoy.boot(flash).values() == [] } else { expect Buoy.boot(flash) fails _ }
+}
+
+// What a slot really opens as, whatever the buoy believes of it.
+fn Flash.values(self, slot: Int) -> List<i32>? {
+  log = @open(slot) catch :not_a_log | :damaged { return none }
+  log.readings(0).map(reading => reading.value)
+}
+
+// Mostly a few places, so that one mishap may undo another.
+fn draw_place(edit rng: random.Rng) -> Size {
+  [0, 1, label_size, 100, rng.below(400), rng.below(space)][rng.below(6)]
+}
+
+// None, one byte, or all from some place on, which then keep what a slot had.
+fn draw_worn(flash: Flash, edit rng: random.Rng) -> List<(Size, u8)> {
+  place = draw_place(edit rng)
+  stale = flash.slots[rng.below(2)]
+  match rng.below(5) {
+    0 => [(place, u8(rng.below(256)))]
+    1 => List.filled_by(space - place, i => (Size(place + i), stale[place + i]))
+    else => []
+  }
+}
+
+// Boots, unless there's nothing to boot from, which it has to be told.
+fn checked_boot(flash: Flash) -> Buoy? {
+  good = [0, 1].filter_map(slot => flash.values(slot))
+  is_blank = flash.slots == Flash {}.slots
+  if good.is_empty() and not is_blank {
+    expect Buoy.boot(flash) fails _
+    return none
+  }
+
+  buoy = Buoy.boot(flash)
+  expect if is_blank { buoy.values().is_empty() } else { good.has(buoy.values()) }
+  buoy
+}
+
+// A good copy that isn't touched survives a power cut at any byte.
+fn Buoy.checked_save(edit self, step: Int, edit flash: Flash) {
+  before = copy flash
+  good = [0, 1].filter(slot => before.values(slot) is not none)
+  var is_saved = true
+  @append_and_save(60 * step, i32(step), edit flash) catch _ { is_saved = false }
+  expect good.is_empty() or good.any(slot => flash.slots[slot] == before.slots[slot])
+  expect is_saved or not flash.worn.is_empty()
+  if is_saved { expect Buoy.boot(flash).values() == @values() }
+}
+
+test "whatever goes wrong, a save spares a good copy, and no loss goes untold" (seed: u64) {
+  var rng = random.new(seed), flash = Flash {}
+  var buoy = Buoy.boot(flash)
+  for step in 0..40 {
+    if rng.below(3) == 0 { flash.slots[rng.below(2)][draw_place(edit rng)] ^= 1 }
+    flash.worn = draw_worn(flash, edit rng)
+    before = copy flash
+    buoy.checked_save(step, edit flash)
+    if rng.below(4) == 0 {
+      flash = before.cut_short(flash, draw_place(edit rng))
+      buoy = checked_boot(flash) else return
+    }
+  }
 }
