@@ -42,6 +42,7 @@ at 245760: -1793 ± 8
 | `space()`, `free_space()` | The bytes that the log takes, and those that blocks aren't using. |
 | `save(number, write)` | Hands a copy of the log to your writer, labeled with your number. |
 | `read_label(start)` | Returns a copy's `number`, `space`, `free_space` and `sensor_count`, from its first 48 bytes. |
+| `check_copy(read)` | Checks a whole copy for damage without opening it, and returns its label. It allocates nothing. |
 | `BuoyLog.open(spare, read)` | Opens a copy from your reader, if its space is at most `spare`. |
 
 Each `append` begins a new block, which has a 32-byte header and grows in steps of 32 bytes, so pass 256 readings at a time where you can. Of `space`, 128 bytes and 96 for each sensor go to bookkeeping, and at least 1,056 have to be left for blocks. It doesn't count the stack, where reading keeps over 7 KiB, saving over 4 and opening over 11, or the allocator's rounding, so pass 4 KiB less than a hard limit. The log lives in memory, and is only saved when you save it.

@@ -48,6 +48,28 @@ pub fn BuoyLog.open<E>(spare: Int, read: fn(edit [u8]) -> PieceSize fails E) -> 
   log
 }
 
+// Checks a whole copy for damage without allocating, and returns its label. `read` is as for
+// `open`. It doesn't unpack the blocks, so `open` may still refuse a copy whose checksums were
+// forged.
+pub fn check_copy<E>(read: fn(edit [u8]) -> PieceSize fails E) -> Label fails BadCopy | E {
+  var input = Input.new(), start = [u8(0); label_size]
+  start_size = input.fill(edit start, read)
+  label = read_label(start[..start_size])
+  sensor_bytes = label.sensor_count * format.saved_sensor_bytes(format.version_of(start))
+  block_bytes = label.space - bookkeeping_bytes(label.sensor_count) - label.free_space
+  if block_bytes < 0 { fail BadCopy.damaged }
+
+  var left = sensor_bytes + block_bytes, passed = [u8(0); 256]
+  while left > 0 {
+    count = min(left, passed.size)
+    read_all(edit input, edit passed[..count], read)
+    left -= count
+  }
+
+  if not input.ends_well(read) { fail BadCopy.damaged }
+  label
+}
+
 fn read_all<E>(edit input: Input, edit bytes: [u8], read: fn(edit [u8]) -> PieceSize fails E)
     fails BadCopy | E {
   if input.fill(edit bytes, read) < bytes.size { fail BadCopy.damaged }

@@ -1,6 +1,6 @@
 // Keeps a log's copy in a list, and opens it from there.
 
-import buoylog { BuoyLog, PieceSize }
+import buoylog { BuoyLog, Label, PieceSize, check_copy }
 
 pub fn saved(log: BuoyLog, number: Int = 0) -> List<u8> {
   var bytes = List<u8>()
@@ -21,6 +21,11 @@ pub fn deliver(bytes: [u8], edit at: Int, edit piece: [u8]) -> PieceSize {
 pub fn opened(bytes: [u8], spare: Int = 1 << 20, step: PieceSize = 4096) -> BuoyLog {
   var at = 0
   BuoyLog.open(spare, (edit piece) => deliver(bytes, edit at, edit piece[..step]))
+}
+
+pub fn checked(bytes: [u8], step: PieceSize = 4096) -> Label {
+  var at = 0
+  check_copy((edit piece) => deliver(bytes, edit at, edit piece[..step]))
 }
 
 pub fn restarted(log: BuoyLog) -> BuoyLog { opened(saved(log), log.space()) }

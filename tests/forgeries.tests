@@ -3,7 +3,7 @@
 import buoylog { BuoyLog, Sensor }
 import crc
 import random
-import ./copies { opened, restarted, saved }
+import ./copies { checked, opened, restarted, saved }
 import ./restarts { compare_logs }
 import ./voyages { odd_voyage, voyage }
 
@@ -74,7 +74,7 @@ fn try_forgeries(seed: u64, count: Size, has_set_backs: Bool = false) -> Int {
 
     seal(edit bytes)
     forged = opened(bytes, 16_384) catch _ { continue }
-    expect forged.space() <= 16_384
+    expect forged.space() <= 16_384 and checked(bytes).space == forged.space()
     check_works(forged, may_go_back: bytes.le32(8) == 2)
     opened_count += 1
   }

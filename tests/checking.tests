@@ -1,0 +1,66 @@
+// Checking a copy without opening it.
+
+import buoylog { BadCopy, BuoyLog, Sensor, check_copy, read_label }
+import ./copies { checked, deliver, saved }
+import ./voyages { voyage }
+
+test "a good copy passes, in pieces of any size and whatever follows it" (
+  seed: u64,
+  has_set_backs: Bool,
+  after: List<u8>,
+) {
+  trip = if has_set_backs { voyage(seed).with_set_backs(seed) } else { voyage(seed) }
+  var log = trip.empty_log()
+  for batch in trip.batches { batch.append_to(edit log) }
+
+  bytes = saved(log, 7) + after
+  for step in [1, 100, 4096] { expect checked(bytes, step) == read_label(bytes) }
+}
+
+test "so does a new log's, even with no sensors" {
+  count = each(0, 1, 300)
+  expect checked(saved(BuoyLog.new(65_536, List.filled(count, tide)))).sensor_count == count
+}
+
+const tide = Sensor { interval: 1, max_error: 16, max_calm_change: 5000 }
+
+fn small_copy(version: Int) -> List<u8> {
+  var log = BuoyLog.new(4096, [tide, tide])
+  log.append(0, 0, List.filled_by(256, i => i32(16 * i)))
+  log.append(0, if version == 1 { 256 } else { 0 }, [1, 2], clock_was_set_back: true)
+  saved(log)
+}
+
+test "every cut and every changed byte is found" {
+  var bytes = small_copy(each(1, 2))
+  change = each(u8(1), 0x80, 0xff)
+  for at in 0..bytes.size {
+    expect checked(bytes[..at]) fails :damaged
+
+    bytes[at] ^= change
+    if at < 8 {
+      expect checked(bytes) fails :not_a_log
+    } else {
+      expect checked(bytes) fails :damaged
+    }
+
+    bytes[at] ^= change
+  }
+}
+
+data Broken {}
+
+// Its reader fails if it's called once these bytes have been delivered.
+fn check_then_break(bytes: [u8]) {
+  var at = 0
+  _ = check_copy((edit piece) => {
+    if at == bytes.size { fail Broken {} }
+    deliver(bytes, edit at, edit piece)
+  })
+}
+
+test "a reader's failure isn't taken for damage, and it isn't called after the copy's end" {
+  bytes = small_copy(1)
+  expect check_then_break(bytes[..each(0, 20, 60, bytes.size - 1)]) fails Broken {}
+  expect check_then_break(bytes) succeeds
+}
