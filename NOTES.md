@@ -30,6 +30,8 @@ bytes are counted as README.md says.
     after its sensor's latest reading, which is the one that I appended last.
 13. A marked append is never refused for starting too early, and never alters the time of a reading
     that's already stored.
+14. With README.md's two slots, a save never destroys my only good copy, and a lost history never
+    passes for blank flash.
 
 ## Other rules
 - A minimum precision is the largest error that a sensor's users accept, in the sensor's own units.
@@ -65,3 +67,6 @@ bytes are counted as README.md says.
   rest of it isn't read then.
 - A reader may be asked for bytes past the copy's end, but isn't called again once it has delivered
   the last byte.
+- `check_copy` goes by a copy's label and checksums, so a forged copy may pass it and still not open.
+- If the two slots meet a copy that has a later format, or a boot gets to one that needs more space, that
+  refusal is passed on, since the copy may be good.

@@ -84,10 +84,14 @@ An opened log goes on as if it had never stopped. The package touches no storage
 - **A refusal** is a `BadCopy`, which is `not_a_log`, `later_format(version)`, `needs_space(bytes)` or `damaged`. A copy that's cut short or half overwritten is damaged. The label has a CRC-32 and the whole copy a CRC-64, which catch accidents but not forgeries. core/format.stet describes the bytes.
 - **The format** is version 1 until a marked append takes some sensor's time back, and version 2 from then on. This release opens both. One from before marked appends refuses version 2 as `later_format(2)`.
 
-Opening takes the log's space, so drop any log that you already have first. To survive a power cut while you save, use two slots by turns, as this does (`stet run demo/slots.stet`):
+Opening takes the log's space, so drop any log that you already have first. `check_copy` takes none of it, so you can check a slot while your log is in use.
+
+To survive a power cut while you save, use two slots by turns, as the example below does (`stet run demo/slots.stet`).
+- **A save** first checks the copy that it means to keep, so it never overwrites the only good one. It fails with `SaveFailed` unless the new copy reads back as it was written.
+- **A boot** opens the newest good copy, and only begins a new log if every byte of both slots is 255. Otherwise, if neither opens, it fails with `NoGoodCopy` and writes nothing. Whether to `begin_again` is then your choice.
 
 ```stet
-import arctic/buoylog { BuoyLog, PieceSize, Sensor, label_size, read_label }
+import arctic/buoylog { BuoyLog, PieceSize, Sensor, check_copy, label_size, read_label }
 
 const space = 4096
 const thermometer = Sensor { interval: 60, max_error: 8, max_calm_change: 200 }
@@ -116,20 +120,53 @@ fn Flash.open(self, slot: Int) -> BuoyLog {
   BuoyLog.open(space, (edit buffer) => @read(slot, edit at, edit buffer))
 }
 
-// A log, with the slot and the number of its newest good copy.
+// The number of the copy in a slot, if that copy is whole and undamaged.
+fn Flash.good_number(self, slot: Int) -> Int? {
+  var at = 0
+  label = check_copy((edit buffer) => @read(slot, edit at, edit buffer)) catch :not_a_log
+      | :damaged {
+    return none
+  }
+
+  label.number
+}
+
+data SaveFailed {}
+data NoGoodCopy {}
+
+// A log, with the slot and the number of the copy that its next save has to leave alone.
 data Buoy { log: BuoyLog, slot: Int = 1, number: Int = 0 }
 
-// It never overwrites the newest good copy, even when it tries again after a failure.
+fn Buoy.new() -> Buoy { Buoy { log: BuoyLog.new(space, [thermometer]) } }
+
+// It never overwrites the only good copy. If it fails, the log is as it was, and you can try again.
 fn Buoy.save(edit self, edit flash: Flash) {
+  // The newest copy may have gone bad since it was written.
+  if flash.good_number(@slot) is none and flash.good_number(1 - @slot) is some(number) {
+    @slot = 1 - @slot
+    @number = max(@number, number)
+  }
+
+  target = 1 - @slot
   var at = 0
-  @log.save(@number + 1, piece => flash.write(1 - @slot, edit at, piece))
-  @slot = 1 - @slot
+  @log.save(@number + 1, piece => flash.write(target, edit at, piece))
+
+  // Saving again gives the same pieces, to compare with what was stored.
+  at = 0
+  @log.save(@number + 1, piece => {
+    if flash.slots[target][at..at + piece.size] != piece { fail SaveFailed {} }
+    at += piece.size
+  })
+
+  @slot = target
   @number += 1
 }
 
+// Opens the newest good copy, and only begins a new log on blank flash. It writes nothing.
+//
 // Only a blank or damaged slot is passed over. After any other failure the copy may be good, and
 // going on from the older one would overwrite it.
-fn open_newest(flash: Flash) -> Buoy? {
+fn Buoy.boot(flash: Flash) -> Buoy {
   numbers = [0, 1].filter_map(slot => {
     label = read_label(flash.slots[slot][..label_size]) catch :not_a_log | :damaged { return none }
     (label.number, slot)
@@ -140,24 +177,43 @@ fn open_newest(flash: Flash) -> Buoy? {
     return Buoy { log, slot, number }
   }
 
-  none
+  if flash.slots.any(slot => slot.any(byte => byte != 255)) { fail NoGoodCopy {} }
+  Buoy.new()
 }
 
-fn Buoy.boot(flash: Flash) -> Buoy {
-  open_newest(flash) else Buoy { log: BuoyLog.new(space, [thermometer]) }
+// This wipes both slots, or a later save that's cut short could mend an old copy and bring it back.
+// Zeros aren't blank, so a boot goes on reporting the loss until a save is whole.
+fn Buoy.begin_again(edit flash: Flash) -> Buoy {
+  for edit slot in flash.slots { slot.fill(0) }
+  Buoy.new()
+}
+
+fn Buoy.work(edit self, edit flash: Flash) {
+  start = @log.latest_time(0).map(time => time + 60) else 0
+  Console.print("going on from copy {@number}, at {start}")
+
+  @log.append(0, start, [-1800, -1799, -1797])
+  @save(edit flash) catch SaveFailed(_) { Console.print("the save failed") }
 }
 
 fn main() {
   var flash = Flash {}
-  for boot in 0..4 {
-    var buoy = Buoy.boot(flash)
-    start = buoy.log.latest_time(0).map(time => time + 60) else 0
-    Console.print("going on from copy {buoy.number}, at {start}")
+  for boot in 0..5 {
+    var buoy = Buoy.boot(flash) catch NoGoodCopy(_) {
+      Console.print("there's no good copy")
+      break
+    }
 
-    buoy.log.append(0, start, [-1800, -1799, -1797])
-    buoy.save(edit flash)
+    buoy.work(edit flash)
     if boot == 2 { flash.slots[buoy.slot][100] ^= 1 }  // The third copy is damaged.
+    if boot == 3 {
+      for edit slot in flash.slots { slot[100] ^= 1 }  // Now both are.
+    }
   }
+
+  // Only do this once you've chosen to give up the history, since it leaves nothing to salvage.
+  var buoy = Buoy.begin_again(edit flash)
+  buoy.work(edit flash)
 }
 ```
 ```text
@@ -165,6 +221,8 @@ going on from copy 0, at 0
 going on from copy 1, at 180
 going on from copy 2, at 360
 going on from copy 2, at 360
+there's no good copy
+going on from copy 0, at 0
 ```
 
 ## Speed

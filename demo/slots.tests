@@ -1,4 +1,5 @@
 import random
+import sim
 
 // Both slots have README.md's first example, with the number 7.
 fn flash_of_sevens() -> Flash {
@@ -23,7 +24,7 @@ fn contents(flash: Flash, slot: Int) -> (Int, Int?)? {
 
 test "wherever the power fails, the newest whole copy is the one that's opened" {
   before = flash_of_sevens()
-  var buoy = Buoy { ..(open_newest(before) else panic("both slots are good")), slot: 0 }
+  var buoy = Buoy { ..Buoy.boot(before), slot: 0 }
   var after = copy before
   buoy.log.append(0, 614_400, List.filled_by(256, i => i32(16 * i)))
   buoy.save(edit after)
@@ -32,7 +33,7 @@ test "wherever the power fails, the newest whole copy is the one that's opened" 
   for cut in 0..=space {
     var flash = copy before
     flash.slots[1][..cut].copy_from(after.slots[1][..cut])
-    chosen = open_newest(flash) else panic("the first slot is good")
+    chosen = Buoy.boot(flash)
     if flash == after {
       expect chosen.number == 8 and chosen.log.latest_time(0) == 629_700
     } else {
@@ -42,12 +43,15 @@ test "wherever the power fails, the newest whole copy is the one that's opened" 
   }
 }
 
-test "blank flash has no log" { expect open_newest(Flash {}) is none }
+test "blank flash begins a new log" {
+  buoy = Buoy.boot(Flash {})
+  expect buoy.number == 0 and buoy.log.latest_time(0) is none
+}
 
 test "a copy that needs more space isn't passed over for an older one" {
   var flash = flash_of_sevens(), at = 0
   BuoyLog.new(2 * space, [thermometer]).save(8, piece => flash.write(1, edit at, piece))
-  expect open_newest(flash) fails :needs_space(8192)
+  expect Buoy.boot(flash) fails :needs_space(8192)
 }
 
 fn Buoy.values(self) -> List<i32> { @log.readings(0).map(reading => reading.value) }
@@ -91,7 +95,7 @@ test "a save that doesn't read back fails, and can be tried again" {
   var buoy = after_saves(3, edit flash)
   third = flash.slots[0]
   flash.worn = [(100, 11)]
-  expect buoy.append_and_save(180, 13, edit flash) fails _
+  expect buoy.append_and_save(180, 13, edit flash) fails SaveFailed {}
   expect buoy.values() == [10, 11, 12, 13] and Buoy.boot(flash).values() == [10, 11, 12]
 
   flash.worn = []
@@ -104,7 +108,7 @@ test "two damaged slots don't pass for blank flash" {
   var buoy = after_saves(4, edit flash)
   at = each(100, 0)
   for slot in 0..2 { flash.slots[slot][at] ^= 1 }
-  expect Buoy.boot(flash) fails _
+  expect Buoy.boot(flash) fails NoGoodCopy {}
 
   buoy.save(edit flash)
   expect Buoy.boot(flash).values() == [10, 11, 12, 13]
@@ -113,14 +117,42 @@ test "two damaged slots don't pass for blank flash" {
 test "nor does a first save that was cut short" {
   var whole = Flash {}
   expect after_saves(1, edit whole).values() == [10]
-  flash = Flash {}.cut_short(whole, 60)
-  expect Buoy.boot(flash) fails _
+  var flash = Flash {}.cut_short(whole, 60)
+  expect Buoy.boot(flash) fails NoGoodCopy {}
+
+  var buoy = Buoy.begin_again(edit flash)
+  expect Buoy.boot(flash) fails NoGoodCopy {}
+  buoy.append_and_save(600, 20, edit flash)
+  expect Buoy.boot(flash).values() == [20]
+}
+
+test "a copy from before beginning again never comes back" {
+  var before = Flash {}
+  _ = after_saves(4, edit before)
+  for slot in 0..2 { before.slots[slot][0] ^= 1 }
+  var buoy = Buoy.begin_again(edit before)
+  buoy.append_and_save(600, 20, edit before)
+
+  var after = copy before
+  buoy.save(edit after)
+  expect Buoy.boot(before.cut_short(after, 1)).values() == [20]
+}
+
+test "a save and its checks allocate nothing" {
+  var flash = flash_of_sevens()
+  var buoy = Buoy.boot(flash)
+  flash.slots[buoy.slot][100] ^= each(u8(0), 1)
+  expect sim.bytes_allocated(() => buoy.save(edit flash)) == 0
 }
 
 test "flash isn't blank if any one byte isn't 255" (slot: Bool, at: u16, byte: u8) {
   var flash = Flash {}
   flash.slots[Int(slot)][each(Int(at) % space, space - 1)] = byte
-  if byte == 255 { expect Buoy.boot(flash).values() == [] } else { expect Buoy.boot(flash) fails _ }
+  if byte == 255 {
+    expect Buoy.boot(flash).values() == []
+  } else {
+    expect Buoy.boot(flash) fails NoGoodCopy {}
+  }
 }
 
 // What a slot really opens as, whatever the buoy believes of it.
@@ -150,7 +182,7 @@ fn checked_boot(flash: Flash) -> Buoy? {
   good = [0, 1].filter_map(slot => flash.values(slot))
   is_blank = flash.slots == Flash {}.slots
   if good.is_empty() and not is_blank {
-    expect Buoy.boot(flash) fails _
+    expect Buoy.boot(flash) fails NoGoodCopy {}
     return none
   }
 
@@ -164,7 +196,7 @@ fn Buoy.checked_save(edit self, step: Int, edit flash: Flash) {
   before = copy flash
   good = [0, 1].filter(slot => before.values(slot) is not none)
   var is_saved = true
-  @append_and_save(60 * step, i32(step), edit flash) catch _ { is_saved = false }
+  @append_and_save(60 * step, i32(step), edit flash) catch SaveFailed(_) { is_saved = false }
   expect good.is_empty() or good.any(slot => flash.slots[slot] == before.slots[slot])
   expect is_saved or not flash.worn.is_empty()
   if is_saved { expect Buoy.boot(flash).values() == @values() }
@@ -180,7 +212,7 @@ test "whatever goes wrong, a save spares a good copy, and no loss goes untold" (
     buoy.checked_save(step, edit flash)
     if rng.below(4) == 0 {
       flash = before.cut_short(flash, draw_place(edit rng))
-      buoy = checked_boot(flash) else return
+      buoy = checked_boot(flash) else Buoy.begin_again(edit flash)
     }
   }
 }
