@@ -1,6 +1,7 @@
 // Keeps a log's copy in a list, and opens it from there.
 
 import buoylog { BuoyLog, Label, PieceSize, check_copy }
+import crc
 
 pub fn saved(log: BuoyLog, number: Int = 0) -> List<u8> {
   var bytes = List<u8>()
@@ -29,3 +30,9 @@ pub fn checked(bytes: [u8], step: PieceSize = 4096) -> Label {
 }
 
 pub fn restarted(log: BuoyLog) -> BuoyLog { opened(saved(log), log.space()) }
+
+// Puts the checksums of a changed copy right.
+pub fn seal(edit bytes: [u8]) {
+  bytes.store_le32(44, crc.crc32(0, bytes[..44]))
+  bytes.store_le64(bytes.size - 8, crc.crc64(0, bytes[..bytes.size - 8]))
+}

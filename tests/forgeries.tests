@@ -1,16 +1,10 @@
 // Copies that were changed, and then given checksums that match.
 
 import buoylog { BuoyLog, Sensor }
-import crc
 import random
-import ./copies { checked, opened, restarted, saved }
+import ./copies { checked, opened, restarted, saved, seal }
 import ./restarts { compare_logs }
 import ./voyages { odd_voyage, voyage }
-
-fn seal(edit bytes: [u8]) {
-  bytes.store_le32(44, crc.crc32(0, bytes[..44]))
-  bytes.store_le64(bytes.size - 8, crc.crc64(0, bytes[..bytes.size - 8]))
-}
 
 // Only a copy in version 2 may have times that go back.
 fn check_readings(log: BuoyLog, may_go_back: Bool) {
