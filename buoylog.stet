@@ -289,7 +289,7 @@ inline fn Channel.describe(self, sensor: u32, start: Int, readings: [i32]) -> Bl
 
 inline fn BuoyLog.discard_until_room(edit self, base: Block) {
   proved require @channels.size > 0
-  claim never panics except [counter_is_full]
+  claim never panics
   claim terminates
   claim @ring.can_hold(base) and @has_same_history(old self) and @ring.follows(old @ring)
   claim if (old @ring).can_hold(base) {

@@ -138,9 +138,10 @@ spec fn adds_exact_readings(before: [Reading], after: [Reading]) -> Bool {
   before.is_prefix_of(after) and every i in before.size..after.size { after[i].error == 0 }
 }
 
-// Rule 6: the period counts the samples, has them all, and starts and ends at one of them.
+// Rule 6: the period counts the samples as far as an Int can, has them all, and starts and ends at
+// one of them.
 pub spec fn Period.spans(self, samples: [Sample]) -> Bool {
-  @count == samples.size
+  @count == min(samples.size, Int.max_value())
     and (any i in 0..samples.size { samples[i].time == @first })
     and (any i in 0..samples.size { samples[i].time == @last })
     and every sample in samples { @first <= sample.time <= @last }
@@ -285,7 +286,7 @@ spec fn Channel.has_seen(self, samples: [Sample]) -> Bool {
 spec fn Period.has_ends_of(self, samples: [Sample]) -> Bool {
   opaque
 
-  @count == samples.size and (@count == 0 or @spans(samples))
+  @count == min(samples.size, Int.max_value()) and (@count == 0 or @spans(samples))
 }
 
 pub spec fn is_in_order(samples: [Sample]) -> Bool {

@@ -34,13 +34,8 @@ fn check_works(take log: BuoyLog, may_go_back: Bool) {
     latest = log.latest_time(sensor) else 0
     duration = 599 * i128(log.settings(sensor).interval)
 
-    // README.md gives these limits, on times and on the readings that a sensor can lose.
+    // README.md gives this limit on times.
     if max(i128(latest) + 1, 0) + duration > Int.max_value() { continue }
-    if any id in 0..log.sensor_count() {
-      (log.discarded(id)?.count else 0) > Int.max_value() - 100_000
-    } {
-      return
-    }
 
     log.append(sensor, latest + 1, noise)
     expect log.latest_time(sensor) == Int(latest + 1 + duration)
