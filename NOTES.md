@@ -32,6 +32,7 @@ bytes are counted as README.md says.
     that's already stored.
 14. With README.md's two slots, a save never destroys my only good copy, and a lost history never
     passes for blank flash.
+15. No count of lost readings can crash a log that has opened.
 
 ## Other rules
 - A minimum precision is the largest error that a sensor's users accept, in the sensor's own units.

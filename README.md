@@ -36,7 +36,7 @@ at 245760: -1793 ± 8
 | `append(sensor, start, readings)` | Adds evenly spaced i32 readings, and makes room for them. They have to start after the sensor's latest, unless you add `clock_was_set_back: true`. |
 | `readings(sensor)` | Returns the surviving readings in the order that you appended them, each with its `time`, `value`, `error`, `low` and `high`. |
 | `each_reading(sensor, visit)` | Visits the same readings without making a list. |
-| `discarded(sensor)` | Returns the period that the sensor has lost, if any, from the earliest lost time to the latest, and how many readings it lost. |
+| `discarded(sensor)` | Returns the period that the sensor has lost, if any, from the earliest lost time to the latest, and how many readings it lost. A `count` that would pass 2^63 - 1 stays there, and then means "at least that many". |
 | `sensor_count()`, `settings(sensor)` | Return how many sensors there are, and the `Sensor` that you gave for one. |
 | `latest_time(sensor)` | Returns the time of the sensor's latest reading, which is the one that you appended last, even a discarded one, or none if it never had one. |
 | `space()`, `free_space()` | The bytes that the log takes, and those that blocks aren't using. |
@@ -257,7 +257,7 @@ bench/restart.stet saves a full log to memory and opens it again (`stet build be
 ## What's proved
 These hold for any sensors and any series of appends, marked or not. That a restart keeps your readings, losses, latest times and settings is only tested. The proofs are about the code that runs, down to the packed bits. The claims are in buoylog.stet and proved.stet, and buoylog_spec.stet defines their terms.
 - **Readings are true.** `readings` returns every reading that hasn't been discarded, in the order of the appends. Each has the time that you gave it, bounds that hold the original, and a `value` that's within `error` of it and of both bounds. No `error` is over the sensor's `max_error`. `each_reading` visits the same ones, unless its visitor fails.
-- **Every loss is recorded.** What a sensor has lost is always the readings that were appended first. `discarded` has their count, the earliest of their times and the latest, and is none only if there are none.
+- **Every loss is recorded.** What a sensor has lost is always the readings that were appended first. `discarded` has their count (or 2^63 - 1, if there are more), the earliest of their times and the latest, and is none only if there are none.
 - **No bit is lost for nothing.** Every block would need more bytes to keep any bit that it has lost. A block takes 32 bytes for its header, plus the bits that it keeps of each reading. The readings are counted in whole groups of eight, and the total is rounded up to a multiple of 32 bytes. `free_space()` is exactly what the blocks and the bookkeeping leave of `space()`.
 - **Sharp blocks go last.** A block is sharp exactly when it has a change over its sensor's limit. If adding a block takes a bit from a sharp one, then no calm one can be narrowed any more.
 - **Discarding is the last resort.** If adding a block discards any, then none that's left can be narrowed, including the new one, and there's no room for the last that went.
@@ -266,9 +266,9 @@ These hold for any sensors and any series of appends, marked or not. That a rest
 - **Only a mark takes time back.** An unmarked append is refused unless it starts after the reading that was appended last for its sensor. A marked one is never refused for starting too early, and changes no earlier reading's time. A sensor's times rise until a marked append takes them back.
 - **It knows where to resume.** `latest_time` is the time of the last reading that was appended for the sensor, and is none only if there's none. `settings` returns what you gave `new`.
 - **It works in place.** `append` never allocates, and never changes `space()`. Storing or repacking a block stays inside the memory that the log has, and damages no other block.
-- **Nothing panics or hangs, short of three limits.** `new` panics with over 2^32 sensors. `append` panics at 2^63 bytes stored since the log was made or opened, or at 2^63 readings lost by one sensor. `append`, `readings` and `each_reading` always finish, and `each_reading` never allocates.
+- **Nothing panics or hangs, short of two limits.** `new` panics with over 2^32 sensors. `append` panics at 2^63 bytes stored since the log was made or opened. No count of lost readings makes it panic. `append`, `readings` and `each_reading` always finish, and `each_reading` never allocates.
 - **Saving is harmless.** `save` can't change the log, never allocates or panics, and always finishes. `read_label` never panics.
-- **Whatever opens is a working log.** For any bytes, even forged ones, and pieces of any size, `open` finishes, and doesn't panic short of those limits. If it returns a log, that log's `space()` is at most what you could spare, and the rules above hold for all that you append to it. That doesn't make a forged copy true. It may have made-up readings, times, sharp blocks and losses, and a count of lost readings so high that the next discard panics.
+- **Whatever opens is a working log.** For any bytes, even forged ones, and pieces of any size, `open` finishes, and doesn't panic short of those limits. If it returns a log, that log's `space()` is at most what you could spare, and the rules above hold for all that you append to it. That doesn't make a forged copy true. It may have made-up readings, times, sharp blocks and losses.
 
 An append of over 256 readings adds several blocks. The rules on sharp blocks, discarding and a block that fits are proved for adding each one. For the whole append, it's proved that sharp blocks go last and discarding is the last resort among the blocks that were already there, and that no narrowing could have saved what it discards. Its own later blocks may stay exact, even though an earlier one caused a discard or narrowed a sharp block.
 

@@ -46,6 +46,7 @@ pub data Sensor {
 pub data Reading { time: Int, value: i32, error: u32, low: i32, high: i32, in_sharp_block: Bool }
 
 // `count` of a sensor's readings. The earliest of their times is `first`, and the latest is `last`.
+// A count of `Int.max_value()` means at least that many.
 pub data Period { first: Int, last: Int, count: Int }
 
 pub data TooSmall { min_space: Int }
@@ -341,7 +342,7 @@ fn Channel.record_discard(edit self, block: Block) {
   last = @last_time(block)
   if is_first or block.start < @discarded.first { @discarded.first = block.start }
   if is_first or last > @discarded.last { @discarded.last = last }
-  @discarded.count = @discarded.count.checked_add(block.count) else counter_is_full()
+  @discarded.count = @discarded.count.saturating_add(block.count)
 }
 
 // Returns the sensor's surviving readings, in the order that they were appended. The list is
@@ -457,8 +458,8 @@ inline fn reading_at(block: Block, columns: Columns, timetable: Timetable, i: Si
 inline fn tell<E>(reading: Reading, visit: fn(Reading) fails E) fails E { visit(reading) }
 
 // Returns the period that holds the sensor's discarded readings, or none if it has lost nothing.
-// They were the first `count` to be appended, and all the rest survive. If the clock was set back,
-// some of those may lie in the period too.
+// They were the first to be appended, and all the rest survive. If the clock was set back, some of
+// those may lie in the period too.
 pub fn BuoyLog.discarded(self, sensor: Int) -> Period? fails UnknownSensor {
   claim never panics
   claim fails == not (0 <= sensor < @sensors().size)

@@ -202,7 +202,7 @@ pub inline fn Ring.restore(
   position
 }
 
-// It takes 2^63 bytes or readings to get here.
+// It takes 2^63 stored bytes to get here.
 pub fn counter_is_full() -> never { panic("the log has run out of numbers") }
 
 // Stores a block that there's room for, with all the bits that its rows can hold.

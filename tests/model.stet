@@ -89,7 +89,7 @@ fn Model.discard_oldest(edit self) {
   @discarded[batch.sensor] = Period {
     first: times.min() else panic("a batch has readings"),
     last: times.max() else panic("a batch has readings"),
-    count: (before?.count else 0) + batch.readings.size,
+    count: Int(min(i128(before?.count else 0) + batch.readings.size, Int.max_value())),
   }
 }
 

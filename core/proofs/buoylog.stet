@@ -118,7 +118,7 @@ spec fn Period.is_widened(self, before: Period, block: Block, interval: Int) -> 
   end = block.start + (block.count - 1) * interval
   @first == (if before.count == 0 { block.start } else { min(before.first, block.start) })
     and @last == (if before.count == 0 { end } else { max(before.last, end) })
-    and @count == before.count + block.count
+    and @count == min(before.count + block.count, Int.max_value())
 }
 
 // What `record_latest` does.
