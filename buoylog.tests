@@ -134,6 +134,29 @@ test "an append can't span more time than an Int holds, even if each of its time
   expect log.readings(0).map(reading => reading.time) == [Int.min_value(), -1]
 }
 
+// What the caller is told, if an append of this many readings is refused.
+fn BuoyLog.refusal(
+  edit self,
+  sensor: Int,
+  start: Int,
+  count: Size,
+  is_marked: Bool = false,
+) -> Text? {
+  @append(sensor, start, List.filled(count, i32(0)), is_marked) catch e { return "{e}" }
+  none
+}
+
+const too_late =
+  "the readings' last time, or the time from their first to their last, doesn't fit in an Int"
+
+test "a refusal for too much time gives both of its causes" {
+  var log = log_of(121, [Sensor { interval: Int.max_value(), max_error: 8, max_calm_change: 200 }])
+  expect log.refusal(0, Int.min_value(), 3) == too_late
+  expect log.refusal(0, 1, 2) == too_late
+  expect log.refusal(0, Int.min_value(), 2) is none
+  expect log.readings(0).map(reading => reading.time) == [Int.min_value(), -1]
+}
+
 type Found { time: Int }
 
 test "a reader can stop early" {
