@@ -157,6 +157,33 @@ test "a refusal for too much time gives both of its causes" {
   expect log.readings(0).map(reading => reading.time) == [Int.min_value(), -1]
 }
 
+test "an append is refused with a message that's true of it, or else accepted" (
+  interval: Interval,
+  latest: Int,
+  start: Int,
+  is_marked: Bool,
+) {
+  for (sensor, count) in [(0, 1), (0, 2), (0, 3), (0, 300), (1, 1)] {
+    var log = log_of(33, [Sensor { ..exact, interval }])
+    log.append(0, latest, [0])
+    duration = i128(count - 1) * interval
+    truths: List<(Text, Bool)> = [
+      ("the log has no sensor {sensor}", sensor != 0),
+      (
+        "new readings have to start after the sensor's latest, at {latest}",
+        start <= latest and not is_marked,
+      ),
+      (too_late, max(start + duration, duration) > Int.max_value()),
+    ]
+
+    if log.refusal(sensor, start, count, is_marked) is some(message) {
+      expect truths.has((message, true))
+    } else {
+      expect truths.all(((_, is_true)) => not is_true)
+    }
+  }
+}
+
 type Found { time: Int }
 
 test "a reader can stop early" {
