@@ -52,7 +52,8 @@ pub data Period { first: Int, last: Int, count: Int }
 pub data TooSmall { min_space: Int }
 pub data UnknownSensor { sensor: Int }
 
-// `not_after` has the time of the sensor's latest reading.
+// `not_after` has the time of the sensor's latest reading. `overflow` is for a last time or a
+// duration that doesn't fit in an Int.
 pub type BadTime = not_after(Int) | overflow
 
 TooSmall is Shown {
@@ -67,7 +68,8 @@ BadTime is Shown {
   fn text(self) -> Text {
     match self {
       :not_after(latest) => "new readings have to start after the sensor's latest, at {latest}"
-      :overflow => "the readings' times don't fit in an Int"
+      :overflow =>
+        "the readings' last time, or the time from their first to their last, doesn't fit in an Int"
     }
   }
 }
