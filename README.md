@@ -4,7 +4,9 @@ A log of integer sensor readings that stays within a fixed space. When it fills,
 Add it to a Stet program with `stet add PATH/TO/buoylog arctic/buoylog`.
 
 ```stet
-import arctic/buoylog { BuoyLog, Sensor }
+import arctic/buoylog { BuoyLog, Reading, Sensor }
+
+fn oldest_reading(log: BuoyLog, sensor: Int) -> Reading? { log.readings(sensor).first() }
 
 fn main() {
   // A reading every 60 seconds, which may never be off by more than 8.
@@ -21,8 +23,9 @@ fn main() {
     Console.print("lost {lost.count} readings, from {lost.first} to {lost.last}")
   }
 
-  oldest = log.readings(0)[0]
-  Console.print("at {oldest.time}: {oldest.value} ± {oldest.error}")
+  if oldest_reading(log, 0) is some(oldest) {
+    Console.print("at {oldest.time}: {oldest.value} ± {oldest.error}")
+  }
 }
 ```
 ```text

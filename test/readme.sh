@@ -1,13 +1,19 @@
 #!/bin/sh
-# README.md's example of two slots is demo/slots.stet, and prints what README.md says.
+# README.md's two programs are in demo/, and print what README.md says.
 set -e
 mkdir -p tmp
 
-# block KIND prints the first block of that kind in the section on saving.
+# block HEADING KIND prints the first block of that kind after that heading.
 block() {
-  sed -n '/^## Saving and opening/,$p' README.md | sed "1,/^\`\`\`$1/d" | sed '/^```/,$d'
+  sed -n "/^$1/,\$p" README.md | sed "1,/^\`\`\`$2/d" | sed '/^```/,$d'
 }
 
-block stet | sed 's|arctic/buoylog|buoylog|' | diff - demo/slots.stet
-stet run demo/slots.stet > tmp/slots.txt
-block text | diff - tmp/slots.txt
+# check HEADING PROGRAM
+check() {
+  block "$1" stet | sed 's|arctic/buoylog|buoylog|' | diff - "$2"
+  stet run "$2" > tmp/printed.txt
+  block "$1" text | diff - tmp/printed.txt
+}
+
+check '# buoylog' demo/first.stet
+check '## Saving and opening' demo/slots.stet
