@@ -1,0 +1,14 @@
+import sim
+
+const thermometer = Sensor { interval: 60, max_error: 8, max_calm_change: 200 }
+
+test "getting the oldest reading of a full 4 MiB log takes no memory" {
+  set_time_limit(120s)
+
+  var log = BuoyLog.new(4_194_304, [thermometer])
+  readings = List.filled_by(256, i => i32(i % 16))
+  for block in 0..131_000 { log.append(0, block * 256 * 60, readings) }
+
+  expect sim.bytes_allocated(() => { _ = oldest_reading(log, 0) }) == 0
+  expect oldest_reading(log, 0) is some(Reading { time: 0, value: 7, error: 8, .. })
+}
