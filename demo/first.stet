@@ -1,6 +1,10 @@
 import buoylog { BuoyLog, Reading, Sensor }
 
-fn oldest_reading(log: BuoyLog, sensor: Int) -> Reading? { log.readings(sensor).first() }
+fn oldest_reading(log: BuoyLog, sensor: Int) -> Reading? {
+  claim never allocates
+
+  log.readings(sensor).first()
+}
 
 fn main() {
   // A reading every 60 seconds, which may never be off by more than 8.
