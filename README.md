@@ -6,7 +6,18 @@ Add it to a Stet program with `stet add PATH/TO/buoylog arctic/buoylog`.
 ```stet
 import arctic/buoylog { BuoyLog, Reading, Sensor }
 
-fn oldest_reading(log: BuoyLog, sensor: Int) -> Reading? { log.readings(sensor).first() }
+data Found { reading: Reading }
+
+// A visitor stops by failing. `log.readings(sensor)` would list the whole history first.
+fn oldest_reading(log: BuoyLog, sensor: Int) -> Reading? {
+  claim never allocates
+
+  log.each_reading(sensor, reading => { fail Found { reading } }) catch Found(found) {
+    return found.reading
+  }
+
+  none
+}
 
 fn main() {
   // A reading every 60 seconds, which may never be off by more than 8.
@@ -37,7 +48,7 @@ at 245760: -1793 ± 8
 |-|-|
 | `BuoyLog.new(space, sensors)` | Takes `space` bytes, once. Other calls name a sensor by its position in `sensors`. |
 | `append(sensor, start, readings)` | Adds evenly spaced i32 readings, and makes room for them. They have to start after the sensor's latest, unless you add `clock_was_set_back: true`. |
-| `readings(sensor)` | Returns the surviving readings in the order that you appended them, each with its `time`, `value`, `error`, `low` and `high`. |
+| `readings(sensor)` | Returns the surviving readings in the order that you appended them, each with its `time`, `value`, `error`, `low` and `high`. The list is outside the log's space. |
 | `each_reading(sensor, visit)` | Visits the same readings without making a list. |
 | `discarded(sensor)` | Returns the period that the sensor has lost, if any, from the earliest lost time to the latest, and how many readings it lost. A `count` that would pass 2^63 - 1 stays there, and then means "at least that many". |
 | `sensor_count()`, `settings(sensor)` | Return how many sensors there are, and the `Sensor` that you gave for one. |
@@ -49,6 +60,8 @@ at 245760: -1793 ± 8
 | `BuoyLog.open(spare, read)` | Opens a copy from your reader, if its space is at most `spare`. |
 
 Each `append` begins a new block, which has a 32-byte header and grows in steps of 32 bytes, so pass 256 readings at a time where you can. Of `space`, 128 bytes and 96 for each sensor go to bookkeeping, and at least 1,056 have to be left for blocks. It doesn't count the stack, where reading keeps over 7 KiB, saving over 4 and opening over 11, or the allocator's rounding, so pass 4 KiB less than a hard limit. The log lives in memory, and is only saved when you save it.
+
+**A list from `readings` takes up to 32 bytes for each reading,** outside the log's space. An optimized build can pack each into 25, which is still 800 MiB for a full 4 MiB log of calm readings. So on a buoy, use `each_reading`, which allocates nothing.
 
 **If your clock was wrong, mark the next append.** An ordinary append has to start after its sensor's latest reading, so one that's dated far ahead shuts that sensor out until then, even after that block has been discarded. Once the clock is right, mark one append for each sensor that's shut out:
 

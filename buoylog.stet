@@ -348,7 +348,7 @@ fn Channel.record_discard(edit self, block: Block) {
 }
 
 // Returns the sensor's surviving readings, in the order that they were appended. The list is
-// outside the log's space, and can be many times its size.
+// outside the log's space, and at up to 32 bytes a reading can be hundreds of times its size.
 pub simd fn BuoyLog.readings(self, sensor: Int) -> List<Reading> fails UnknownSensor {
   claim never panics
   claim terminates

@@ -1,9 +1,16 @@
 import buoylog { BuoyLog, Reading, Sensor }
 
+data Found { reading: Reading }
+
+// A visitor stops by failing. `log.readings(sensor)` would list the whole history first.
 fn oldest_reading(log: BuoyLog, sensor: Int) -> Reading? {
   claim never allocates
 
-  log.readings(sensor).first()
+  log.each_reading(sensor, reading => { fail Found { reading } }) catch Found(found) {
+    return found.reading
+  }
+
+  none
 }
 
 fn main() {

@@ -12,3 +12,7 @@ test "getting the oldest reading of a full 4 MiB log takes no memory" {
   expect sim.bytes_allocated(() => { _ = oldest_reading(log, 0) }) == 0
   expect oldest_reading(log, 0) is some(Reading { time: 0, value: 7, error: 8, .. })
 }
+
+test "a sensor with no readings has no oldest" {
+  expect oldest_reading(BuoyLog.new(4096, [thermometer]), 0) is none
+}

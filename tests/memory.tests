@@ -71,3 +71,11 @@ test "a voyage doesn't change the memory that a log takes" {
   for batch in trip.batches { log.append(batch.sensor, batch.start, batch.readings) }
   expect measure(log) == before
 }
+
+test "a list of readings asks for 32 bytes for each" (count: u16) {
+  var log = BuoyLog.new(4096, [Sensor { interval: 1, max_error: 8, max_calm_change: 200 }])
+  log.append(0, 0, List.filled_by(count, i => i32(i % 16)))
+  var listed = 0
+  asked = sim.bytes_allocated(() => { listed = log.readings(0).size })
+  expect asked == 32 * listed
+}
