@@ -33,6 +33,7 @@ bytes are counted as README.md says.
 14. With README.md's two slots, a save never destroys my only good copy, and a lost history never
     passes for blank flash.
 15. No count of lost readings can crash a log that has opened.
+16. The stack that README.md tells me to allow is enough, in the builds that it names.
 
 ## Other rules
 - A minimum precision is the largest error that a sensor's users accept, in the sensor's own units.

@@ -59,7 +59,7 @@ at 245760: -1793 ± 8
 | `check_copy(read)` | Checks a whole copy for damage without opening it, and returns its label. It allocates nothing. |
 | `BuoyLog.open(spare, read)` | Opens a copy from your reader, if its space is at most `spare`. |
 
-Each `append` begins a new block, which has a 32-byte header and grows in steps of 32 bytes, so pass 256 readings at a time where you can. Of `space`, 128 bytes and 96 for each sensor go to bookkeeping, and at least 1,056 have to be left for blocks. It doesn't count the stack, where reading keeps over 7 KiB, saving over 4 and opening over 11, or the allocator's rounding, so pass 4 KiB less than a hard limit. The log lives in memory, and is only saved when you save it.
+Each `append` begins a new block, which has a 32-byte header and grows in steps of 32 bytes, so pass 256 readings at a time where you can. Of `space`, 128 bytes and 96 for each sensor go to bookkeeping, and at least 1,056 have to be left for blocks. It doesn't count the stack (see below) or the allocator's rounding, so pass 4 KiB less than a hard limit. The log lives in memory, and is only saved when you save it.
 
 **A list from `readings` takes up to 32 bytes for each reading,** outside the log's space. An optimized build can pack each into 25, which is still 800 MiB for a full 4 MiB log of calm readings. So on a buoy, use `each_reading`, which allocates nothing.
 
@@ -240,6 +240,18 @@ going on from copy 2, at 360
 there's no good copy
 going on from copy 0, at 0
 ```
+
+## Stack
+Allow this much stack for a call, whatever the log's size or contents. Add what your own code takes, including your visitor, writer or reader and any calls that it makes.
+
+| For | Calls | Allow |
+|-|-|-|
+| Appending | `append`, `new`, and those that aren't listed below | 4 KiB |
+| Reading | `each_reading`, `readings` | 12 KiB |
+| Saving | `save`, `check_copy`, `read_label` | 12 KiB |
+| Opening | `open` | 20 KiB |
+
+These hold for optimized programs on x86-64 Linux, with any processor: those from `stet release` or `stet build`, either plain, with `--min` or with `--no-avx512`. They aren't promised for other builds, such as `--dev` and `stet run`, for other targets, or for a call that panics or runs out of memory. Nor are they for a program that uses tasks, or otherwise needs Stet's full runtime, whose allocator may go deeper.
 
 ## Speed
 These times are from one core of a shared AMD EPYC, and are about a third lower when the machine is quiet. The package uses AVX-512 where there is any, and is nearly as fast with AVX2.

@@ -6,7 +6,11 @@
 import functools, os, platform, re, shutil, subprocess, sys
 
 KINDS = ["appending", "reading", "saving", "opening"]
-BUILDS = ["build", "build --no-avx512", "build --min", "release --no-tests"]
+BUILDS = [
+    command + option
+    for command in ["build", "release --no-tests"]
+    for option in ["", " --min", " --no-avx512"]
+]
 
 # These end the program.
 PANICS = re.compile(r"runtime\.(panic|stack_overflow|out_of_memory)$|rt\.stopping\.")
