@@ -1,10 +1,7 @@
 # Notes
 
 ## Open questions
-- Is one discarded period for each sensor still enough, now that times can go back? To keep rule 6 in
-  the same space, it runs from the earliest discarded time to the latest. So once a reading that was
-  dated twenty years ahead is discarded, the period spans those years for good, and surviving readings
-  lie inside it. Its count stays exact. Separate periods would need room for every setting back.
+None.
 
 ## Rules that must always hold
 A block "can be narrowed" only if it could become smaller within its sensor's minimum precision. Its
@@ -54,7 +51,7 @@ bytes are counted as README.md says.
   mark is for that one append and that one sensor, and in every other way the append is ordinary.
 - A sensor's readings come back in the order of the appends, so their times may go back or repeat.
 - A sensor's discarded periods are merged into one, from the earliest of their times to the latest. It
-  includes any pauses between them, and a time that was lost twice is counted twice.
+  includes any pauses between them and any wrong date, and a time that was lost twice is counted twice.
 - Appending no readings to a known sensor does nothing, whatever the time, marked or not.
 - An append of over 256 readings acts like one append for each 256, so rules 4 and 5 hold at each of
   its blocks. A later block may be stored exactly in room that was made for an earlier one, by a

@@ -71,7 +71,7 @@ log.append(0, 240, [14, 15], clock_was_set_back: true)  // It may start at any t
 log.append(0, 360, [16])                                // This only has to start after 300.
 ```
 
-The mark is for that one append, which is otherwise ordinary. No stored reading is replaced or given a new time, so the times that you read back may go back or repeat. A wrong date that's discarded stays in the sensor's discarded period, and surviving readings may then lie inside that period too. The readings that were lost are always the first `count` that you appended.
+The mark is for that one append, which is otherwise ordinary. No stored reading is replaced or given a new time, so the times that you read back may go back or repeat. A wrong date that's discarded stays in the sensor's discarded period, and surviving readings may then lie inside that period too. The readings that were lost are always the first that you appended, and `count` says how many.
 
 ## How it fades
 A sweep goes from the oldest block to the newest, takes one bit from each, and repeats as room is needed. demo/main.stet draws it (`stet build demo/main.stet -o tmp/demo && tmp/demo`):
@@ -295,12 +295,12 @@ These hold for any sensors and any series of appends, marked or not. That a rest
 - **It knows where to resume.** `latest_time` is the time of the last reading that was appended for the sensor, and is none only if there's none. `settings` returns what you gave `new`.
 - **It works in place.** `append` never allocates, and never changes `space()`. Storing or repacking a block stays inside the memory that the log has, and damages no other block.
 - **Nothing panics or hangs, short of two limits.** `new` panics with over 2^32 sensors. `append` panics at 2^63 bytes stored since the log was made or opened. No count of lost readings makes it panic. `append`, `readings` and `each_reading` always finish, and `each_reading` never allocates.
-- **Saving is harmless.** `save` can't change the log, never allocates or panics, and always finishes. `read_label` never panics.
+- **Saving is harmless.** `save` can't change the log, never allocates or panics, and always finishes. `read_label` never panics. For any bytes, `check_copy` finishes, and never allocates or panics.
 - **Whatever opens is a working log.** For any bytes, even forged ones, and pieces of any size, `open` finishes, and doesn't panic short of those limits. If it returns a log, that log's `space()` is at most what you could spare, and the rules above hold for all that you append to it. That doesn't make a forged copy true. It may have made-up readings, times, sharp blocks and losses.
 
 An append of over 256 readings adds several blocks. The rules on sharp blocks, discarding and a block that fits are proved for adding each one. For the whole append, it's proved that sharp blocks go last and discarding is the last resort among the blocks that were already there, and that no narrowing could have saved what it discards. Its own later blocks may stay exact, even though an earlier one caused a discard or narrowed a sharp block.
 
-`each_reading`, `save` and `open` are proved with simple visitors, writers and readers, including ones that fail. Yours could still allocate, panic or hang. The proofs don't cover running out of stack, or out of memory in `new`, `open` or `readings`. `stet add` still counts about 90 guards and 5 loops as unproved, since it doesn't use these claims. The guards stay in the build.
+`each_reading`, `save`, `check_copy` and `open` are proved with simple visitors, writers and readers, including ones that fail. Yours could still allocate, panic or hang. The proofs don't cover running out of stack, or out of memory in `new`, `open` or `readings`. `stet add` still counts about 90 guards and 5 loops as unproved, since it doesn't use these claims. The guards stay in the build.
 
 ## What's only tested
 - **That `space()` is what the log really takes.** It's a formula, which is proved to be within what you gave `new`. Tests compare it with the bytes that `new` asks for and with Stet's estimate of the log's memory, for many sizes and numbers of sensors. By that estimate, the allocator's rounding adds at most 4 KiB.
@@ -308,5 +308,8 @@ An append of over 256 readings adds several blocks. The rules on sharp blocks, d
 - **That a copy opens, and changes no answer.** The claims alone would let `open` refuse a good copy, or return a log with other readings. Generated voyages of every kind compare a log that's restarted again and again, as often as after every append, with one that never is. Their answers and their copies have to be the same. A script checks the readings of full 64 MiB logs after a restart. A recorded copy in each version of the format has to open as the log that it was made from.
 - **A copy's length, its version, its pieces, and the failures of your writer and reader.** Tests also compare the bytes that `open` asks for with the log's space, and see that it asks for none if it can't have enough.
 - **That damage is refused.** Tests cut a copy of each version at every length and change each of its bytes, and overwrite one with a newer one up to every byte. The label fixes where the copy ends, so a CRC notices any one changed byte. Other damage has to pass the CRC-64, which it does about once in 2^64 times.
+- **That `check_copy` tells good copies from damaged ones.** It has to pass the copies of generated voyages and every forgery that opens, and refuse every cut and changed byte of a copy in each version.
+- **That the two slots keep a good copy, and report a lost history.** Generated runs damage the slots, spoil writes and cut the power, and judge each save and boot by what the slots really open as.
+- **The stack's sizes, and a list's.** test/stack.py reads the table above, and fails if any chain of calls in a small program's machine code could take more, in any of those builds. A test counts the 32 bytes that `readings` asks for each reading. The 25 were only measured by hand.
 - **That `each_reading`'s last step calls your visitor.** The proof stops at `tell`, a one-line function that does so.
 - **The machine code.** test/vectors.sh compares optimized builds with the plain version, and has them restart and open the recorded copies. It does so with AVX2, and with AVX-512 if the machine has it.

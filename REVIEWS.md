@@ -1,4 +1,5 @@
 # Reviews
+The owner has decided all ten gaps below. Gaps 6, 7, 9 and 10 have been fixed, and the others stay as they are.
 
 ## 2027-01-08, at 82fb905
 **No bug was found.**
