@@ -248,8 +248,11 @@ Allow this much stack for a call, whatever the log's size or contents. Add what 
 |-|-|-|
 | Appending | `append`, `new`, and those that aren't listed below | 4 KiB |
 | Reading | `each_reading`, `readings` | 12 KiB |
-| Saving | `save`, `check_copy`, `read_label` | 12 KiB |
-| Opening | `open` | 20 KiB |
+| Saving | `save` | 12 KiB |
+| Checking | `check_copy`, `read_label` | 16 KiB |
+| Opening | `open` | 24 KiB |
+
+Each size is enough for a whole small program that makes a log and then makes that call, saving first if it needs a copy. If your program has more of these calls, add up their sizes, since the compiler may keep one call's buffers in your function's frame while it makes another.
 
 These hold for optimized programs on x86-64 Linux, with any processor: those from `stet release` or `stet build`, either plain, with `--min` or with `--no-avx512`. They aren't promised for other builds, such as `--dev` and `stet run`, for other targets, or for a call that panics or runs out of memory. Nor are they for a program that uses tasks, or otherwise needs Stet's full runtime, whose allocator may go deeper.
 

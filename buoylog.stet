@@ -4,13 +4,9 @@
 // A panic under the ice would lose the whole log, so give every public call `claim never panics`.
 // `must only panic explicitly` would have importers prove the same for their own closures, which
 // can fail their release (test/importer.sh).
-//
-// A public call that keeps buffers on the stack says `hint.no_inline()`. Otherwise they could stay
-// in its caller's frame during other calls, and add to the sizes that README.md gives for those.
 
 pub module
 
-import hint
 import cpu/simd512
 import ./core/block { Block, Original, estimate_is_true, row_bytes }
 import ./core/columns { Columns, Timetable }
@@ -360,7 +356,6 @@ pub simd fn BuoyLog.readings(self, sensor: Int) -> List<Reading> fails UnknownSe
   claim if succeeds { result == @told(sensor) }
 
   // This doesn't use `each_reading`, since a proof can't follow a list through its callback.
-  hint.no_inline()
   simd512.enable()
   channel = @channel(sensor)
   proof @can_be_read(sensor)
@@ -393,7 +388,6 @@ pub simd fn BuoyLog.each_reading<E>(self, sensor: Int, visit: fn(Reading) fails 
   claim before tell(reading, _) { @told(sensor).get(tell.calls.size) == reading } except [visit]
   claim if succeeds { tell.calls.size == @told(sensor).size } except [visit]
 
-  hint.no_inline()
   simd512.enable()
   channel = @channel(sensor)
   proof @can_be_read(sensor)

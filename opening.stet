@@ -14,7 +14,6 @@ pub fn BuoyLog.open<E>(spare: Int, read: fn(edit [u8]) -> PieceSize fails E) -> 
     fails BadCopy | E {
   claim if succeeds { result.space() <= spare }
 
-  hint.no_inline()
   var input = Input.new(), start = [u8(0); label_size]
   start_size = input.fill(edit start, read)
   label = read_label(start[..start_size])
@@ -53,7 +52,6 @@ pub fn BuoyLog.open<E>(spare: Int, read: fn(edit [u8]) -> PieceSize fails E) -> 
 // `open`. It doesn't unpack the blocks, so `open` may still refuse a copy whose checksums were
 // forged.
 pub fn check_copy<E>(read: fn(edit [u8]) -> PieceSize fails E) -> Label fails BadCopy | E {
-  hint.no_inline()
   var input = Input.new(), start = [u8(0); label_size]
   start_size = input.fill(edit start, read)
   label = read_label(start[..start_size])

@@ -12,7 +12,6 @@ pub const label_size = format.label_bytes
 // apart from the last. It stops if `write` fails. `number` is yours to choose, and goes in the
 // label.
 pub fn BuoyLog.save<E>(self, number: Int, write: fn([u8]) fails E) fails E {
-  hint.no_inline()
   var output = Output.new()
   label = Label { number, space: @space(), free_space: @free_space(), sensor_count: @channels.size }
   version: u32 = if @channels.any(channel => channel.has_gone_back) { 2 } else { 1 }

@@ -1,16 +1,22 @@
 #!/usr/bin/env python3
 # The stack that README.md gives for each kind of call is enough, in each build that it names.
 #
-# This adds up the frames along every chain of calls in the machine code of tests/stack.stet. Running
-# it would only measure the paths that its inputs take, and the versions for this machine's processor.
+# This adds up the frames along every chain of calls in the machine code of small programs. Running
+# one would only measure the paths that its inputs take, and the versions for this machine's processor.
 import functools, os, platform, re, shutil, subprocess, sys
+from concurrent.futures import ThreadPoolExecutor
 
-KINDS = ["appending", "reading", "saving", "opening"]
+KINDS = ["appending", "reading", "saving", "checking", "opening"]
 BUILDS = [
     command + option
     for command in ["build", "release --no-tests"]
     for option in ["", " --min", " --no-avx512"]
 ]
+
+PROGRAM = """import /tests/stack
+
+fn main() -> u8 { u8.wrap(stack.KIND() catch _ { 0 }) }
+"""
 
 # These end the program.
 PANICS = re.compile(r"runtime\.(panic|stack_overflow|out_of_memory)$|rt\.stopping\.")
@@ -44,7 +50,7 @@ def bytes_taken(instruction):
 
 
 def measure(program):
-    """Returns the most stack that each kind's function can take."""
+    """Returns the most stack that a program's main can take."""
     functions = read_functions(program)
 
     @functools.cache
@@ -59,10 +65,19 @@ def measure(program):
                 sys.exit(f"{name} is recursive")
         return deepest
 
-    return {
-        kind: max(depth(name) for name in functions if name.startswith(f"stack.{kind}#"))
-        for kind in KINDS
-    }
+    return max(depth(name) for name in functions if name.startswith("main#"))
+
+
+def build_and_measure(kind):
+    """Returns what this kind's program needs in each build."""
+    program = f"tmp/stack_{kind}"
+    with open(f"{program}.stet", "w") as file:
+        file.write(PROGRAM.replace("KIND", kind))
+    needs = {}
+    for build in BUILDS:
+        subprocess.run(["stet", *build.split(), f"{program}.stet", "-o", program], check=True)
+        needs[build] = measure(program)
+    return needs
 
 
 if (platform.system(), platform.machine()) != ("Linux", "x86_64") or not shutil.which("objdump"):
@@ -74,10 +89,11 @@ with open("README.md", encoding="utf-8") as file:
     rows = re.findall(r"^\| (\w+) \|.*\| (\d+) KiB \|$", file.read(), re.M)
 allowed = {kind.lower(): 1024 * int(size) for kind, size in rows}
 
+os.makedirs("tmp", exist_ok=True)
 is_enough = True
-for build in BUILDS:
-    subprocess.run(["stet", *build.split(), "tests/stack.stet", "-o", "tmp/stack"], check=True)
-    for kind, needed in measure("tmp/stack").items():
-        print(f"{build}: {kind} needs {needed} bytes, and README.md allows {allowed.get(kind)}")
-        is_enough &= kind in allowed and needed <= allowed[kind]
+with ThreadPoolExecutor(3) as pool:
+    for kind, needs in zip(KINDS, pool.map(build_and_measure, KINDS)):
+        for build, needed in needs.items():
+            print(f"{build}: {kind} needs {needed} bytes, and README.md allows {allowed.get(kind)}")
+            is_enough &= kind in allowed and needed <= allowed[kind]
 sys.exit(0 if is_enough else "README.md doesn't give enough stack")
