@@ -138,6 +138,17 @@ test "a copy from before beginning again never comes back" {
   expect Buoy.boot(before.cut_short(after, 1)).values() == [20]
 }
 
+test "a save outranks an old copy that has become good again" {
+  var flash = Flash {}
+  _ = after_saves(4, edit flash)
+  flash.slots[1][100] ^= 1
+  var buoy = Buoy.boot(flash)
+
+  for slot in 0..2 { flash.slots[slot][100] ^= 1 }
+  buoy.append_and_save(180, 20, edit flash)
+  expect Buoy.boot(flash).values() == [10, 11, 12, 20]
+}
+
 test "a save and its checks allocate nothing" {
   var flash = flash_of_sevens()
   var buoy = Buoy.boot(flash)
