@@ -139,8 +139,9 @@ fn Flash.open(self, slot: Int) -> BuoyLog {
 // The number of the copy in a slot, if that copy is whole and undamaged.
 fn Flash.good_number(self, slot: Int) -> Int? {
   var at = 0
-  label = check_copy((edit buffer) => @read(slot, edit at, edit buffer)) catch :not_a_log
-      | :damaged {
+  label = {
+    check_copy((edit buffer) => @read(slot, edit at, edit buffer))
+  } catch :not_a_log | :damaged {
     return none
   }
 
