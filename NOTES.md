@@ -1,8 +1,5 @@
 # Notes
 
-## Open questions
-None.
-
 ## Rules that must always hold
 A block "can be narrowed" only if it could become smaller within its sensor's minimum precision. Its
 bytes are counted as README.md says.
@@ -21,44 +18,32 @@ bytes are counted as README.md says.
    later.
 9. A damaged or half-written copy never passes for a good one. Every cut and every single changed
    byte is refused, and other accidents get through once in four billion times at most.
-10. Bytes that were made up to pass that check are refused, or give a working log.
+10. Bytes that were made up to pass that check are refused, or give a working log, which no count of
+    lost readings can crash.
 11. A copy opens on any machine, and in every later release.
-12. An append that I haven't marked as coming after the clock was set back is refused unless it starts
-    after its sensor's latest reading, which is the one that I appended last.
-13. A marked append is never refused for starting too early, and never alters the time of a reading
-    that's already stored.
-14. With README.md's two slots, a save never destroys my only good copy, and a lost history never
+12. An append that doesn't start after its sensor's latest reading, which is the one that I appended
+    last, is refused unless I mark it as coming after the clock was set back. A marked append is never
+    refused for starting too early, and never alters the time of a reading that's already stored.
+13. With README.md's two slots, a save never destroys my only good copy, and a lost history never
     passes for blank flash.
-15. No count of lost readings can crash a log that has opened.
-16. The stack that README.md tells me to allow is enough, in the builds that it names.
+14. The stack that README.md tells me to allow is enough, in the builds that it names.
 
 ## Other rules
 - A minimum precision is the largest error that a sensor's users accept, in the sensor's own units.
-- The oldest block is discarded first, sharp or not. If it can't become smaller, it may be discarded
-  while it's still exact.
-- Events are narrowed before anything is discarded. So once the log has begun to discard, even a new
-  event is usually stored at its smallest.
-- "Oldest" goes by the order of the appends, across all sensors, and not by the readings' times.
+- The oldest block is discarded first, sharp or not. "Oldest" goes by the order of the appends, across
+  all sensors, and not by the readings' times.
+- By rule 5, a block that pushes another out is stored at its smallest, even if it's sharp and the
+  discard leaves room to hold it exactly. So once the log has begun to discard, even a new event is
+  usually stored at its smallest.
 - A change is measured from the sensor's previous reading, even if that was in an earlier block or
   before a pause. Only the block that has the later reading becomes sharp.
 - Once a sweep has begun, it may free up to about 1/32 of the log more than the new block needs,
-  among events too, so that a large log isn't moved on every append. Nothing more than is needed is
-  ever discarded.
-- Short and long blocks fade at one pace: each takes the bytes that it would if every sweep took a
-  bit from it. A sweep that would free nothing from a block leaves its readings alone, and counts
-  toward the sweep that does. The block then loses just the bits that it has to, all at once.
-- Only a marked append takes a sensor's time back, even once its latest block has been discarded. The
-  mark is for that one append and that one sensor, and in every other way the append is ordinary.
-- A sensor's readings come back in the order of the appends, so their times may go back or repeat.
-- A sensor's discarded periods are merged into one, from the earliest of their times to the latest. It
-  includes any pauses between them and any wrong date, and a time that was lost twice is counted twice.
+  among events too, so that a large log isn't moved on every append.
+- A short block takes the bytes that it would if every sweep took a bit from it.
+- A sensor's discarded period includes any pauses between its lost readings, and a time that was lost
+  twice is counted twice.
 - Appending no readings to a known sensor does nothing, whatever the time, marked or not.
-- An append of over 256 readings acts like one append for each 256, so rules 4 and 5 hold at each of
-  its blocks. A later block may be stored exactly in room that was made for an earlier one, by a
-  discard or by narrowing sharp blocks.
-- Opening starts the count of 2^63 stored bytes again. The count of a sensor's lost readings goes on.
-- A log is saved in version 1 of the format until a marked append starts at or before its sensor's
-  latest reading. From then on it's saved in version 2, even after those readings are discarded.
+- An append of over 256 readings acts like one append for each 256.
 - A copy's number can be any Int. The package doesn't compare numbers.
 - A copy that's cut short is damaged, even if nothing is left of it. Bytes that start differently from
   a saved log aren't one, even if damage made them so.

@@ -167,7 +167,7 @@ pub fn BuoyLog.append(
   claim if succeeds { @has_gained(old self, sensor, start, readings) }
   claim if succeeds { @has_spared_earlier_blocks(old self) }
 
-  // Rules 12 and 13 of NOTES.md, by what was appended and not by what the log remembers of it.
+  // Rule 12 of NOTES.md, by what was appended and not by what the log remembers of it.
   spec is_early = readings.size > 0
     and (old self).appended(sensor).last() is some(latest)
     and start <= latest.time
