@@ -1,3 +1,5 @@
+import ./tests/samples { ramp }
+
 const exact = Sensor { interval: 10, max_error: 0, max_calm_change: 100 }
 
 // A log whose blocks have this many rows of 32 bytes.
@@ -6,7 +8,7 @@ fn log_of(rows: Size, sensors: [Sensor]) -> BuoyLog {
 }
 
 // A full block that rises by 4 at a time. It needs 10 bits, and so 11 rows with its header.
-fn ramp() -> List<i32> { List.filled_by(256, i => i32(4 * i)) }
+const slope = ramp(256, 4)
 
 test "readings come back exact while there's room" {
   var log = log_of(40, [exact, exact])
@@ -45,16 +47,16 @@ test "a long batch is split into blocks" {
 
 test "the oldest blocks are discarded, and each sensor's loss is recorded" {
   var log = log_of(33, [exact, exact])
-  log.append(0, 0, ramp())
-  log.append(1, 5, ramp())
-  log.append(0, 9000, ramp())
+  log.append(0, 0, slope)
+  log.append(1, 5, slope)
+  log.append(0, 9000, slope)
   expect log.free_space() == 0 and log.discarded(0) is none
 
-  log.append(0, 20_000, ramp())
+  log.append(0, 20_000, slope)
   expect log.discarded(0) == Period { first: 0, last: 2550, count: 256 }
   expect log.discarded(1) is none
 
-  log.append(0, 30_000, ramp() + ramp())
+  log.append(0, 30_000, slope + slope)
   expect log.discarded(0) == Period { first: 0, last: 11_550, count: 512 }
   expect log.discarded(1) == Period { first: 5, last: 2555, count: 256 }
   expect log.readings(0)[0].time == 20_000 and log.readings(1).is_empty()
@@ -89,7 +91,7 @@ test "a log tells its sensors' settings" {
 test "a log tells the time of each sensor's latest reading, even a discarded one" {
   var log = log_of(33, [exact, exact, exact])
   log.append(0, -10, [1, 2])
-  log.append(1, 5, ramp().repeat(3))
+  log.append(1, 5, slope.repeat(3))
   log.append(2, 7, [])
   expect log.readings(0).is_empty()
   expect log.latest_time(0) == 0 and log.latest_time(1) == 7675 and log.latest_time(2) is none
@@ -108,7 +110,7 @@ test "a sensor's time only moves forward" {
 test "an append that's dated far ahead shuts its sensor out, even once it's discarded" {
   var log = log_of(33, [exact, exact])
   log.append(0, 1_000_000, [1])
-  log.append(1, 0, ramp().repeat(3))
+  log.append(1, 0, slope.repeat(3))
   expect log.readings(0).is_empty()
   expect log.append(0, 10, [2]) fails BadTime.not_after(1_000_000)
   expect log.append(0, 1_000_001, [2]) succeeds
@@ -188,7 +190,7 @@ type Found { time: Int }
 
 test "a reader can stop early" {
   var log = log_of(33, [exact])
-  log.append(0, 0, ramp())
+  log.append(0, 0, slope)
   expect log.each_reading(0, reading => {
     if reading.value >= 8 { fail Found { time: reading.time } }
   }) fails Found { time: 20 }
@@ -209,16 +211,16 @@ fn BuoyLog.errors(self, sensor: Size) -> List<u32> {
 
 test "the oldest blocks fade first, and a new one stays exact if it can" {
   var log = log_of(53, [coarse])
-  for _ in 0..4 { log.add(0, ramp()) }
+  for _ in 0..4 { log.add(0, slope) }
   expect log.errors(0) == [0, 0, 0, 0]
 
   // It's two rows short, and each bit that a block loses frees one.
-  log.add(0, ramp())
+  log.add(0, slope)
   expect log.errors(0) == [1, 1, 0, 0, 0]
 
   // The sweep goes on from the third block, and has to pass the new one twice. Then one more row
   // would do, but it takes two, since it doesn't slide 36 rows for the sake of one.
-  log.add(0, ramp())
+  log.add(0, slope)
   expect log.errors(0) == [4, 4, 2, 2, 2, 2]
   expect log.readings(0)[3] is Reading { time: 40, value: 11, error: 4, low: 8, high: 15, .. }
   expect log.free_space() == 32 and log.discarded(0) is none
@@ -226,10 +228,10 @@ test "the oldest blocks fade first, and a new one stays exact if it can" {
 
 test "nothing is discarded until every block is at its minimum, even the new one" {
   var log = log_of(40, [coarse])
-  for _ in 0..5 { log.add(0, ramp()) }
+  for _ in 0..5 { log.add(0, slope) }
   expect log.errors(0) == [4, 4, 4, 4, 4] and log.discarded(0) is none
 
-  log.add(0, ramp())
+  log.add(0, slope)
   expect log.errors(0) == [4, 4, 4, 4, 4]
   expect log.discarded(0) == Period { first: 10, last: 2560, count: 256 }
 }
@@ -237,22 +239,22 @@ test "nothing is discarded until every block is at its minimum, even the new one
 test "a long append's later block stays exact in the room that its first one's discard left" {
   var log = log_of(33, [coarse])
   log.add(0, List.filled_by(256, i => i32(i << 23)))
-  log.append(0, 9000, ramp() + ramp().reversed())
+  log.append(0, 9000, slope + slope.reversed())
   expect log.errors(0) == [4, 0] and log.discarded(0)?.count == 256
 }
 
 test "each sensor keeps its own minimum precision" {
   var log = log_of(33, [exact, coarse, Sensor { ..exact, max_error: 100 }])
   for _ in 0..5 {
-    for sensor in 0..3 { log.add(sensor, ramp()) }
+    for sensor in 0..3 { log.add(sensor, slope) }
   }
 
   expect log.errors(0) == [0] and log.errors(1) == [4] and log.errors(2) == [64, 64]
 }
 
-// A ramp with one reading far out of line. It takes as many rows as any other.
+// The slope with one reading far out of line. It takes as many rows as any other.
 fn spike() -> List<i32> {
-  var readings = ramp()
+  var readings = slope
   readings[10] = 1000
   readings
 }
@@ -260,13 +262,13 @@ fn spike() -> List<i32> {
 test "a sharp block stays exact until every calm one is at its minimum" {
   var log = log_of(35, [coarse])
   log.add(0, spike())
-  for _ in 0..3 { log.add(0, ramp()) }
+  for _ in 0..3 { log.add(0, slope) }
   expect log.errors(0) == [0, 4, 4, 4]
 }
 
 test "a new sharp block is spared too, and the oldest sharp one is narrowed first" {
   var log = log_of(38, [coarse]), one_short = log_of(37, [coarse])
-  for block in [ramp(), spike(), ramp(), spike()] {
+  for block in [slope, spike(), slope, spike()] {
     log.add(0, block)
     one_short.add(0, block)
   }
@@ -277,7 +279,7 @@ test "a new sharp block is spared too, and the oldest sharp one is narrowed firs
 
 test "sharp blocks are narrowed before anything is discarded" {
   var log = log_of(33, [coarse])
-  for block in [ramp(), spike(), spike(), spike()] { log.add(0, block) }
+  for block in [slope, spike(), spike(), spike()] { log.add(0, block) }
   expect log.discarded(0) is none
 
   log.add(0, spike())

@@ -1,6 +1,5 @@
 import sim
-
-const thermometer = Sensor { interval: 60, max_error: 8, max_calm_change: 200 }
+import /tests/samples { thermometer }
 
 test "getting the oldest reading of a full 4 MiB log takes no memory" {
   set_time_limit(120s)

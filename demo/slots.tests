@@ -1,13 +1,11 @@
 import random
 import sim
+import /tests/samples { first_example, full }
 
 // Both slots have README.md's first example, with the number 7.
 fn flash_of_sevens() -> Flash {
-  var log = BuoyLog.new(space, [thermometer]), flash = Flash {}
-  for block in 0..40 {
-    log.append(0, block * 256 * 60, List.filled_by(256, i => i32(i - 1800)))
-  }
-
+  log = first_example()
+  var flash = Flash {}
   for slot in 0..2 {
     var at = 0
     log.save(7, piece => flash.write(slot, edit at, piece))
@@ -26,7 +24,7 @@ test "wherever the power fails, the newest whole copy is the one that's opened" 
   before = flash_of_sevens()
   var buoy = Buoy { ..Buoy.boot(before), slot: 0 }
   var after = copy before
-  buoy.log.append(0, 614_400, List.filled_by(256, i => i32(16 * i)))
+  buoy.log.append(0, 614_400, full)
   buoy.save(edit after)
   expect after.slots[0] == before.slots[0] and contents(after, 1) == (8, 629_700)
 

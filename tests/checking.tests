@@ -1,7 +1,8 @@
 // Checking a copy without opening it.
 
-import buoylog { BadCopy, BuoyLog, Sensor, check_copy, read_label }
+import buoylog { BadCopy, BuoyLog, check_copy, read_label }
 import ./copies { checked, deliver, saved }
+import ./samples { full, tide }
 import ./voyages { voyage }
 
 test "a good copy passes, in pieces of any size and whatever follows it" (
@@ -22,11 +23,9 @@ test "so does a new log's, even with no sensors" {
   expect checked(saved(BuoyLog.new(65_536, List.filled(count, tide)))).sensor_count == count
 }
 
-const tide = Sensor { interval: 1, max_error: 16, max_calm_change: 5000 }
-
 fn small_copy(version: Int) -> List<u8> {
   var log = BuoyLog.new(4096, [tide, tide])
-  log.append(0, 0, List.filled_by(256, i => i32(16 * i)))
+  log.append(0, 0, full)
   log.append(0, if version == 1 { 256 } else { 0 }, [1, 2], clock_was_set_back: true)
   saved(log)
 }

@@ -3,9 +3,9 @@
 import buoylog { BuoyLog, Period, Sensor }
 import ./copies { opened, restarted, saved, seal }
 import ./restarts { compare_logs }
+import ./samples { full, thermometer }
 
 const most = Int.max_value()
-const full = List.filled_by(256, i => i32(16 * i))
 
 // Opens a copy of the log that says its first sensor has lost this many readings.
 fn with_count(log: BuoyLog, count: Int) -> BuoyLog {
@@ -16,7 +16,7 @@ fn with_count(log: BuoyLog, count: Int) -> BuoyLog {
 }
 
 fn after_wrong_date() -> BuoyLog {
-  var log = BuoyLog.new(4096, [Sensor { interval: 60, max_error: 8, max_calm_change: 200 }])
+  var log = BuoyLog.new(4096, [thermometer])
   log.append(0, 0, [10, 11, 12])
   log.append(0, 4_000_000_000, [13])
   for i in 0..14 {

@@ -4,17 +4,18 @@ import sim
 import ./copies { opened, saved }
 import ./voyages { Oddity, odd_voyage }
 
+const gauge = Sensor { interval: 1, max_error: 2, max_calm_change: 9 }
+
 // The estimate includes the allocator's rounding, so the ring is given a size that it doesn't
 // round.
 test "the bookkeeping fits in its share of the space" {
   count = each(0, 1, 2, 9, 15, 1000)
   space = 4096 + 128 + 96 * count
-  sensor = Sensor { interval: 1, max_error: 2, max_calm_change: 9 }
-  var log = BuoyLog.new(space, List.filled(count, sensor))
+  var log = BuoyLog.new(space, List.filled(count, gauge))
   expect log.free_space() == 4096
 
   for id in 0..count { log.append(id, 0, List.filled_by(600, i => i32(i))) }
-  expect (bytes.memory_size(log) else panic("a log holds only numbers and lists")) <= space
+  expect measure(log) <= space
 }
 
 fn measure<T: Owned>(value: T) -> Int {
@@ -30,22 +31,21 @@ test "a log of any size takes only its space, and the allocator's rounding of it
   extra: u16,
   count: u8,
 ) {
-  sensor = Sensor { interval: 1, max_error: 2, max_calm_change: 9 }
-  log = BuoyLog.new(1184 + 96 * Int(count) + extra, List.filled(count, sensor))
+  log = BuoyLog.new(1184 + 96 * Int(count) + extra, List.filled(count, gauge))
   expect measure(log) <= log.space() + rounding(log.free_space())
 }
 
 // Unlike the estimate, this counts a list's spare capacity, and what's freed again.
 test "making a log asks for no more than its space" (extra: u16, count: u8) {
   space = 1184 + 96 * Int(count) + extra
-  sensors = List.filled(count, Sensor { interval: 1, max_error: 2, max_calm_change: 9 })
+  sensors = List.filled(count, gauge)
   own_fields = measure(BuoyLog.new(1184, []))
   asked = sim.bytes_allocated(() => { _ = BuoyLog.new(space, sensors) })
   expect own_fields + asked <= space
 }
 
 test "opening a log asks for no more than its space" (extra: u16, count: u8) {
-  sensors = List.filled(count, Sensor { interval: 1, max_error: 2, max_calm_change: 9 })
+  sensors = List.filled(count, gauge)
   var log = BuoyLog.new(1184 + 96 * Int(count) + extra, sensors)
   for id in 0..sensors.size { log.append(id, 0, List.filled_by(100, i => i32(i * id))) }
 
@@ -60,8 +60,7 @@ test "opening a log asks for no more than its space" (extra: u16, count: u8) {
 test "the allocator's rounding takes a log at most 4 KiB over its space" {
   count = each(1, 2, 65, 1025)
   space = (1 << each(10..=22)) + 32 + 128 + 96 * count
-  sensor = Sensor { interval: 1, max_error: 2, max_calm_change: 9 }
-  expect measure(BuoyLog.new(space, List.filled(count, sensor))) <= space + 4096
+  expect measure(BuoyLog.new(space, List.filled(count, gauge))) <= space + 4096
 }
 
 test "a voyage doesn't change the memory that a log takes" {

@@ -3,28 +3,8 @@
 import buoylog { BuoyLog, Label, Period, Reading, Sensor, read_label }
 import sim
 import ./copies { deliver, opened, restarted, saved }
+import ./samples { bits_lost, first_example, full, log_after, short, thermometer, tide }
 import ./voyages { voyage }
-
-const short = List.filled_by(24, i => i32(178 * i))
-const full = List.filled_by(256, i => i32(16 * i))
-const tide = Sensor { interval: 1, max_error: 16, max_calm_change: 5000 }
-const thermometer = Sensor { interval: 60, max_error: 8, max_calm_change: 200 }
-
-fn log_after(space: Size, blocks: [List<i32>]) -> BuoyLog {
-  var log = BuoyLog.new(space, [tide])
-  for i, block in blocks { log.append(0, 1000 * i, block) }
-  log
-}
-
-// The log of README.md's first example.
-fn first_example() -> BuoyLog {
-  var log = BuoyLog.new(4096, [thermometer])
-  for block in 0..40 {
-    log.append(0, block * 256 * 60, List.filled_by(256, i => i32(i - 1800)))
-  }
-
-  log
-}
 
 test "a copy's start gives its number and its log's space" {
   number = each(7, Int.min_value(), Int.max_value())
@@ -35,7 +15,7 @@ test "a copy's start gives its number and its log's space" {
 }
 
 test "a copy doesn't hold the log's free space" {
-  expect saved(log_after(67_108_864, [full])).size <= 640
+  expect saved(log_after(67_108_864, tide, [full])).size <= 640
   expect saved(BuoyLog.new(4096, [])).size <= 128
 }
 
@@ -49,7 +29,7 @@ test "a copy takes its blocks' bytes, and less than the log's bookkeeping" (seed
 }
 
 test "saving allocates nothing, and hands over at most 4,096 bytes at a time" {
-  log = log_after(65_536, List.filled(158, full))
+  log = log_after(65_536, tide, List.filled(158, full))
   var largest = 0
   expect sim.bytes_allocated(() => log.save(1, piece => { largest = max(largest, piece.size) }))
     == 0
@@ -59,7 +39,7 @@ test "saving allocates nothing, and hands over at most 4,096 bytes at a time" {
 data Broken {}
 
 test "saving stops when its writer fails, and leaves the log as it was" {
-  log = log_after(65_536, List.filled(158, full))
+  log = log_after(65_536, tide, List.filled(158, full))
   before = log.readings(0)
   last_call = each(1, 2, 16)
   var calls = 0
@@ -85,15 +65,8 @@ test "an opened log has what was saved, and goes on from its latest time" {
   expect log.append(0, 614_341, [1]) succeeds
 }
 
-// The bits that each surviving block has lost, oldest first.
-fn bits_lost(log: BuoyLog) -> List<Int> {
-  log.readings(0)
-    .chunks_by(reading => reading.time / 1000)
-    .map(block => (block.map(reading => reading.error).max() else 0).bit_width())
-}
-
 test "a short block still owes its bit after a restart" {
-  var log = restarted(log_after(1472, [short, full, full, full]))
+  var log = restarted(log_after(1472, tide, [short, full, full, full]))
   expect bits_lost(log) == [0, 1, 1, 1]
 
   log.append(0, 4000, short)
@@ -101,7 +74,7 @@ test "a short block still owes its bit after a restart" {
 }
 
 test "a sweep goes on from where it paused before a restart" {
-  var log = restarted(log_after(65_536, List.filled(158, full)))
+  var log = restarted(log_after(65_536, tide, List.filled(158, full)))
   expect bits_lost(log) == List.filled(46, 1) + List.filled(112, 0) and log.free_space() == 1056
 
   for i in 158..161 { log.append(0, 1000 * i, full) }
@@ -129,7 +102,7 @@ test "a sensor's latest reading outlives its block and a restart" {
 }
 
 test "a log that needs more than can be spared is refused before that's taken" {
-  bytes = saved(log_after(67_108_864, [full]))
+  bytes = saved(log_after(67_108_864, tide, [full]))
   expect opened(bytes, 67_108_863) fails :needs_space(67_108_864)
   expect sim.bytes_allocated(() => {
     _ = opened(bytes, 67_108_863) catch _ { return }
@@ -148,7 +121,7 @@ test "a new log survives a restart, even with no sensors" {
 }
 
 test "opening stops when its reader fails, and that isn't taken for damage" {
-  bytes = saved(log_after(65_536, List.filled(158, full)))
+  bytes = saved(log_after(65_536, tide, List.filled(158, full)))
   good = bytes[..each(0, 20, 60, 5000, bytes.size - 1)]
   var at = 0
   expect BuoyLog.open(65_536, (edit piece) => {
@@ -189,8 +162,8 @@ test "blank flash isn't a saved log" {
 
 // These logs differ only in their last block, so nothing but the checksum can refuse a mixture.
 test "a new label on an old copy's blocks is damaged" {
-  old_copy = saved(log_after(4096, [full, full]), 7)
-  new_copy = saved(log_after(4096, [full, full.reversed()]), 8)
+  old_copy = saved(log_after(4096, tide, [full, full]), 7)
+  new_copy = saved(log_after(4096, tide, [full, full.reversed()]), 8)
   for cut in 0..=new_copy.size {
     left = concat([new_copy[..cut], old_copy[cut..]])
     if left != old_copy and left != new_copy { expect opened(left) fails :damaged }

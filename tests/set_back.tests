@@ -4,10 +4,7 @@
 import buoylog { BadTime, BuoyLog, Period, Sensor, UnknownSensor }
 import ./copies { restarted, saved }
 import ./restarts { compare_logs }
-
-const thermometer = Sensor { interval: 60, max_error: 8, max_calm_change: 200 }
-const short = List.filled_by(24, i => i32(178 * i))
-const full = List.filled_by(256, i => i32(16 * i))
+import ./samples { bits_lost, full, short, thermometer, tide }
 
 // The time and the value of each of sensor 0's readings, which have to be exact, and the same
 // whether they're listed or visited.
@@ -75,15 +72,14 @@ test "a marked append may have several blocks" {
 }
 
 test "blocks fade in the order of their appends, whatever their times" {
-  var log = BuoyLog.new(1472, [Sensor { interval: 1, max_error: 16, max_calm_change: 5000 }])
+  var log = BuoyLog.new(1472, [tide])
   log.append(0, 4000, short)
   for start in [3000, 2000, 1000] { log.append(0, start, full, clock_was_set_back: true) }
   log.append(0, 0, short, clock_was_set_back: true)
 
-  bits_lost = log.readings(0)
-    .chunks_by(reading => reading.time / 1000)
-    .map(block => (block[0].time, (block.map(reading => reading.error).max() else 0).bit_width()))
-  expect bits_lost == [(4000, 2), (3000, 2), (2000, 2), (1000, 1), (0, 0)]
+  blocks = log.readings(0).chunks_by(reading => reading.time / 1000)
+  expect blocks.map(block => block[0].time) == [4000, 3000, 2000, 1000, 0]
+  expect bits_lost(log) == [2, 2, 2, 1, 0]
   expect log.free_space() == 0 and log.latest_time(0) == 23
 }
 

@@ -1,18 +1,9 @@
 // What the small programs that test/stack.py measures do. Their visitors, writers and readers keep
 // next to nothing on the stack.
 
-import buoylog { BuoyLog, Sensor, check_copy, read_label }
+import buoylog { BuoyLog, check_copy, read_label }
 import ./copies { deliver }
-
-// The log of README.md's first example.
-fn first_example() -> BuoyLog {
-  var log = BuoyLog.new(4096, [Sensor { interval: 60, max_error: 8, max_calm_change: 200 }])
-  for block in 0..40 {
-    log.append(0, block * 256 * 60, List.filled_by(256, i => i32(i - 1800)))
-  }
-
-  log
-}
+import ./samples { first_example }
 
 fn read_back(log: BuoyLog) -> Int {
   var total = 0
