@@ -1,3 +1,5 @@
+import ../tests/copies { deliver }
+
 // Sizes that end a piece before the checksum, inside it and after it.
 const sizes = [0, 1, 4087, 4088, 4089, 4095, 4096, 4097, 8192, 10_000]
 
@@ -28,13 +30,6 @@ fn read_back(stored: [u8], size: Size, step: PieceSize) -> List<u8>? {
   } else {
     none
   }
-}
-
-fn deliver(stored: [u8], edit at: Int, edit piece: [u8]) -> PieceSize {
-  count = min(piece.size, stored.size - at)
-  piece[..count].copy_from(stored[at..at + count])
-  at += count
-  count
 }
 
 test "they're read from pieces of any size, whatever comes after them" {

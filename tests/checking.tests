@@ -1,7 +1,8 @@
 // Checking a copy without opening it.
 
-import buoylog { BadCopy, BuoyLog, check_copy, read_label }
-import ./copies { checked, deliver, saved }
+import buoylog { BuoyLog, check_copy, read_label }
+import ./copies { Broken, checked, deliver_or_break, saved }
+import ./damage { expect_damage_is_refused }
 import ./samples { full, tide }
 import ./voyages { voyage }
 
@@ -23,7 +24,7 @@ test "so does a new log's, even with no sensors" {
   expect checked(saved(BuoyLog.new(65_536, List.filled(count, tide)))).sensor_count == count
 }
 
-fn small_copy(version: Int) -> List<u8> {
+fn copy_in_version(version: Int) -> List<u8> {
   var log = BuoyLog.new(4096, [tide, tide])
   log.append(0, 0, full)
   log.append(0, if version == 1 { 256 } else { 0 }, [1, 2], clock_was_set_back: true)
@@ -31,35 +32,16 @@ fn small_copy(version: Int) -> List<u8> {
 }
 
 test "every cut and every changed byte is found" {
-  var bytes = small_copy(each(1, 2))
-  change = each(u8(1), 0x80, 0xff)
-  for at in 0..bytes.size {
-    expect checked(bytes[..at]) fails :damaged
-
-    bytes[at] ^= change
-    if at < 8 {
-      expect checked(bytes) fails :not_a_log
-    } else {
-      expect checked(bytes) fails :damaged
-    }
-
-    bytes[at] ^= change
-  }
+  expect_damage_is_refused(copy_in_version(each(1, 2)), bytes => { _ = checked(bytes) })
 }
 
-data Broken {}
-
-// Its reader fails if it's called once these bytes have been delivered.
 fn check_then_break(bytes: [u8]) {
   var at = 0
-  _ = check_copy((edit piece) => {
-    if at == bytes.size { fail Broken {} }
-    deliver(bytes, edit at, edit piece)
-  })
+  _ = check_copy((edit piece) => deliver_or_break(bytes, edit at, edit piece))
 }
 
 test "a reader's failure isn't taken for damage, and it isn't called after the copy's end" {
-  bytes = small_copy(1)
+  bytes = copy_in_version(1)
   expect check_then_break(bytes[..each(0, 20, 60, bytes.size - 1)]) fails Broken {}
   expect check_then_break(bytes) succeeds
 }

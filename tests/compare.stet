@@ -3,14 +3,13 @@
 // use.
 
 import ./model { compare }
+import ./recorded { version_1, version_2 }
 import ./restarts { compare_restarts }
-import ./version_1 { check_version_1 }
-import ./version_2 { check_version_2 }
 import ./voyages { Oddity, odd_voyage, voyage }
 
 fn main() {
-  check_version_1()
-  check_version_2()
+  version_1().check()
+  version_2().check()
   for seed in 0..2000 { compare(voyage(u64(seed)), 1) }
   for seed in 0..100 { compare(voyage(u64(seed), 10), 10) }
   for seed in 0..1000 { compare(voyage(u64(seed)).with_set_backs(u64(seed)), 1) }

@@ -18,6 +18,14 @@ pub fn deliver(bytes: [u8], edit at: Int, edit piece: [u8]) -> PieceSize {
   count
 }
 
+pub data Broken {}
+
+// The same, but it fails if it's called once all the bytes have been delivered.
+pub fn deliver_or_break(bytes: [u8], edit at: Int, edit piece: [u8]) -> PieceSize {
+  if at == bytes.size { fail Broken {} }
+  deliver(bytes, edit at, edit piece)
+}
+
 // Its reader delivers `step` bytes at a time.
 pub fn opened(bytes: [u8], spare: Int = 1 << 20, step: PieceSize = 4096) -> BuoyLog {
   var at = 0

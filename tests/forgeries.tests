@@ -86,14 +86,14 @@ test "some forgeries do open, and some don't" {
 
 // It has lost 256 readings from 0 to 255, and has four blocks that have each lost three bits. Its
 // sensor's record is at 48, and its first block's at 92.
-fn small_copy() -> List<u8> {
+fn faded_copy() -> List<u8> {
   var log = BuoyLog.new(1280, [Sensor { interval: 1, max_error: 4, max_calm_change: 5000 }])
   log.append(0, 0, List.filled_by(1280, i => i32(i % 256 * 4)))
   saved(log)
 }
 
 fn forged(at: Size, byte: u8) -> List<u8> {
-  var bytes = small_copy()
+  var bytes = faded_copy()
   bytes[at] = byte
   seal(edit bytes)
   bytes

@@ -2,7 +2,8 @@
 
 import buoylog { BuoyLog, Label, Period, Reading, Sensor, read_label }
 import sim
-import ./copies { deliver, opened, restarted, saved }
+import ./copies { Broken, deliver_or_break, opened, restarted, saved }
+import ./damage { expect_damage_is_refused }
 import ./samples { bits_lost, first_example, full, log_after, short, thermometer, tide }
 import ./voyages { voyage }
 
@@ -35,8 +36,6 @@ test "saving allocates nothing, and hands over at most 4,096 bytes at a time" {
     == 0
   expect largest == 4096
 }
-
-data Broken {}
 
 test "saving stops when its writer fails, and leaves the log as it was" {
   log = log_after(65_536, tide, List.filled(158, full))
@@ -124,34 +123,22 @@ test "opening stops when its reader fails, and that isn't taken for damage" {
   bytes = saved(log_after(65_536, tide, List.filled(158, full)))
   good = bytes[..each(0, 20, 60, 5000, bytes.size - 1)]
   var at = 0
-  expect BuoyLog.open(65_536, (edit piece) => {
-    if at == good.size { fail Broken {} }
-    deliver(good, edit at, edit piece)
-  }) fails Broken {}
+  expect BuoyLog.open(
+    65_536,
+    (edit piece) => deliver_or_break(good, edit at, edit piece),
+  ) fails Broken {}
 }
 
 test "a reader isn't called again once it has delivered the copy" {
   bytes = saved(first_example())
   var at = 0
   expect BuoyLog.open(4096, (edit piece) => {
-    if at == bytes.size { fail Broken {} }
-    deliver(bytes, edit at, edit piece[..1])
+    deliver_or_break(bytes, edit at, edit piece[..1])
   }) succeeds
 }
 
-test "a copy is damaged if it's cut to any shorter length" {
-  bytes = saved(first_example(), 7)
-  for size in 0..bytes.size { expect opened(bytes[..size]) fails :damaged }
-}
-
-test "a copy is refused if any one of its bytes is changed" {
-  var bytes = saved(first_example(), 7)
-  change = each(u8(1), 0x80, 0xff)
-  for at in 0..bytes.size {
-    bytes[at] ^= change
-    if at < 8 { expect opened(bytes) fails :not_a_log } else { expect opened(bytes) fails :damaged }
-    bytes[at] ^= change
-  }
+test "a copy is refused if it's cut to any shorter length, or any one of its bytes is changed" {
+  expect_damage_is_refused(saved(first_example(), 7), bytes => { _ = opened(bytes) })
 }
 
 test "blank flash isn't a saved log" {
