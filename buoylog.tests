@@ -1,4 +1,4 @@
-import ./tests/samples { ramp }
+import ./tests/samples { ramp, refusal_of }
 
 const exact = Sensor { interval: 10, max_error: 0, max_calm_change: 100 }
 
@@ -144,8 +144,7 @@ fn BuoyLog.refusal(
   count: Size,
   is_marked: Bool = false,
 ) -> Text? {
-  @append(sensor, start, List.filled(count, i32(0)), is_marked) catch e { return "{e}" }
-  none
+  refusal_of(() => @append(sensor, start, List.filled(count, i32(0)), is_marked))
 }
 
 const too_late =

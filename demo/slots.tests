@@ -1,6 +1,9 @@
+import buoylog { Label }
+import crc
 import random
 import sim
-import /tests/samples { first_example, full }
+import /tests/copies { checked, opened, saved, seal }
+import /tests/samples { first_example, full, refusal_of }
 
 // Both slots have README.md's first example, with the number 7.
 fn flash_of_sevens() -> Flash {
@@ -145,6 +148,45 @@ test "a save outranks an old copy that has become good again" {
   for slot in 0..2 { flash.slots[slot][100] ^= 1 }
   buoy.append_and_save(180, 20, edit flash)
   expect Buoy.boot(flash).values() == [10, 11, 12, 20]
+}
+
+// The fourth copy is in slot 1.
+const fourth_size = 228
+
+test "a label by itself is refused for its space first, and then as cut short" {
+  var flash = Flash {}
+  _ = after_saves(4, edit flash)
+  label = flash.slots[1][..48]
+  expect refusal_of(() => opened(label, 4095)) == "the saved log needs 4096 bytes"
+  expect refusal_of(() => opened(label, 4096)) == "the copy is damaged or cut short"
+  expect refusal_of(() => opened([0; 48], 4096)) == "this isn't a saved log"
+}
+
+test "a forgery that passes the check and doesn't open is passed over by a boot" {
+  var flash = Flash {}
+  expect saved(after_saves(4, edit flash).log, 4) == flash.slots[1][..fourth_size]
+  label = Label { number: 4, space: 4096, free_space: 3744, sensor_count: 1 }
+  expect checked(flash.slots[1]) == label
+
+  flash.slots[1][108] = 1  // The first block's sensor.
+  seal(edit flash.slots[1][..fourth_size])
+  expect checked(flash.slots[1]) == label
+  expect flash.open(1) fails :damaged
+  expect Buoy.boot(flash).values() == [10, 11, 12]
+}
+
+test "a later format stops both a boot and a save, and no slot changes" {
+  var flash = Flash {}
+  var buoy = after_saves(4, edit flash)
+  flash.slots[1].store_le32(8, 3)
+  flash.slots[1].store_le32(44, crc.crc32(0, flash.slots[1][..44]))
+  expect refusal_of(() => checked(flash.slots[1]))
+    == "the copy has format 3, and this release only knows up to 2"
+
+  before = copy flash
+  expect Buoy.boot(flash) fails :later_format(3)
+  expect buoy.save(edit flash) fails :later_format(3)
+  expect flash == before
 }
 
 test "a save and its checks allocate nothing" {

@@ -1,4 +1,4 @@
-// The sensors, blocks and logs that the owner's examples are made of.
+// The sensors, blocks and logs that the owner's examples are made of, and ways to look at them.
 
 import buoylog { BuoyLog, Sensor }
 
@@ -34,4 +34,10 @@ pub fn bits_lost(log: BuoyLog) -> List<Int> {
   log.readings(0)
     .chunks_by(reading => reading.time / 1000)
     .map(block => (block.map(reading => reading.error).max() else 0).bit_width())
+}
+
+// The message that a call is refused with, if it is.
+pub fn refusal_of<T, E: Shown>(call: fn() -> T fails E) -> Text? {
+  _ = call() catch e { return "{e}" }
+  none
 }
