@@ -239,21 +239,16 @@ simd fn BuoyLog.add_block(edit self, sensor: Size, start: Int, readings: [i32]) 
 
   simd512.enable()
   channel = @channels[sensor]
-  max_error = channel.sensor.max_error
   exact = channel.describe(u32(sensor), start, readings)
-  base = exact.smallest(max_error)
+  base = exact.smallest(channel.sensor.max_error)
 
   // A block that pushes others out is stored at its smallest too.
-  block = if @ring.can_hold(base) { exact } else { base }
+  wanted = if @ring.can_hold(base) { exact } else { base }
   @discard_until_room(base)
-
-  previous = @channels[sensor].latest_position()
-  original: ProofOnly<Original> =
-    proof_only(Original { base, max_error, readings, position: @ring.next_position() })
+  block = @ring.make_room(wanted, base)
   spec before = self
-  position = @ring.add(block, base, readings, previous, original)
-  @channels[sensor].record_latest(base, position, readings[readings.size - 1])
-  proof block_is_recorded(before.channels, before.ring, @channels, @ring, original)
+  spec original = @next_original(base, readings)
+  @store_block(block, base, readings)
 
   // The rules are much quicker to prove one at a time.
   proof {
@@ -269,6 +264,31 @@ simd fn BuoyLog.add_block(edit self, sensor: Size, start: Int, readings: [i32]) 
       if exact.rows() <= (old self).ring.free_rows() { @tells_more(old self, original) }
     }
   }
+}
+
+// Stores a block that there's room for, whether it's new or from a copy, as its sensor's latest.
+inline fn BuoyLog.store_block(edit self, block: Block, base: Block, readings: [i32]) {
+  spec added = (old self).next_original(base, readings)
+  proved require is_known(@channels, added) and @ring.is_next(added, block, base, readings)
+  proved require block.rows() <= @ring.free_rows()
+  claim never panics except [counter_is_full]
+  claim terminates
+  claim @ring.has_added(old @ring, added, block) and @ring.follows(old @ring)
+  claim if (old @ring).barely_holds(base) { @ring.has_no_room_for_lost() }
+  claim @has_gained(old self, base.sensor, base.start, readings)
+  claim every id in 0..@channels.size {
+    if id == base.sensor {
+      @channels[id].has_added((old @channels)[id], added)
+    } else {
+      @channels[id] == (old @channels)[id]
+    }
+  }
+
+  proof channel_is_right(@channels, @ring, base.sensor)
+  previous = @channels[base.sensor].latest_position()
+  position = @ring.add(block, base, readings, previous, proof_only(added))
+  @channels[base.sensor].record_latest(base, position, readings[readings.size - 1])
+  proof block_is_recorded(old @channels, old @ring, @channels, @ring, added)
 }
 
 // The header of these readings, if they're the sensor's next.

@@ -147,6 +147,12 @@ pub spec fn Period.spans(self, samples: [Sample]) -> Bool {
     and every sample in samples { @first <= sample.time <= @last }
 }
 
+// What the proofs remember of these readings, if they're the next block to be stored.
+spec fn BuoyLog.next_original(self, base: Block, readings: [i32]) -> Original {
+  max_error = @channels.get(base.sensor)?.sensor.max_error else 0
+  Original { base, max_error, readings, position: @ring.next_position() }
+}
+
 // How many bits a block has lost, or 0 if it hasn't been added yet.
 spec fn BuoyLog.dropped(self, block: Original) -> Int {
   if @ring.kept.has(block) { block.base.dropped - @ring.detail_of(block) } else { 0 }

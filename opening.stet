@@ -145,21 +145,14 @@ simd fn BuoyLog.restore_block(
     is_sharp: header.is_sharp,
   }
 
-  max_error = channel.sensor.max_error
-  base = exact.smallest(max_error)
+  base = exact.smallest(channel.sensor.max_error)
   dropped = header.dropped + record.progress.owed
   if dropped > base.dropped { fail :damaged }
   block = Block { ..exact, dropped }
   if block.filled() != header or block.rows() > @ring.free_rows() { fail :damaged }
 
-  previous = channel.latest_position()
-  original: ProofOnly<Original> =
-    proof_only(Original { base, max_error, readings, position: @ring.next_position() })
-  spec before = self
-  proof channel_is_right(@channels, @ring, header.sensor)
-  position = @ring.restore(block, base, readings, record.progress.is_swept, previous, original)
-  @channels[header.sensor].record_latest(base, position, readings[readings.size - 1])
-  proof block_is_recorded(before.channels, before.ring, @channels, @ring, original)
+  @store_block(block, base, readings)
+  if record.progress.is_swept { @ring.mark_swept(header.is_sharp) }
 }
 
 // Readings that are stored just as the originals were. Each is the lowest that has its code, except

@@ -114,9 +114,38 @@ pub inline fn Ring.discard_oldest(edit self, incoming: ProofOnly<Block>) -> Bloc
   oldest
 }
 
-// Stores `readings`, at the precision of `block` if it can, and at worst at that of `base`. The new
-// block is the last in its sweep, so it may be narrowed before it's stored. `previous` is the
-// position of the sensor's latest block, and the new one's is returned.
+// Narrows blocks until there's room for `block`, whose smallest form is `base`. It's the last in
+// each sweep, so it may be narrowed too, and is returned at the precision that it's left with.
+pub inline fn Ring.make_room(edit self, block: Block, base: Block) -> Block {
+  proved require @is_valid() and @can_hold(base)
+  proved require block == Block { ..base, dropped: block.dropped } and block.dropped <= base.dropped
+  claim never panics
+  claim terminates
+  claim @is_valid() and @has_same_blocks(old self) and @follows(old self)
+  claim result == Block { ..base, dropped: result.dropped }
+    and block.dropped <= result.dropped <= base.dropped
+    and result.rows() <= @free_rows()
+
+  // If it fits, nothing is narrowed.
+  claim if block.rows() <= (old self).free_rows() { identical(self, old self) and result == block }
+
+  // While a calm block has any detail, no sharp one loses a bit, and nor does a sharp new one.
+  claim (@is_calm_faded() and (base.is_sharp or result == base)) or every other in @kept {
+    not other.base.is_sharp or @detail_of(other) == (old self).detail_of(other)
+  }
+
+  claim @is_calm_faded() or not base.is_sharp or result == block
+
+  proof @blocks_are_sound()
+  var narrowed = block
+  if block.rows() > @free_rows { @narrow_until_room(edit narrowed, base.dropped) }
+  proof @detail.has_no_calm(@memory, @top(), @listed)
+  narrowed
+}
+
+// Stores `readings` as a block that there's room for, and returns its position. `block` has the
+// rows that it gets, and `base` is its smallest form. `previous` is the position of the sensor's
+// latest block.
 pub inline fn Ring.add(
   edit self,
   block: Block,
@@ -125,68 +154,13 @@ pub inline fn Ring.add(
   previous: Position?,
   original: ProofOnly<Original>,
 ) -> Position {
-  proved require @is_valid() and @can_hold(base) and @is_latest(base.sensor, previous)
-  proved require @is_next(original, block, base, readings) and block.is_filled()
-  claim never panics except [counter_is_full]
-  claim terminates
-  claim @is_valid() and @size() == (old self).size() and result == original.position
-  claim @kept == old @kept + [original]
-    and @lost == old @lost
-    and @first_position() == (old self).first_position()
-  claim @follows(old self)
-  claim if (old self).is_faded() and block == base { @is_faded() }
-  claim if (old self).barely_holds(base) { @has_no_room_for_lost() }
-
-  // If it fits, nothing is narrowed.
-  claim if block.rows() <= (old self).free_rows() {
-    @free_rows() == (old self).free_rows() - block.rows()
-      and @detail_of(original) == base.dropped - block.dropped
-      and every other in old @kept { @detail_of(other) == (old self).detail_of(other) }
-  }
-
-  // While a calm block has any detail, no sharp one loses a bit, and nor does a sharp new one.
-  claim @is_calm_faded() or every other in old @kept {
-    not other.base.is_sharp or @detail_of(other) == (old self).detail_of(other)
-  }
-
-  claim @is_calm_faded()
-    or not base.is_sharp
-    or @detail_of(original) == base.dropped - block.dropped
-
-  proof @blocks_are_sound()
-  var narrowed = block
-  if block.rows() > @free_rows { @narrow_until_room(edit narrowed, base.dropped) }
-  proof @detail.has_no_calm(@memory, @top(), @listed)
-
-  position = @origin + @used
-  @store(narrowed, base, readings, original)
-  if previous is some(earlier) and earlier >= @origin {
-    @link(earlier, position, proof_only(base.sensor))
-  }
-
-  position
-}
-
-// Stores a saved block that there's room for, as `add` does. `block` has dropped the bits that it
-// owes too.
-pub inline fn Ring.restore(
-  edit self,
-  block: Block,
-  base: Block,
-  readings: [i32],
-  is_swept: Bool,
-  previous: Position?,
-  original: ProofOnly<Original>,
-) -> Position {
   proved require @is_valid() and block.rows() <= @free_rows and @is_latest(base.sensor, previous)
   proved require @is_next(original, block, base, readings)
   claim never panics except [counter_is_full]
   claim terminates
-  claim @is_valid() and @size() == (old self).size() and result == original.position
-  claim @kept == old @kept + [original]
-    and @lost == old @lost
-    and @first_position() == (old self).first_position()
-  claim @free_rows() == (old self).free_rows() - block.rows()
+  claim @is_valid() and @has_added(old self, original, block) and result == original.position
+  claim @follows(old self)
+  claim if (old self).barely_holds(base) { @has_no_room_for_lost() }
 
   proof @blocks_are_sound()
   position = @origin + @used
@@ -195,11 +169,17 @@ pub inline fn Ring.restore(
     @link(earlier, position, proof_only(base.sensor))
   }
 
-  if is_swept {
-    @detail.mark_swept(@memory, block.is_sharp, @listed, proof_only(@top()))
-  }
-
   position
+}
+
+// Has the sweep of this kind go on after the blocks that have been added so far.
+pub inline fn Ring.mark_swept(edit self, is_sharp: Bool) {
+  proved require @is_valid()
+  claim never panics
+  claim terminates
+  claim @is_valid() and @has_same_blocks(old self) and @free_rows() == (old self).free_rows()
+
+  @detail.mark_swept(@memory, is_sharp, @listed, proof_only(@top()))
 }
 
 // It takes 2^63 stored bytes to get here.
@@ -217,11 +197,7 @@ inline fn Ring.store(
     and block.rows() <= @free_rows
     and @is_next(original, block, base, readings)
   claim never panics except [counter_is_full]
-  claim @is_valid() and @size == old @size and @origin == old @origin
-  claim @kept == old @kept + [original] and @lost == old @lost
-  claim every other in old @kept { @detail_of(other) == (old self).detail_of(other) }
-  claim @detail_of(original) == base.dropped - block.filled().dropped
-  claim @free_rows == old @free_rows - block.rows()
+  claim @is_valid() and @has_added(old self, original, block)
 
   if (@origin + @used).checked_add(base.stored_bytes()) is none { counter_is_full() }
   proof {

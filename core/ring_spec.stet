@@ -60,6 +60,27 @@ pub spec fn Ring.has_no_room_for_lost(self) -> Bool {
   @lost.last() is some(last) and base_rows(@kept) + last.base.rows() > @size
 }
 
+// Since `before`, no block has been added or discarded.
+pub spec fn Ring.has_same_blocks(self, before: Ring) -> Bool {
+  @size == before.size
+    and @origin == before.origin
+    and @used == before.used
+    and @kept == before.kept
+    and @lost == before.lost
+    and @free_rows + @detail.rows == before.free_rows + before.detail.rows
+}
+
+// All that has happened since `before` is that `original` was added, in the rows of `block`.
+pub spec fn Ring.has_added(self, before: Ring, original: Original, block: Block) -> Bool {
+  @size == before.size
+    and @origin == before.origin
+    and @kept == before.kept + [original]
+    and @lost == before.lost
+    and @free_rows == before.free_rows - block.rows()
+    and @detail_of(original) == original.base.dropped - block.filled().dropped
+    and every other in before.kept { @detail_of(other) == before.detail_of(other) }
+}
+
 // Since `before`, blocks have only been added, narrowed or discarded.
 pub spec fn Ring.follows(self, before: Ring) -> Bool {
   @size == before.size
@@ -105,12 +126,7 @@ pub spec fn Ring.is_next(
 // coming in. No sharp one was, unless no calm one has any detail left.
 spec fn Ring.has_narrowed(self, before: Ring, was: Block, incoming: Block, droppable: Int) -> Bool {
   has_calm = @detail.may_have_calm() or (not incoming.is_sharp and incoming.dropped < droppable)
-  @size == before.size
-    and @origin == before.origin
-    and @used == before.used
-    and @kept == before.kept
-    and @lost == before.lost
-    and @free_rows + @detail.rows == before.free_rows + before.detail.rows
+  @has_same_blocks(before)
     and incoming == Block { ..was, dropped: incoming.dropped }
     and was.dropped <= incoming.dropped <= droppable
     and (not (has_calm and was.is_sharp) or incoming == was)
