@@ -367,6 +367,17 @@ inline fn Ring.locate(
   }
 }
 
+// A block's header at the precision that it has now, which is its base's with its detail put back.
+inline fn Ring.header_at(self, stored: Stored, original: ProofOnly<Original>) -> Block {
+  proved require stored.locates(original, self)
+  claim never panics
+  claim result == @header_of(original)
+
+  proof unfold stored.locates(original, self)
+  base = Block.load_header(@memory, stored.at)
+  Block { ..base, dropped: base.dropped - stored.detail.width }
+}
+
 inline fn Ring.unpack(
   self,
   stored: Stored,
@@ -378,10 +389,9 @@ inline fn Ring.unpack(
   claim terminates
   claim result == @header_of(original) and columns.show(result, original.readings)
 
+  block = @header_at(stored, original)
   proof unfold stored.locates(original, self)
-  base = Block.load_header(@memory, stored.at)
-  block = Block { ..base, dropped: base.dropped - stored.detail.width }
-  prove base == original.base and block.width() == base.width() + stored.detail.width
+  prove block.width() == original.base.width() + stored.detail.width
   prove is_stored(block, original.readings, @memory, stored.at + header_bytes, stored.detail)
   columns.fill(block, @memory, stored.at + header_bytes, stored.detail)
   block
@@ -514,22 +524,24 @@ pub fn Ring.next_packed(self, edit walk: Walk, passed: ProofOnly<Int>) -> Packed
   offset = walk.offset
   if offset == @used { return none }
   stored = @locate(edit walk.finder, offset, proof_only(@kept[passed]))
+  header = @header_at(stored, proof_only(@kept[passed]))
   proof unfold stored.locates(@kept[passed], self)
   Stored { at, detail } = stored
-  base = Block.load_header(@memory, at)
-  prove base == @kept[passed].base
-  walk.offset += base.stored_bytes()
+  detail_bytes = header.groups() * detail.width
+  base_bytes = header.stored_bytes() - detail_bytes
+  prove base_bytes == @kept[passed].base.stored_bytes()
+  walk.offset += base_bytes
   Packed {
     position: @origin + offset,
-    header: Block { ..base, dropped: base.dropped - detail.width },
+    header,
     detail_width: detail.width,
     progress: if detail.width > 0 {
       @detail.progress(@memory, walk.finder, @listed, proof_only(@top()))
     } else {
       Progress {}
     },
-    detail: @memory[detail.at..detail.at + base.groups() * detail.width],
-    base: @memory[at + header_bytes..at + base.stored_bytes()],
+    detail: @memory[detail.at..detail.at + detail_bytes],
+    base: @memory[at + header_bytes..at + base_bytes],
   }
 }
 
