@@ -14,10 +14,8 @@ pub fn BuoyLog.open<E>(spare: Int, read: fn(edit [u8]) -> PieceSize fails E) -> 
     fails BadCopy | E {
   claim if succeeds { result.space() <= spare }
 
-  var input = Input.new(), start = [u8(0); label_size]
-  start_size = input.fill(edit start, read)
-  label = read_label(start[..start_size])
-  version = format.version_of(start)
+  var input = Input.new()
+  (label, version) = read_start(edit input, read)
   if label.space > spare { fail BadCopy.needs_space(label.space) }
   if label.sensor_count > 1 << 32 or label.space < min_space(label.sensor_count) {
     fail BadCopy.damaged
@@ -52,10 +50,9 @@ pub fn BuoyLog.open<E>(spare: Int, read: fn(edit [u8]) -> PieceSize fails E) -> 
 // `open`. It doesn't unpack the blocks, so `open` may still refuse a copy whose checksums were
 // forged.
 pub fn check_copy<E>(read: fn(edit [u8]) -> PieceSize fails E) -> Label fails BadCopy | E {
-  var input = Input.new(), start = [u8(0); label_size]
-  start_size = input.fill(edit start, read)
-  label = read_label(start[..start_size])
-  sensor_bytes = label.sensor_count * format.saved_sensor_bytes(format.version_of(start))
+  var input = Input.new()
+  (label, version) = read_start(edit input, read)
+  sensor_bytes = label.sensor_count * format.saved_sensor_bytes(version)
   block_bytes = label.space - bookkeeping_bytes(label.sensor_count) - label.free_space
   if block_bytes < 0 { fail BadCopy.damaged }
 
@@ -68,6 +65,14 @@ pub fn check_copy<E>(read: fn(edit [u8]) -> PieceSize fails E) -> Label fails Ba
 
   if not input.ends_well(read) { fail BadCopy.damaged }
   label
+}
+
+// Reads a copy's label, and returns it with the copy's version.
+fn read_start<E>(edit input: Input, read: fn(edit [u8]) -> PieceSize fails E) -> (Label, u32)
+    fails BadCopy | E {
+  var start = [u8(0); label_size]
+  size = input.fill(edit start, read)
+  format.label_and_version(start[..size])
 }
 
 fn read_all<E>(edit input: Input, edit bytes: [u8], read: fn(edit [u8]) -> PieceSize fails E)

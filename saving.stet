@@ -14,7 +14,7 @@ pub const label_size = format.label_bytes
 pub fn BuoyLog.save<E>(self, number: Int, write: fn([u8]) fails E) fails E {
   var output = Output.new()
   label = Label { number, space: @space(), free_space: @free_space(), sensor_count: @channels.size }
-  version: u32 = if @channels.any(channel => channel.has_gone_back) { 2 } else { 1 }
+  version = format.version_for(@channels.any(channel => channel.has_gone_back))
   output.put(label.encode(version), write)
   for channel in @channels {
     output.put(@record_of(channel).encode()[..format.saved_sensor_bytes(version)], write)
@@ -64,7 +64,7 @@ fn BuoyLog.save_blocks<E>(self, edit output: Output, write: fn([u8]) fails E) fa
 }
 
 // Reads the label from the first `label_size` bytes of a copy. The rest of the copy may still be
-// damaged, which only opening it can show.
+// damaged, which `check_copy` or opening it would show.
 pub fn read_label(start: [u8]) -> Label fails BadCopy {
   claim never panics
 

@@ -8,10 +8,6 @@
 // after the label can move the checksum.
 //
 // Numbers are little-endian. Nothing says where a block was in memory.
-//
-// In version 1, each sensor's times only rise. Version 2 adds to a sensor's record, and is only
-// written once some sensor's time has gone back. A release that doesn't know it then says that the
-// copy has a later format, and not that it's damaged.
 
 import crc
 import ../buoylog { Interval, Period, Sensor }
@@ -20,7 +16,18 @@ import ./detail { Progress }
 import ./planes { Bits }
 
 const magic = "BuoyLog\0"
-const newest_version = 2
+
+// In version 1, each sensor's times only rise. Version 2 adds to a sensor's record.
+const rising_version = 1
+const set_back_version = 2
+const newest_version = set_back_version
+
+// The version to save a log in. The later one is only written once some sensor's time has gone
+// back. A release that doesn't know it then says that the copy has a later format, and not that
+// it's damaged.
+pub fn version_for(has_gone_back: Bool) -> u32 {
+  if has_gone_back { set_back_version } else { rising_version }
+}
 
 // Why a copy was refused. `later_format` has the copy's version, and `needs_space` its log's space.
 pub type BadCopy = not_a_log | later_format(Int) | needs_space(Int) | damaged
@@ -45,7 +52,7 @@ pub data Label { number: Int, space: Size, free_space: Size, sensor_count: Size 
 pub const label_bytes = 48
 const label_check_at = 44
 
-pub fn Label.encode(self, version: u32 = 1) -> [u8; label_bytes] {
+pub fn Label.encode(self, version: u32) -> [u8; label_bytes] {
   var bytes = [u8(0); label_bytes]
   bytes[..8].copy_from(magic)
   bytes.store_le32(8, version)
@@ -57,29 +64,31 @@ pub fn Label.encode(self, version: u32 = 1) -> [u8; label_bytes] {
   bytes
 }
 
-// Checks the label that these bytes start with, and returns the version of its copy.
-pub fn version_of(bytes: [u8]) -> u32 fails BadCopy {
+// Checks the label that these bytes start with, and returns it with the version of its copy.
+pub fn label_and_version(bytes: [u8]) -> (Label, u32) fails BadCopy {
   claim never panics
   claim if succeeds { bytes.size >= label_bytes }
 
   if not magic.bytes.starts_with(bytes.first_items(magic.size)) { fail :not_a_log }
   if bytes.le32(label_check_at) != crc.crc32(0, bytes.first_items(label_check_at)) { fail :damaged }
-  found = bytes.load_le32(8)
-  if found > newest_version { fail :later_format(found) }
-  if found == 0 { fail :damaged }
-  found
-}
-
-pub fn Label.decode(bytes: [u8]) -> Label fails BadCopy {
-  claim never panics
-
-  _ = version_of(bytes)
-  Label {
+  version = bytes.load_le32(8)
+  if version > newest_version { fail :later_format(version) }
+  if version < rising_version { fail :damaged }
+  label = Label {
     number: load_int(bytes, 12),
     space: Size.of(load_int(bytes, 20)) else fail :damaged,
     free_space: Size.of(load_int(bytes, 28)) else fail :damaged,
     sensor_count: Size.of(load_int(bytes, 36)) else fail :damaged,
   }
+
+  (label, version)
+}
+
+// Importers can call a Label's methods, so this one's result has to stay a plain Label.
+pub fn Label.decode(bytes: [u8]) -> Label fails BadCopy {
+  claim never panics
+
+  label_and_version(bytes).0
 }
 
 // `latest_time` is there if the sensor's time has gone back and its latest block was discarded.
@@ -96,7 +105,7 @@ pub const sensor_record_bytes = 56
 
 // How much of a sensor's record is in a copy. The rest is zeros.
 pub fn saved_sensor_bytes(version: u32) -> Size {
-  if version == 1 { 44 } else { sensor_record_bytes }
+  if version == rising_version { 44 } else { sensor_record_bytes }
 }
 
 pub fn SensorRecord.encode(self) -> [u8; sensor_record_bytes] {

@@ -3,11 +3,11 @@ const label = Label { number: 7, space: 4096, free_space: 32, sensor_count: 1 }
 test "a label comes back as it was, whatever follows it" (any_label: Label, rest: List<u8>) {
   version = each(u32(1), 2)
   bytes = concat([any_label.encode(version), rest])
-  expect Label.decode(bytes) == any_label and version_of(bytes) == version
+  expect Label.decode(bytes) == any_label and label_and_version(bytes) == (any_label, version)
 }
 
 test "a label that's cut short is damaged" {
-  expect Label.decode(label.encode()[..each(0..label_bytes)]) fails :damaged
+  expect Label.decode(label.encode(1)[..each(0..label_bytes)]) fails :damaged
 }
 
 test "a changed byte is never taken for a later format" (change: u8) {
@@ -26,7 +26,7 @@ test "a changed byte is never taken for a later format" (change: u8) {
 
 // A label that has one byte changed, and its check mended.
 fn forged(at: Size, byte: u8) -> [u8; label_bytes] {
-  var bytes = label.encode()
+  var bytes = label.encode(1)
   bytes[at] = byte
   bytes.store_le32(label_check_at, crc.crc32(0, bytes[..label_check_at]))
   bytes
