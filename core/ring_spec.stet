@@ -1,4 +1,4 @@
-// The terms that ring.stet's claims use.
+// The terms that the ring's claims use.
 
 part of ring
 

@@ -1,4 +1,4 @@
-// Lemmas for ring.stet.
+// Lemmas for ring.stet and its parts.
 
 part of ring
 
