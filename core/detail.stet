@@ -221,7 +221,9 @@ inline fn Detail.put(
 
 type Totals { rows: Int, base_bytes: Int, detail_bytes: Int }
 
-// Adds up the entries from `first` on.
+// Adds up the entries from `first` on. It decodes them by hand, since `Entry.load` tests the ranges
+// of their fields, and those tests keep the loop from being vectorized. The loop's invariants are
+// proved from `Entry.is_word`, so they fail if this reads a size from the wrong bits.
 simd fn Detail.totals(self, memory: [u8], first: Size, listed: ProofOnly<List<Listed>>) -> Totals {
   proved require first <= @count
     and @count == listed.size

@@ -4,6 +4,17 @@ part of ring
 
 const queue_size = 4
 
+// The cache lines that are prefetched for a queued block. Nine hold the base of a full block that
+// keeps about 16 bits, and five hold 8 bits of detail, even if it starts partway through a line.
+// That covers most of bench/voyage.stet's blocks. The rest of a wider one is loaded when it's used.
+const base_lines = 9
+const detail_lines = 5
+
+// The place of the block after next is only a guess. So its prefetch starts four lines early, and
+// goes on for eight past the guess, which is about one base.
+const early_lines = 4
+const guess_lines = early_lines + 8
+
 // Reads a sensor's blocks, oldest first.
 //
 // The blocks are scattered, and waiting for one takes longer than unpacking it. So each is found
@@ -71,8 +82,8 @@ inline fn Ring.fill_queue(self, edit reader: Reader, sensor: ProofOnly<Int>) {
 
     offset = @next_on(edit reader.trail, proof_only(reader.found)) else return
     stored = @locate(edit reader.finder, offset, proof_only(blocks[reader.found]))
-    prefetch(@memory, stored.at, 9)
-    if stored.detail.width > 0 { prefetch(@memory, stored.detail.at, 5) }
+    prefetch(@memory, stored.at, base_lines)
+    if stored.detail.width > 0 { prefetch(@memory, stored.detail.at, detail_lines) }
     reader.queue[reader.found % queue_size] = stored
     reader.found += 1
   }
@@ -162,7 +173,7 @@ inline fn Ring.next_on(self, edit trail: Trail, found: ProofOnly<Int>) -> Size? 
       // tend to keep their pace, so the block after that is likely to be near the next stride.
       trail.stride += (link - trail.stride) >> 3
       prefetch(@memory, at + link, 1)
-      prefetch(@memory, at + link + trail.stride - 4 * cache_line, 12)
+      prefetch(@memory, at + link + trail.stride - early_lines * cache_line, guess_lines)
       proof @trail_goes_on(was, trail, found, block)
       return offset
     }

@@ -74,6 +74,12 @@ pub inline fn Ring.mark_swept(edit self, is_sharp: Bool) {
   @detail.mark_swept(@memory, is_sharp, @listed, proof_only(@top()))
 }
 
+// Later discards read the headers that follow the oldest, and new bases are then written there, so
+// each discard prefetches some of that memory. Eight cache lines are about one base, which keeps up
+// with the discards. Starting 32 lines ahead gives them about four discards' time to arrive.
+const discard_lines = 8
+const lead_lines = 32
+
 // Discards the oldest block to make room for a base that the ring can't hold, and returns it. The
 // sweeps would take every bit that they can and still not make room, so none has to run.
 pub inline fn Ring.discard_oldest(edit self, incoming: ProofOnly<Block>) -> Block {
@@ -93,7 +99,7 @@ pub inline fn Ring.discard_oldest(edit self, incoming: ProofOnly<Block>) -> Bloc
   @listed = proof_only([])
 
   oldest = Block.load_header(@memory, @head)
-  prefetch(@memory, @head + 32 * cache_line, 8)
+  prefetch(@memory, @head + lead_lines * cache_line, discard_lines)
   @head = @address(oldest.stored_bytes())
   if @head == 0 { @skipped = 0 }
   @used -= oldest.stored_bytes()
