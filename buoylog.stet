@@ -85,7 +85,7 @@ pub type BuoyLog { ring: Ring, channels: List<Channel> }
 //
 // The fields aren't optionals, which would take more room.
 type Channel {
-  sensor: Sensor,
+  settings: Sensor,
   has_readings: Bool = false,
   has_gone_back: Bool = false,  // Whether a block ever started at or before the latest time.
   latest_value: i32 = 0,
@@ -119,7 +119,7 @@ pub fn BuoyLog.new(space: Size, sensors: [Sensor]) -> BuoyLog fails TooSmall {
   if space < min_space(sensors.size) { fail TooSmall { min_space: min_space(sensors.size) } }
   BuoyLog {
     ring: Ring.new((space - bookkeeping_bytes(sensors.size)) / row_bytes, sensors.size > 0),
-    channels: List.filled_by(sensors.size, i => Channel { sensor: sensors[i] }),
+    channels: List.filled_by(sensors.size, i => Channel { settings: sensors[i] }),
   }
 }
 
@@ -185,7 +185,7 @@ pub fn BuoyLog.append(
   if readings.is_empty() { return }
   channel.check_times(start, readings.size, clock_was_set_back)
 
-  interval = channel.sensor.interval
+  interval = channel.settings.interval
   for at in 0..readings.size by block_size {
     // The blocks so far hold just the readings before `at`.
     invariant @has_gained(old self, sensor, start, readings[..min(at, readings.size)])
@@ -208,7 +208,7 @@ inline fn Channel.check_times(self, start: Int, count: Size, may_go_back: Bool) 
   require count >= 1
 
   if @goes_back(start) and not may_go_back { fail :not_after(@latest_time) }
-  duration = (count - 1).checked_mul(@sensor.interval) else fail :overflow
+  duration = (count - 1).checked_mul(@settings.interval) else fail :overflow
   if start.checked_add(duration) is none { fail :overflow }
 }
 
@@ -219,7 +219,7 @@ spec fn BuoyLog.accepts(self, sensor: Int, start: Int, count: Int, is_marked: Bo
   channel = @channels.get(sensor) else return false
   if count == 0 { return true }
   if not is_marked and channel.has_readings and start <= channel.latest_time { return false }
-  times_fit(start, count, channel.sensor.interval)
+  times_fit(start, count, channel.settings.interval)
 }
 
 simd fn BuoyLog.add_block(edit self, sensor: Size, start: Int, readings: [i32]) {
@@ -229,7 +229,7 @@ simd fn BuoyLog.add_block(edit self, sensor: Size, start: Int, readings: [i32]) 
   claim terminates
   claim @space() == (old self).space() and @has_gained(old self, sensor, start, readings)
   claim @channels[sensor].latest_time
-    == start + (readings.size - 1) * @channels[sensor].sensor.interval
+    == start + (readings.size - 1) * @channels[sensor].settings.interval
   claim @goes_back_only(old self, sensor, (old @channels)[sensor].goes_back(start))
   claim @has_made_room_fairly(old self) and @is_exact_if_it_fits(old self, readings)
   claim @ring.follows(old @ring)
@@ -240,7 +240,7 @@ simd fn BuoyLog.add_block(edit self, sensor: Size, start: Int, readings: [i32]) 
   simd512.enable()
   channel = @channels[sensor]
   exact = channel.describe(u32(sensor), start, readings)
-  base = exact.smallest(channel.sensor.max_error)
+  base = exact.smallest(channel.settings.max_error)
 
   // A block that pushes others out is stored at its smallest too.
   wanted = if @ring.can_hold(base) { exact } else { base }
@@ -306,7 +306,7 @@ inline fn Channel.describe(self, sensor: u32, start: Int, readings: [i32]) -> Bl
     count: readings.size,
     lowest: summary.lowest,
     highest: summary.highest,
-    is_sharp: summary.largest_change > @sensor.max_calm_change,
+    is_sharp: summary.largest_change > @settings.max_calm_change,
   }
 }
 
@@ -340,7 +340,7 @@ fn Channel.latest_position(self) -> Position? {
 }
 
 fn Channel.record_latest(edit self, block: Block, position: Position, value: i32) {
-  proved require times_fit(block.start, block.count, @sensor.interval)
+  proved require times_fit(block.start, block.count, @settings.interval)
 
   if @goes_back(block.start) { @has_gone_back = true }
   @has_readings = true
@@ -350,14 +350,14 @@ fn Channel.record_latest(edit self, block: Block, position: Position, value: i32
 }
 
 fn Channel.last_time(self, block: Block) -> Int {
-  proved require times_fit(block.start, block.count, @sensor.interval)
+  proved require times_fit(block.start, block.count, @settings.interval)
   claim never panics
 
-  block.start + (block.count - 1) * @sensor.interval
+  block.start + (block.count - 1) * @settings.interval
 }
 
 fn Channel.record_discard(edit self, block: Block) {
-  proved require times_fit(block.start, block.count, @sensor.interval)
+  proved require times_fit(block.start, block.count, @settings.interval)
 
   // If the clock was set back, the block may lie before or among those that were lost earlier.
   is_first = @discarded.count == 0
@@ -383,7 +383,7 @@ pub simd fn BuoyLog.readings(self, sensor: Int) -> List<Reading> fails UnknownSe
   if not channel.has_readings { return readings }
   readings.reserve_exact(@ring.count_readings(sensor, channel.latest_block))
 
-  timetable = Timetable.new(channel.sensor.interval)
+  timetable = Timetable.new(channel.settings.interval)
   var reader = @ring.reader(sensor, channel.latest_block), columns = Columns.new()
   while @read_block(edit reader, edit columns, timetable, proof_only(sensor)) is some(block) {
     invariant reader.reads(@ring, sensor) and readings.size == @count_in(sensor, reader.visited)
@@ -413,7 +413,7 @@ pub simd fn BuoyLog.each_reading<E>(self, sensor: Int, visit: fn(Reading) fails 
   proof @can_be_read(sensor)
   if not channel.has_readings { return }
 
-  timetable = Timetable.new(channel.sensor.interval)
+  timetable = Timetable.new(channel.settings.interval)
   var reader = @ring.reader(sensor, channel.latest_block), columns = Columns.new()
   while @read_block(edit reader, edit columns, timetable, proof_only(sensor)) is some(block) {
     invariant reader.reads(@ring, sensor) and tell.calls.size == @count_in(sensor, reader.visited)
@@ -439,7 +439,7 @@ inline fn BuoyLog.read_block(
 ) -> Block? {
   spec first = @count_in(sensor, old reader.visited)
   proved require 0 <= sensor < @channels.size and reader.reads(@ring, sensor)
-  proved require timetable.is_for(@channels[sensor].sensor.interval)
+  proved require timetable.is_for(@channels[sensor].settings.interval)
   claim never panics
   claim terminates
   claim reader.reads(@ring, sensor)
@@ -456,7 +456,7 @@ inline fn BuoyLog.read_block(
 
   block = try @ring.read_block(edit reader, edit columns, sensor)
   proof @block_is_told(sensor, reader.visited - 1)
-  proof timetable.fits_any_valid_block(@channels[sensor].sensor.interval, block)
+  proof timetable.fits_any_valid_block(@channels[sensor].settings.interval, block)
 
   // `append` has checked this. Testing it once here saves a test for each reading.
   if not timetable.fits(block) { never }
@@ -507,7 +507,7 @@ pub fn BuoyLog.settings(self, sensor: Int) -> Sensor fails UnknownSensor {
   claim fails == not (0 <= sensor < @sensors().size)
   claim if succeeds { result == @sensors()[sensor] }
 
-  @channel(sensor).sensor
+  @channel(sensor).settings
 }
 
 // Returns the time of the reading that was appended last for the sensor, even if that was

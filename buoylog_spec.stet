@@ -6,7 +6,7 @@ part of buoylog
 // What a sensor really read, and when.
 pub spec data Sample { time: Int, value: i32 }
 
-pub spec fn BuoyLog.sensors(self) -> [Sensor] { @channels.map(channel => channel.sensor) }
+pub spec fn BuoyLog.sensors(self) -> [Sensor] { @channels.map(channel => channel.settings) }
 
 // All that was ever appended for a sensor: first what's been discarded, and then what survives.
 pub spec fn BuoyLog.appended(self, sensor: Int) -> [Sample] { @lost(sensor) + @surviving(sensor) }
@@ -22,7 +22,7 @@ pub spec fn BuoyLog.surviving(self, sensor: Int) -> [Sample] {
 // What a reader is told of the surviving readings, at the precision that each block has now.
 pub spec fn BuoyLog.told(self, sensor: Int) -> [Reading] {
   channel = @channels.get(sensor) else return []
-  @told_of(blocks_of(@ring.kept, sensor), channel.sensor.interval)
+  @told_of(blocks_of(@ring.kept, sensor), channel.settings.interval)
 }
 
 // Since `before`, these readings have been appended for this sensor, and none for any other.
@@ -36,7 +36,7 @@ pub spec fn BuoyLog.has_gained(
   has_same_sensors(before.channels, @channels) and every id, channel in @channels {
     @appended(id)
       == before.appended(id)
-        + if id == sensor { timed(start, channel.sensor.interval, readings) } else { [] }
+        + if id == sensor { timed(start, channel.settings.interval, readings) } else { [] }
   }
 }
 
@@ -149,7 +149,7 @@ pub spec fn Period.spans(self, samples: [Sample]) -> Bool {
 
 // What the proofs remember of these readings, if they're the next block to be stored.
 spec fn BuoyLog.next_original(self, base: Block, readings: [i32]) -> Original {
-  max_error = @channels.get(base.sensor)?.sensor.max_error else 0
+  max_error = @channels.get(base.sensor)?.settings.max_error else 0
   Original { base, max_error, readings, position: @ring.next_position() }
 }
 
@@ -171,7 +171,7 @@ spec fn BuoyLog.can_narrow(self, block: Original) -> Bool {
 spec fn Channel.finds_sharp(self, readings: [i32]) -> Bool {
   any i in 0..readings.size {
     change_at(readings, if @has_readings { @latest_value } else { readings[0] }, i)
-      > @sensor.max_calm_change
+      > @settings.max_calm_change
   }
 }
 
@@ -202,7 +202,7 @@ spec fn BuoyLog.told_of(self, blocks: [Original], interval: Int) -> [Reading] {
 spec fn BuoyLog.count_in(self, sensor: Int, block_count: Int) -> Int {
   channel = @channels.get(sensor) else return 0
   blocks = blocks_of(@ring.kept, sensor)
-  @told_of(blocks[..max(min(block_count, blocks.size), 0)], channel.sensor.interval).size
+  @told_of(blocks[..max(min(block_count, blocks.size), 0)], channel.settings.interval).size
 }
 
 spec fn estimates(block: Block, interval: Int, readings: [i32]) -> [Reading] {
@@ -230,7 +230,7 @@ spec fn reading_of(block: Block, time: Int, value: i32) -> Reading {
 
 spec fn samples_of(channels: [Channel], blocks: [Original], sensor: Int) -> [Sample] {
   if not (0 <= sensor < channels.size) { return [] }
-  samples_in(blocks_of(blocks, sensor), channels[sensor].sensor.interval)
+  samples_in(blocks_of(blocks, sensor), channels[sensor].settings.interval)
 }
 
 spec fn history_of(channels: [Channel], ring: Ring, sensor: Int) -> [Sample] {
@@ -238,7 +238,8 @@ spec fn history_of(channels: [Channel], ring: Ring, sensor: Int) -> [Sample] {
 }
 
 spec fn has_same_sensors(before: [Channel], after: [Channel]) -> Bool {
-  after.size == before.size and every id in 0..after.size { after[id].sensor == before[id].sensor }
+  after.size == before.size
+    and every id in 0..after.size { after[id].settings == before[id].settings }
 }
 
 // All that has happened since `before` is that blocks were discarded or narrowed.
@@ -263,9 +264,9 @@ spec fn accounts_for(channels: [Channel], ring: Ring) -> Bool {
 // The block has a sensor and that sensor's limit, and its times fit in an Int.
 spec fn is_known(channels: [Channel], block: Original) -> Bool {
   if block.base.sensor >= channels.size { return false }
-  sensor = channels[block.base.sensor].sensor
-  block.max_error == sensor.max_error
-    and times_fit(block.base.start, block.base.count, sensor.interval)
+  settings = channels[block.base.sensor].settings
+  block.max_error == settings.max_error
+    and times_fit(block.base.start, block.base.count, settings.interval)
 }
 
 spec fn times_fit(start: Int, count: Int, interval: Int) -> Bool {

@@ -85,7 +85,7 @@ fn Channel.after_losses(record: SensorRecord) -> Channel fails BadCopy {
   claim if succeeds { result.has_only_losses() }
 
   channel = Channel {
-    sensor: record.sensor,
+    settings: record.settings,
     has_readings: record.discarded.count > 0,
     has_gone_back: record.has_gone_back,
     latest_value: record.latest_value,
@@ -150,7 +150,7 @@ simd fn BuoyLog.restore_block(
     is_sharp: header.is_sharp,
   }
 
-  base = exact.smallest(channel.sensor.max_error)
+  base = exact.smallest(channel.settings.max_error)
   dropped = header.dropped + record.progress.owed
   if dropped > base.dropped { fail :damaged }
   block = Block { ..exact, dropped }

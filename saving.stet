@@ -25,10 +25,10 @@ pub fn BuoyLog.save<E>(self, number: Int, write: fn([u8]) fails E) fails E {
 }
 
 fn BuoyLog.record_of(self, channel: Channel) -> SensorRecord {
-  Channel { sensor, discarded, latest_value, has_gone_back, .. } = channel
+  Channel { settings, discarded, latest_value, has_gone_back, .. } = channel
   needs_time = has_gone_back and @ring.has_discarded(channel.latest_block)
   latest_time = if needs_time { channel.latest_time } else { none }
-  SensorRecord { sensor, discarded, latest_value, has_gone_back, latest_time }
+  SensorRecord { settings, discarded, latest_value, has_gone_back, latest_time }
 }
 
 const padding = [u8(0); row_bytes]

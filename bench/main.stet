@@ -78,9 +78,9 @@ fn main() {
   kib = argument.to_int() else fail Usage {}
   space = Size.of(kib.checked_mul(1024) else fail Usage {}) else fail Usage {}
 
-  sensor = Sensor { interval: 1, max_error: 64, max_calm_change: 10_000 }
+  settings = Sensor { interval: 1, max_error: 64, max_calm_change: 10_000 }
   var buoy = Buoy {
-    log: BuoyLog.new(space, List.filled(sensor_count, sensor)),
+    log: BuoyLog.new(space, List.filled(sensor_count, settings)),
     pattern: make_pattern(),
   }
 

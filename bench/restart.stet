@@ -79,8 +79,8 @@ fn main() {
   count = count_text.to_int() else fail Usage {}
   if not (1 <= count <= buoylog.block_size) { fail Usage {} }
 
-  sensor = Sensor { interval: 1, max_error: 64, max_calm_change: 10_000 }
-  var log = BuoyLog.new(Int(kib) * 1024, List.filled(sensor_count, sensor))
+  settings = Sensor { interval: 1, max_error: 64, max_calm_change: 10_000 }
+  var log = BuoyLog.new(Int(kib) * 1024, List.filled(sensor_count, settings))
   var storage = List.filled(log.space(), u8(255))
   sail(edit log, count, goes_back, now => now.free_space() < 5000)
   log = restart("filled", log, edit storage)

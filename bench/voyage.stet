@@ -21,7 +21,7 @@ Usage is Shown {
 type Reader = visit | list
 
 // A sensor, which has made `count` readings so far.
-type Instrument { sensor: Sensor, signal: List<i32>, count: Size = 0 }
+type Instrument { settings: Sensor, signal: List<i32>, count: Size = 0 }
 
 // The sensors' blocks are from 8 to 20 bits wide. Two stay exact, and the rest may lose 2 to 8.
 fn make_instrument(id: Size, edit rng: random.Rng) -> Instrument {
@@ -38,7 +38,7 @@ fn make_instrument(id: Size, edit rng: random.Rng) -> Instrument {
 
   signal.append(copy signal[..block_size])
   Instrument {
-    sensor: Sensor {
+    settings: Sensor {
       interval: 10 + 5 * id,
       max_error: u32((1 << spare_bits) / 2),
       max_calm_change: u32(range / 8),
@@ -61,7 +61,7 @@ fn Buoy.sail<E>(
     draw = @rng.below(1390)
     count = if @has_short_blocks and draw < 139 { 6 + draw } else { block_size }
     at = instrument.count % signal_size
-    start = instrument.count * instrument.sensor.interval
+    start = instrument.count * instrument.settings.interval
     @log.append(@next, start, instrument.signal[at..at + count])
     instrument.count += count
     @next = (@next + 1) % sensor_count
@@ -123,7 +123,7 @@ fn main() {
   for voyage in 0..voyages {
     for edit instrument in instruments { instrument.count = 0 }
     var buoy = Buoy {
-      log: BuoyLog.new(Int(kib) * 1024, instruments.map(instrument => instrument.sensor)),
+      log: BuoyLog.new(Int(kib) * 1024, instruments.map(instrument => instrument.settings)),
       rng: random.new(u64(voyage)),
       has_short_blocks,
     }

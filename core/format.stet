@@ -94,7 +94,7 @@ pub fn Label.decode(bytes: [u8]) -> Label fails BadCopy {
 // `latest_time` is there if the sensor's time has gone back and its latest block was discarded.
 // Otherwise that block has it, or the discarded period ends at it.
 pub data SensorRecord {
-  sensor: Sensor,
+  settings: Sensor,
   discarded: Period,
   latest_value: i32,
   has_gone_back: Bool,
@@ -110,9 +110,9 @@ pub fn saved_sensor_bytes(version: u32) -> Size {
 
 pub fn SensorRecord.encode(self) -> [u8; sensor_record_bytes] {
   var bytes = [u8(0); sensor_record_bytes]
-  bytes.store_le64(0, u64(@sensor.interval))
-  bytes.store_le32(8, @sensor.max_error)
-  bytes.store_le32(12, @sensor.max_calm_change)
+  bytes.store_le64(0, u64(@settings.interval))
+  bytes.store_le32(8, @settings.max_error)
+  bytes.store_le32(12, @settings.max_calm_change)
   bytes.store_le64(16, u64.wrap(@discarded.first))
   bytes.store_le64(24, u64.wrap(@discarded.last))
   bytes.store_le64(32, u64.wrap(@discarded.count))
@@ -130,7 +130,7 @@ pub fn SensorRecord.decode(bytes: [u8; sensor_record_bytes]) -> SensorRecord fai
   claim never panics
 
   SensorRecord {
-    sensor: Sensor {
+    settings: Sensor {
       interval: Interval.of(load_int(bytes, 0)) else fail :damaged,
       max_error: bytes.load_le32(8),
       max_calm_change: bytes.load_le32(12),

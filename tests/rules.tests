@@ -14,13 +14,13 @@ fn bytes_of(batch: Batch, range: Int, step: Int) -> Int {
 
 // Checks what comes back for one batch. The lowest reading's bounds are never cut short by the
 // block's range unless they cover all of it, so they show how coarse the block is.
-fn check_block(batch: Batch, sensor: Sensor, stored: [Reading]) -> Survivor {
+fn check_block(batch: Batch, settings: Sensor, stored: [Reading]) -> Survivor {
   var lowest = 0, highest = 0
   for i, original in batch.readings {
     reading = stored[i]
-    expect reading.time == batch.start + i * sensor.interval
+    expect reading.time == batch.start + i * settings.interval
     expect reading.low <= original <= reading.high
-    expect (Int(original) - reading.value).abs() <= reading.error <= sensor.max_error
+    expect (Int(original) - reading.value).abs() <= reading.error <= settings.max_error
     expect reading.in_sharp_block == batch.is_sharp
 
     if original < batch.readings[lowest] { lowest = i }
@@ -33,7 +33,7 @@ fn check_block(batch: Batch, sensor: Sensor, stored: [Reading]) -> Survivor {
   expect step == 1 or bytes_of(batch, range, step / 2) > bytes
 
   var coarsest = step
-  while coarsest < range and min(2 * coarsest, range) / 2 <= sensor.max_error { coarsest *= 2 }
+  while coarsest < range and min(2 * coarsest, range) / 2 <= settings.max_error { coarsest *= 2 }
   Survivor {
     is_sharp: batch.is_sharp,
     error: stored[lowest].error,
@@ -45,7 +45,7 @@ fn check_block(batch: Batch, sensor: Sensor, stored: [Reading]) -> Survivor {
 // Checks that each batch is either returned or reported, and returns the survivors by position.
 fn check_history(log: BuoyLog, sensors: [Sensor], batches: [Batch]) -> Map<Int, Survivor> {
   var survivors = Map<Int, Survivor>()
-  for id, sensor in sensors {
+  for id, settings in sensors {
     stored = log.readings(id)
     reported = log.discarded(id)
     var found = 0, lost: Period? = none
@@ -53,7 +53,7 @@ fn check_history(log: BuoyLog, sensors: [Sensor], batches: [Batch]) -> Map<Int, 
       if batch.sensor != id { continue }
       count = batch.readings.size
       if reported is some(period) and (lost?.count else 0) < period.count {
-        end = batch.start + (count - 1) * sensor.interval
+        end = batch.start + (count - 1) * settings.interval
         expect period.first <= batch.start and end <= period.last
         lost = Period {
           first: min(batch.start, lost?.first else batch.start),
@@ -61,7 +61,7 @@ fn check_history(log: BuoyLog, sensors: [Sensor], batches: [Batch]) -> Map<Int, 
           count: (lost?.count else 0) + count,
         }
       } else {
-        survivors[position] = check_block(batch, sensor, stored[found..found + count])
+        survivors[position] = check_block(batch, settings, stored[found..found + count])
         found += count
       }
     }

@@ -74,10 +74,10 @@ fn any_size(edit rng: random.Rng, bits: Int) -> Int { rng.below(1 << rng.below(b
 
 fn no_readings(sensors: [Sensor]) -> List<Int?> { List.filled(sensors.size, none) }
 
-fn has_sharp_change(readings: [i32], sensor: Sensor, edit latest: Int?) -> Bool {
+fn has_sharp_change(readings: [i32], settings: Sensor, edit latest: Int?) -> Bool {
   var is_sharp = false
   for reading in readings {
-    if latest is some(before) and (before - reading).abs() > sensor.max_calm_change {
+    if latest is some(before) and (before - reading).abs() > settings.max_calm_change {
       is_sharp = true
     }
 

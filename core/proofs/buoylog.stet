@@ -19,7 +19,7 @@ proof fn samples_join(a: [Original], b: [Original], interval: Int) {
 proof fn samples_grow(channels: [Channel], blocks: [Original], block: Original, id: Int) {
   require 0 <= id < channels.size
 
-  spec interval = channels[id].sensor.interval
+  spec interval = channels[id].settings.interval
   spec more = if block.base.sensor == id {
     timed(block.base.start, interval, block.readings)
   } else {
@@ -101,7 +101,13 @@ proof fn loss_is_recorded(was: [Channel], before: Ring, channels: [Channel], rin
     samples_grow(was, ring.kept, block, id)
     if id == block.base.sensor {
       lost = samples_of(was, before.lost, id)
-      period_widens(was[id].discarded, channels[id].discarded, lost, block, was[id].sensor.interval)
+      period_widens(
+        was[id].discarded,
+        channels[id].discarded,
+        lost,
+        block,
+        was[id].settings.interval,
+      )
     }
 
     prove history_of(channels, ring, id) == history_of(was, before, id)
@@ -111,7 +117,7 @@ proof fn loss_is_recorded(was: [Channel], before: Ring, channels: [Channel], rin
 // What `record_discard` does.
 spec fn Channel.has_lost(self, before: Channel, block: Block) -> Bool {
   self == Channel { ..before, discarded: @discarded }
-    and @discarded.is_widened(before.discarded, block, @sensor.interval)
+    and @discarded.is_widened(before.discarded, block, @settings.interval)
 }
 
 spec fn Period.is_widened(self, before: Period, block: Block, interval: Int) -> Bool {
@@ -123,12 +129,12 @@ spec fn Period.is_widened(self, before: Period, block: Block, interval: Int) -> 
 
 // What `record_latest` does.
 spec fn Channel.has_added(self, before: Channel, block: Original) -> Bool {
-  @sensor == before.sensor
+  @settings == before.settings
     and @discarded == before.discarded
     and @has_readings
     and @latest_block == block.position
     and @latest_value == block.readings.last()
-    and @latest_time == block.base.start + (block.base.count - 1) * @sensor.interval
+    and @latest_time == block.base.start + (block.base.count - 1) * @settings.interval
     and @has_gone_back == (before.has_gone_back or before.goes_back(block.base.start))
 }
 
@@ -151,7 +157,7 @@ proof fn block_is_recorded(
     }
   }
 
-  spec more = timed(block.base.start, was[block.base.sensor].sensor.interval, block.readings)
+  spec more = timed(block.base.start, was[block.base.sensor].settings.interval, block.readings)
   claim accounts_for(channels, ring)
   claim every id in 0..channels.size {
     history_of(channels, ring, id)
@@ -172,7 +178,7 @@ proof fn block_is_recorded(
       order_is_kept(
         history_of(was, before, id),
         block.base.start,
-        was[id].sensor.interval,
+        was[id].settings.interval,
         block.readings,
       )
     }
@@ -213,7 +219,7 @@ proof fn BuoyLog.block_is_told(self, sensor: Int, n: Int) {
   require 0 <= sensor < @channels.size, 0 <= n < blocks.size
 
   spec block = blocks[n]
-  spec interval = @channels[sensor].sensor.interval
+  spec interval = @channels[sensor].settings.interval
   spec first = @told_of(blocks[..n], interval).size
   claim block.base.sensor == sensor
     and is_known(@channels, block)
@@ -233,22 +239,22 @@ proof fn BuoyLog.blocks_are_true(self, sensor: Int, blocks: [Original]) {
   require 0 <= sensor < @channels.size
   require every block in blocks { @ring.kept.has(block) and block.base.sensor == sensor }
 
-  spec limits = @channels[sensor].sensor
-  spec told = @told_of(blocks, limits.interval)
-  spec samples = samples_in(blocks, limits.interval)
+  spec settings = @channels[sensor].settings
+  spec told = @told_of(blocks, settings.interval)
+  spec samples = samples_in(blocks, settings.interval)
   claim told.size == samples.size
-    and every i in 0..told.size { told[i].is_true_to(samples[i], limits.max_error) }
+    and every i in 0..told.size { told[i].is_true_to(samples[i], settings.max_error) }
 
   if blocks.last() is some(last) {
     @blocks_are_true(sensor, blocks[..blocks.size - 1])
     block_is_known(@channels, @ring, last)
     header = @ring.header_of(last)
-    more = timed(last.base.start, limits.interval, last.readings)
+    more = timed(last.base.start, settings.interval, last.readings)
     prove every i in 0..more.size {
-      estimates(header, limits.interval, last.readings)[i].is_true_to(more[i], limits.max_error)
+      estimates(header, settings.interval, last.readings)[i].is_true_to(more[i], settings.max_error)
     } by {
-      estimate_is_true(header, last.readings[i], limits.max_error)
-      prove 0 <= i * limits.interval <= (last.base.count - 1) * limits.interval
+      estimate_is_true(header, last.readings[i], settings.max_error)
+      prove 0 <= i * settings.interval <= (last.base.count - 1) * settings.interval
     }
   }
 }
@@ -273,7 +279,7 @@ proof fn BuoyLog.tells_more(self, before: BuoyLog, added: Original) {
   }
 
   prove every id in 0..@channels.size { adds_exact_readings(before.told(id), @told(id)) } by {
-    @tells_the_same(before, blocks_of(before.ring.kept, id), @channels[id].sensor.interval)
+    @tells_the_same(before, blocks_of(before.ring.kept, id), @channels[id].settings.interval)
   }
 }
 

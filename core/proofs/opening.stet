@@ -137,7 +137,7 @@ proof fn losses_are_accounted_for(channels: [Channel], ring: Ring) {
         channel.latest_time,
         lost.count,
         channel.latest_value,
-        channel.sensor.interval,
+        channel.settings.interval,
       )
     } else if lost.count > 0 {
       made_up_has_the_period(
@@ -146,7 +146,7 @@ proof fn losses_are_accounted_for(channels: [Channel], ring: Ring) {
         lost.last,
         lost.count,
         channel.latest_value,
-        channel.sensor.interval,
+        channel.settings.interval,
       )
     }
   }
