@@ -21,22 +21,22 @@ pub fn BuoyLog.open<E>(spare: Int, read: fn(edit [u8]) -> PieceSize fails E) -> 
     fail BadCopy.damaged
   }
 
-  var channels = List<Channel>(), sensor_bytes = [u8(0); format.sensor_record_bytes]
+  var channels = List<Channel>(), sensor_buffer = [u8(0); format.sensor_record_bytes]
   channels.reserve_exact(label.sensor_count)
   for id in 0..label.sensor_count {
     invariant channels.size == id and every channel in channels { channel.has_only_losses() }
 
-    read_all(edit input, edit sensor_bytes[..format.saved_sensor_bytes(version)], read)
-    channels.push(Channel.after_losses(SensorRecord.decode(sensor_bytes)))
+    read_all(edit input, edit sensor_buffer[..format.saved_sensor_bytes(version)], read)
+    channels.push(Channel.from_record(SensorRecord.decode(sensor_buffer)))
   }
 
-  var log = BuoyLog.after_losses(label.space, channels), columns = Columns.new()
-  var block_bytes = [u8(0); row_bytes], codes = [u8(0); 4 * block_size]
+  var log = BuoyLog.without_blocks(label.space, channels), columns = Columns.new()
+  var block_buffer = [u8(0); row_bytes], codes = [u8(0); 4 * block_size]
   while log.free_space() > label.free_space {
     decreases log.free_space()
 
-    read_all(edit input, edit block_bytes, read)
-    record = BlockRecord.decode(block_bytes)
+    read_all(edit input, edit block_buffer, read)
+    record = BlockRecord.decode(block_buffer)
     read_all(edit input, edit codes[..record.code_bytes()], read)
     log.restore_block(record, codes, edit columns)
   }
@@ -52,11 +52,11 @@ pub fn BuoyLog.open<E>(spare: Int, read: fn(edit [u8]) -> PieceSize fails E) -> 
 pub fn check_copy<E>(read: fn(edit [u8]) -> PieceSize fails E) -> Label fails BadCopy | E {
   var input = Input.new()
   (label, version) = read_start(edit input, read)
-  sensor_bytes = label.sensor_count * format.saved_sensor_bytes(version)
-  block_bytes = label.space - bookkeeping_bytes(label.sensor_count) - label.free_space
-  if block_bytes < 0 { fail BadCopy.damaged }
+  for_sensors = label.sensor_count * format.saved_sensor_bytes(version)
+  for_blocks = label.space - bookkeeping_bytes(label.sensor_count) - label.free_space
+  if for_blocks < 0 { fail BadCopy.damaged }
 
-  var left = sensor_bytes + block_bytes, passed = [u8(0); 256]
+  var left = for_sensors + for_blocks, passed = [u8(0); 256]
   while left > 0 {
     count = min(left, passed.size)
     read_all(edit input, edit passed[..count], read)
@@ -81,7 +81,7 @@ fn read_all<E>(edit input: Input, edit bytes: [u8], read: fn(edit [u8]) -> Piece
 }
 
 // The channel of a sensor whose surviving blocks are still to come.
-fn Channel.after_losses(record: SensorRecord) -> Channel fails BadCopy {
+fn Channel.from_record(record: SensorRecord) -> Channel fails BadCopy {
   claim if succeeds { result.has_only_losses() }
 
   channel = Channel {
@@ -110,14 +110,15 @@ fn Channel.has_possible_losses(self) -> Bool {
   first <= @latest_time <= last and (count > 2 or @latest_time == first or @latest_time == last)
 }
 
-fn BuoyLog.after_losses(space: Size, take channels: List<Channel>) -> BuoyLog {
+// A log that has its sensors and any losses, and whose surviving blocks are still to come.
+fn BuoyLog.without_blocks(space: Size, take channels: List<Channel>) -> BuoyLog {
   proved require channels.size <= 1 << 32 and space >= min_space(channels.size)
   proved require every channel in channels { channel.has_only_losses() }
   claim never panics
   claim result.space() <= space
 
   rows = (space - bookkeeping_bytes(channels.size)) / row_bytes
-  empty = Ring.after_losses(rows, channels.size > 0, proof_only(losses_of(channels, channels.size)))
+  empty = Ring.for_opening(rows, channels.size > 0, proof_only(losses_of(channels, channels.size)))
   proof losses_are_accounted_for(channels, empty)
   BuoyLog { ring: empty, channels }
 }
@@ -151,6 +152,8 @@ simd fn BuoyLog.restore_block(
   }
 
   base = exact.smallest(channel.settings.max_error)
+
+  // It goes into the ring with the bits that it owes counted as dropped.
   dropped = header.dropped + record.progress.owed
   if dropped > base.dropped { fail :damaged }
   block = Block { ..exact, dropped }

@@ -36,6 +36,10 @@ pub data Block {
   lowest: i32,
   highest: i32,
   is_sharp: Bool,
+
+  // The lowest bits that each code leaves out. While a block is on its way into the ring, this also
+  // counts the bits that it only owes (see detail.stet), which are stored all the same. `filled`
+  // gives the header without those, which is what a reader or a copy gets.
   dropped: Bits = 0,
 } where lowest <= highest
 

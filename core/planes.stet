@@ -2,10 +2,11 @@
 // group takes exactly one byte for each bit of the width.
 //
 // The codes are cut into planes of eight bits, counting from the top, so only the lowest plane can
-// be narrower. That one is stored first. A plane has a lane of bytes for each group, and a row for
-// each bit of its width. Code i goes in lane i % groups. Within a lane the codes follow one
-// another, lowest bit first, and one that doesn't fit goes on in the same lane of the next row. All
-// the lanes thus shift by the same amounts, and a row of any block fits in one vector.
+// be narrower. That one is stored first. A plane has a stripe of bytes for each bit of its width,
+// and each group has a lane, which is one byte of every stripe. Code i goes in lane i % groups.
+// Within a lane the codes follow one another, lowest bit first, and one that doesn't fit goes on in
+// the same lane of the next stripe. All the lanes thus shift by the same amounts, and a stripe of
+// any block fits in one vector.
 
 import cpu/simd512
 import ./memory { differs_only, moved }
@@ -30,8 +31,8 @@ type Plane = [u8; max_codes]
 // The same, with each lane's first code in the first vector, and so on.
 type Steps = [Vector; group_size]
 
-// A short row is still loaded and stored as a whole vector, so a plane's code may touch this many
-// bytes. Near the end of the memory, it works on a copy.
+// A short stripe is still loaded and stored as a whole vector, so a plane's code may touch this
+// many bytes. Near the end of the memory, it works on a copy.
 const reach = max_codes + lanes
 
 pub fn groups_for(count: Count) -> Groups { (count + group_size - 1) / group_size }
@@ -74,7 +75,7 @@ spec fn plane_bit(bytes: [u8], at: Int, groups: Groups, width: Int, i: Int, b: I
   lane_bit(bytes, at, groups, i % groups, i / groups * width + b)
 }
 
-// Bit `n` of a lane, counting through its rows.
+// Bit `n` of a lane, counting through its stripes.
 spec fn lane_bit(bytes: [u8], at: Int, groups: Int, lane: Int, n: Int) -> Bool {
   has_bit32(bytes.get(at + n / 8 * groups + lane) else 0, n % 8)
 }
@@ -509,79 +510,80 @@ inline fn store(steps: Steps, groups: Groups, width: PlaneWidth, edit bytes: [u8
     bit_is_in_plane(groups, width, i / groups, i % groups, b)
   }
 
-  var rows = [[u8(0); lanes]; group_size]
+  var stripes = [[u8(0); lanes]; group_size]
   for step in 0..group_size {
     invariant every k in 0..lanes {
-      every n in step * width..64 { not row_bit(rows, k, n) }
+      every n in step * width..64 { not stripe_bit(stripes, k, n) }
     }
 
     invariant every done in 0..step {
       every k in 0..lanes {
         every b in 0..width {
-          row_bit(rows, k, done * width + b) == has_bit32(steps[done][k], b)
+          stripe_bit(stripes, k, done * width + b) == has_bit32(steps[done][k], b)
         }
       }
     }
 
-    add_codes(edit rows, steps[step], step * width, width)
+    add_codes(edit stripes, steps[step], step * width, width)
   }
 
-  store_rows(rows, groups, width, edit bytes)
+  store_stripes(stripes, groups, width, edit bytes)
 }
 
-spec fn row_bit(rows: Steps, lane: Int, n: Int) -> Bool {
-  0 <= lane < lanes and 0 <= n < 64 and has_bit32(rows[n / 8][lane], n % 8)
+spec fn stripe_bit(stripes: Steps, lane: Int, n: Int) -> Bool {
+  0 <= lane < lanes and 0 <= n < 64 and has_bit32(stripes[n / 8][lane], n % 8)
 }
 
 // Puts the low `width` bits of each lane's code in that lane, from its bit `at` on.
-inline fn add_codes(edit rows: Steps, codes: Vector, at: Size, width: PlaneWidth) {
+inline fn add_codes(edit stripes: Steps, codes: Vector, at: Size, width: PlaneWidth) {
   require at + width <= 64
   claim every k in 0..lanes {
     every n in 0..64 {
-      row_bit(rows, k, n)
-        == (row_bit(old rows, k, n) or (n < at + width and has_bit32(codes[k], n - at)))
+      stripe_bit(stripes, k, n)
+        == (stripe_bit(old stripes, k, n) or (n < at + width and has_bit32(codes[k], n - at)))
     }
   }
 
   mask = u8((1 << width) - 1)
-  row = at / 8
+  stripe = at / 8
   bit = at % 8
-  for k in 0..lanes { rows[row][k] |= (codes[k] & mask) <<% bit }
+  for k in 0..lanes { stripes[stripe][k] |= (codes[k] & mask) <<% bit }
   if bit + width > 8 {
-    for k in 0..lanes { rows[row + 1][k] |= (codes[k] & mask) >> (8 - bit) }
+    for k in 0..lanes { stripes[stripe + 1][k] |= (codes[k] & mask) >> (8 - bit) }
     prove every k in 0..lanes {
       every b in 0..8 {
-        has_bit32(rows[row + 1][k], b)
-          == (has_bit32((old rows)[row + 1][k], b) or has_bit32(codes[k] & mask, b + 8 - bit))
+        has_bit32(stripes[stripe + 1][k], b)
+          == (has_bit32((old stripes)[stripe + 1][k], b) or has_bit32(codes[k] & mask, b + 8 - bit))
       }
     }
   }
 
   prove every k in 0..lanes {
     every b in 0..8 {
-      has_bit32(rows[row][k], b)
-        == (has_bit32((old rows)[row][k], b) or has_bit32(codes[k] & mask, b - bit))
+      has_bit32(stripes[stripe][k], b)
+        == (has_bit32((old stripes)[stripe][k], b) or has_bit32(codes[k] & mask, b - bit))
     }
   }
 }
 
-inline fn store_rows(rows: Steps, groups: Groups, width: PlaneWidth, edit bytes: [u8]) {
+inline fn store_stripes(stripes: Steps, groups: Groups, width: PlaneWidth, edit bytes: [u8]) {
   require bytes.size == reach
   claim differs_only(old bytes, bytes, 0, groups * width)
-  claim every row in 0..width {
-    every k in 0..groups { bytes[row * groups + k] == rows[row][k] }
+  claim every stripe in 0..width {
+    every k in 0..groups { bytes[stripe * groups + k] == stripes[stripe][k] }
   }
 
-  // Each short row spills into the next, and the last spills into bytes that have to be put back.
+  // Each short stripe spills into the next, and the last spills into bytes that have to be put
+  // back.
   var after = [u8(0); lanes]
   for k in 0..lanes { after[k] = bytes[width * groups + k] }
-  for row in 0..group_size {
+  for stripe in 0..group_size {
     invariant differs_only(old bytes, bytes, 0, groups * width + lanes)
-    invariant every done in 0..min(row, width) {
-      every k in 0..groups { bytes[done * groups + k] == rows[done][k] }
+    invariant every done in 0..min(stripe, width) {
+      every k in 0..groups { bytes[done * groups + k] == stripes[done][k] }
     }
 
-    if row < width { store_vector(rows[row], edit bytes, row * groups) }
+    if stripe < width { store_vector(stripes[stripe], edit bytes, stripe * groups) }
   }
 
   store_vector(after, edit bytes, width * groups)
@@ -620,12 +622,12 @@ inline fn load_codes(bytes: [u8], groups: Groups, at: Size, width: PlaneWidth) -
     }
   }
 
-  row = at / 8
+  stripe = at / 8
   bit = at % 8
   var codes = [u8(0); lanes]
-  for k in 0..lanes { codes[k] = bytes[row * groups + k] >> bit }
+  for k in 0..lanes { codes[k] = bytes[stripe * groups + k] >> bit }
   if bit + width > 8 {
-    for k in 0..lanes { codes[k] |= bytes[(row + 1) * groups + k] <<% (8 - bit) }
+    for k in 0..lanes { codes[k] |= bytes[(stripe + 1) * groups + k] <<% (8 - bit) }
   }
 
   for k in 0..lanes { codes[k] &= u8((1 << width) - 1) }

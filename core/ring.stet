@@ -67,7 +67,7 @@ pub fn Ring.new(size: Size, will_be_used: Bool) -> Ring {
 }
 
 // An empty ring for a saved log's blocks. Position 0 stands for any that were discarded.
-pub fn Ring.after_losses(size: Size, will_be_used: Bool, lost: ProofOnly<List<Original>>) -> Ring {
+pub fn Ring.for_opening(size: Size, will_be_used: Bool, lost: ProofOnly<List<Original>>) -> Ring {
   require size >= min_rows
   claim result.size() == size and result.lost == lost and result.kept.size == 0
   claim result.first_position() == 1 and result.free_rows() == size

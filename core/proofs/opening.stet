@@ -5,7 +5,7 @@
 
 part of buoylog
 
-// What `Channel.after_losses` returns.
+// What `Channel.from_record` returns.
 spec fn Channel.has_only_losses(self) -> Bool {
   @has_possible_losses() and @has_readings == (@discarded.count > 0) and @latest_block == 0
 }
