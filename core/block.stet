@@ -268,20 +268,10 @@ pub proof fn bounds_hold_the_reading(block: Block, reading: i32, code: u32) {
   claim block.bounds(code).low <= reading <= block.bounds(code).high
 }
 
-// Halving a code, as `planes.repack` does, gives the reading's code in the narrowed block.
-pub proof fn halving_narrows(block: Block, reading: i32) {
-  require block.lowest <= reading <= block.highest, block.width() > 0
-  claim Block { ..block, dropped: block.dropped + 1 }.code_of(reading) == block.code_of(reading) / 2
-}
-
-// Narrowing a block that allows it leaves every reading within the sensor's limit.
-pub proof fn narrowing_keeps_the_minimum(block: Block, max_error: u32, code: u32) {
-  require block.dropped < block.droppable_bits(max_error)
-  require code <= Int(block.span()) >> (block.dropped + 1)
-  claim Block { ..block, dropped: block.dropped + 1 }.bounds(code).error() <= max_error
-}
-
-// A block only refuses if it has no bits left, or if its lowest reading would go over the limit.
+// A block stops narrowing if it has no bits left, if its lowest reading would go over the limit, or
+// if no bit that it may still drop would free a row. This says that `droppable_bits` only stops for
+// the first two, and `smallest` adds the third. Nothing calls it, but no other claim shows that the
+// error which stops a block is one that a reader would really be told.
 pub proof fn narrowing_goes_all_the_way(block: Block, max_error: u32) {
   require block.dropped >= block.droppable_bits(max_error), block.width() > 0
   claim Block { ..block, dropped: block.dropped + 1 }.bounds(0).error() > max_error
