@@ -284,7 +284,6 @@ inline fn BuoyLog.store_block(edit self, block: Block, base: Block, readings: [i
     }
   }
 
-  proof channel_is_right(@channels, @ring, base.sensor)
   previous = @channels[base.sensor].latest_position()
   position = @ring.add(block, base, readings, previous, proof_only(added))
   @channels[base.sensor].record_latest(base, position, readings[readings.size - 1])

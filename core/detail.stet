@@ -312,9 +312,13 @@ pub simd fn Detail.sweep(
       first == to
     }
 
-    // The memory has what's been swept, and what's still to come hasn't been touched.
+    // The memory has what's been swept.
     invariant has_entries(memory, @entries_at, listed) and has_detail(memory, top, listed)
+
+    // What's still to come hasn't been touched.
     invariant is_intact(old memory, memory, @entries_at + from * entry_bytes, source)
+
+    // Nor has anything outside the entries and the detail.
     invariant differs_only(old memory, memory, @entries_at, top)
 
     // An entry frees at most one row, however many bits it owed.

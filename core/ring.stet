@@ -231,7 +231,6 @@ inline fn Ring.header_at(self, stored: Stored, original: ProofOnly<Original>) ->
   claim never panics
   claim result == @header_of(original)
 
-  proof unfold stored.locates(original, self)
   base = Block.load_header(@memory, stored.at)
   Block { ..base, dropped: base.dropped - stored.detail.width }
 }

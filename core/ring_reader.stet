@@ -101,7 +101,6 @@ inline fn Ring.unpack(
   claim result == @header_of(original) and columns.show(result, original.readings)
 
   block = @header_at(stored, original)
-  proof unfold stored.locates(original, self)
   prove block.width() == original.base.width() + stored.detail.width
   prove is_stored(block, original.readings, @memory, stored.at + header_bytes, stored.detail)
   columns.fill(block, @memory, stored.at + header_bytes, stored.detail)

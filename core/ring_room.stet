@@ -27,7 +27,6 @@ pub inline fn Ring.make_room(edit self, block: Block, base: Block) -> Block {
 
   claim @is_calm_faded() or not base.is_sharp or result == block
 
-  proof @blocks_are_sound()
   var narrowed = block
   if block.rows() > @free_rows { @narrow_until_room(edit narrowed, base.dropped) }
   proof @detail.has_no_calm(@memory, @top(), @listed)

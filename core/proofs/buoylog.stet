@@ -169,8 +169,6 @@ proof fn block_is_recorded(
   prove every id in 0..channels.size {
     history_of(channels, ring, id)
       == history_of(was, before, id) + if id == block.base.sensor { more } else { [] }
-  } by {
-    samples_grow(was, before.kept, block, id)
   }
 
   prove every id in 0..channels.size { is_right(channels, ring, id) } by {

@@ -322,12 +322,8 @@ proof fn sweep_ends(
     bit_count(joined) < bit_count(all) or spare_rows(all) == 0
   }
 
-  unfold is_swept(all, start, from, done, is_sharp, freed)
-  prove is_chain(joined) by { unfold is_chain(all) }
-
   room_is_enough(joined)
   prove all == all[..from] + all[from..]
-  totals_join(all[..from], all[from..])
   totals_join(done, all[from..])
   if every i in 0..all.size { all[i].entry.detail_width == 0 } { nothing_is_spare(all) }
 }
