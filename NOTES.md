@@ -24,12 +24,11 @@ bytes are counted as README.md says.
 12. An append that doesn't start after its sensor's latest reading, which is the one that I appended
     last, is refused unless I mark it as coming after the clock was set back. A marked append is never
     refused for starting too early, and never alters the time of a reading that's already stored.
-13. With README.md's two slots, a save never destroys my only good copy, and a lost history never
-    passes for blank flash.
+13. With the two slots of demo/slots.stet, a save never destroys my only good copy, and a lost history
+    never passes for blank flash.
 14. The stack that README.md tells me to allow is enough, in the builds that it names.
 
 ## Other rules
-- A minimum precision is the largest error that a sensor's users accept, in the sensor's own units.
 - The oldest block is discarded first, sharp or not. "Oldest" goes by the order of the appends, across
   all sensors, and not by the readings' times.
 - By rule 5, a block that pushes another out is stored at its smallest, even if it's sharp and the

@@ -14,7 +14,8 @@ fn oldest_reading(log: BuoyLog, sensor: Int) -> Reading? {
 }
 
 fn main() {
-  // A reading every 60 seconds, which may never be off by more than 8.
+  // It takes a reading every 60 seconds, and none may ever come back off by more than 8. A change
+  // of over 200 from one reading to the next is sharp, so its block is narrowed last.
   thermometer = Sensor { interval: 60, max_error: 8, max_calm_change: 200 }
   var log = BuoyLog.new(4096, [thermometer])
 

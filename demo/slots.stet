@@ -1,3 +1,6 @@
+// Saves a log in two slots by turns, so that it survives a power cut during a save, or damage to
+// one copy. Copy it into your program, with your own storage in place of Flash.
+
 import buoylog { BuoyLog, PieceSize, Sensor, check_copy, label_size, read_label }
 
 const space = 4096

@@ -1,5 +1,5 @@
 #!/bin/sh
-# README.md's two programs are in demo/, and print what README.md says.
+# README.md's first example is demo/first.stet. It and demo/slots.stet print what README.md says.
 set -e
 mkdir -p tmp
 
@@ -8,12 +8,12 @@ block() {
   sed -n "/^$1/,\$p" README.md | sed "1,/^\`\`\`$2/d" | sed '/^```/,$d'
 }
 
-# check HEADING PROGRAM
-check() {
-  block "$1" stet | sed 's|arctic/buoylog|buoylog|' | diff - "$2"
+# check_output HEADING PROGRAM
+check_output() {
   stet run "$2" > tmp/printed.txt
   block "$1" text | diff - tmp/printed.txt
 }
 
-check '# buoylog' demo/first.stet
-check '## Saving and opening' demo/slots.stet
+block '## A first log' stet | sed 's|arctic/buoylog|buoylog|' | diff - demo/first.stet
+check_output '## A first log' demo/first.stet
+check_output '## Surviving a power cut' demo/slots.stet
